@@ -1,0 +1,38 @@
+fn is_inked(letter: Str, x: F64, y: F64) -> Bool {
+  spell(letter).words[0][0].strokes.any(stroke => stroke.covers(vec2(x, y)))
+}
+
+test "every letter, digit and sign has a shape of its own" {
+  text = "ABCDEFGHIJKLMNOPQRSTUVWXYZÆŒØŁ0123456789&!?.,:-+'♥ÀÁÂÃĀĂŻÄÅČÇĘ"
+  glyphs = spell(text).words[0]
+  expect glyphs.size == text.char_count()
+  for glyph in glyphs {
+    expect glyphs.count(other => other == glyph) == 1
+    expect glyph.strokes.all(stroke => stroke.from != stroke.to)
+  }
+}
+
+test "an O is round and hollow" {
+  expect is_inked("O", 3.6, 0.0) and is_inked("O", 1.05, 1.46)
+  expect not is_inked("O", 3.6, 5.0) and not is_inked("O", 0.0, 0.0)
+}
+
+test "an accent sits over the middle of its letter, however it was typed" {
+  expect is_inked("ż", 2.9, -3.5) and not is_inked("z", 2.9, -3.5)
+  expect spell("e\u{301}") == spell("É")
+}
+
+test "case and extra spaces make no difference" {
+  expect spell("  straße  am see ") == spell("STRASSE AM SEE")
+  expect spell("am see").words.map(word => word.size) == [2, 3]
+}
+
+test "what can't be drawn is left out, and named once" {
+  expect spell("a水b 水 @").missing == ['水', '@']
+  expect spell("a水b 水 @").words == spell("ab").words
+  expect spell("❤\u{fe0f}") == spell("♥")
+}
+
+test "any text can be spelled" (text: Text) {
+  expect spell(text).words.all(word => not word.is_empty())
+}
