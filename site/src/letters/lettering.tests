@@ -1,0 +1,65 @@
+import ./glyph { spell }
+
+fn stencil_of(text: Str, shape: Shape, grain: Grain = :medium) -> Stencil {
+  set_word(spell(text).words, shape, grain)
+}
+
+fn inked(stencil: Stencil) -> List<(Int, Int)> {
+  var points = List<(Int, Int)>()
+  for y in 0..=stencil.sheet.height() {
+    for x in 0..=stencil.sheet.width() {
+      if stencil.is_in_letter(x, y) { points.push((x, y)) }
+    }
+  }
+
+  points
+}
+
+fn count_runs(places: [Int]) -> Int {
+  seen = Set.of(places)
+  var runs = 0
+  for place in seen {
+    if not seen.has(place - 1) { runs += 1 }
+  }
+
+  runs
+}
+
+fn count_lines(text: Str, shape: Shape) -> Int {
+  count_runs(inked(stencil_of(text, shape)).map(point => point.1))
+}
+
+test "the word is centered, and clear of the sheet's border" {
+  stencil = stencil_of(each("I", "river", "Ça va", "WWWWWWWWWWWWWWWW"), each(Shape.all))
+  (xs, ys) = (inked(stencil).map(it => it.0).sorted(), inked(stencil).map(it => it.1).sorted())
+  expect xs[0] > 2 and ys[0] > 2
+  expect (xs[0] + xs[xs.size - 1] - stencil.sheet.width()).abs() <= 1
+  expect (ys[0] + ys[ys.size - 1] - stencil.sheet.height()).abs() <= 1
+}
+
+test "letters stand apart, at every grain" {
+  stencil = stencil_of("Watermill", :landscape, grain: each(Grain.all))
+  expect count_runs(inked(stencil).map(point => point.0)) == 9
+}
+
+test "an L is the right way round" {
+  points = inked(stencil_of("L", :square))
+  expect points.any(((x, y)) => x > 40 and y > 40) and points.any(((x, y)) => x < 30 and y < 20)
+  expect not points.any(((x, y)) => x > 32 and y < 40)
+}
+
+test "a line breaks at a space if that makes the letters larger" {
+  expect count_lines("go on", :banner) == 1
+  expect count_lines("go on", :square) == 2
+  expect count_lines("ebb and flow", :portrait) == 3
+  expect count_lines("downstream", :portrait) == 1
+}
+
+test "a longer word or a finer grain gets more cells" {
+  expect stencil_of("sea", :landscape).sheet == Sheet { columns: 12, rows: 8 }
+  expect stencil_of("sea", :landscape, grain: :coarse).sheet == Sheet { columns: 9, rows: 6 }
+  expect stencil_of("sea", :landscape, grain: :fine).sheet == Sheet { columns: 18, rows: 12 }
+  expect stencil_of("seashore", :landscape).sheet.columns > 18
+}
+
+test "no word leaves the sheet blank" { expect inked(stencil_of("", each(Shape.all))) == [] }
