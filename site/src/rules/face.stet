@@ -1,0 +1,81 @@
+// What a tile bears: a motif, and a connector on each side that meets two smaller tiles.
+import ./tile { Port, Side, Tile }
+
+pub table Motif | label: Str {
+  arcs          | "Twin arcs"
+  fork          | "Fork"
+  tributary     | "Tributary"
+  backwater     | "Backwater"
+  narrows       | "Narrows"
+  springs       | "Springs"
+}
+
+// A connector leads the water to both of the smaller tiles, or tapers it to one and caps the other.
+pub type Connector = both | first | second
+
+// A side that needs no connector ignores its own, so any face fits any tile.
+pub data Face { motif: Motif, turns: Side, connectors: [Connector; 4] }
+
+// A bend goes to the next side and a run to the opposite one. A pool is a dead end. Only connectors
+// have the other two: a hairpin comes back to the same side, and a cap is a very short dead end.
+pub type Course = bend | run | pool | hairpin | cap
+
+// A dead end has the same port at both ends. A fork is two channels that share a port.
+pub data Channel { course: Course, from: Port, to: Port }
+
+table courses_of(motif: Motif) -> List<(Course, Int)> {
+  :arcs      => [(:bend, 0), (:bend, 2)]
+  :fork      => [(:bend, 1), (:bend, 2), (:pool, 0)]
+  :tributary => [(:run, 0), (:bend, 1), (:pool, 3)]
+  :backwater => [(:bend, 0), (:pool, 2), (:pool, 3)]
+  :narrows   => [(:run, 0), (:pool, 1), (:pool, 3)]
+  :springs   => [(:pool, 0), (:pool, 1), (:pool, 2), (:pool, 3)]
+}
+
+pub fn Face.channels(self, tile: Tile) -> List<Channel> {
+  var channels = List<Channel>()
+  for (course, start) in courses_of(@motif) {
+    side = (start + @turns) % 4
+    near = @open_ports(tile, side)
+    match course {
+      :bend => join(edit channels, course, near, @open_ports(tile, (side + 1) % 4))
+      :run => join(edit channels, course, near, @open_ports(tile, (side + 2) % 4))
+      else => channels.push(dead_end(near))
+    }
+  }
+
+  for side in 0..4 {
+    if @capped_port(tile, side) is some(port) {
+      channels.push(Channel { course: :cap, from: port, to: port })
+    }
+  }
+
+  channels
+}
+
+fn Face.capped_port(self, tile: Tile, side: Side) -> Port? {
+  if not tile.meets_smaller[side] { return none }
+  match @connectors[side] {
+    :both => none
+    :first => tile.ports(side)[1]
+    :second => tile.ports(side)[0]
+  }
+}
+
+fn Face.open_ports(self, tile: Tile, side: Side) -> List<Port> {
+  capped = @capped_port(tile, side)
+  tile.ports(side).filter(port => port != capped)
+}
+
+// Ports go clockwise, so the first of one side pairs with the last of another without crossing.
+fn join(edit channels: List<Channel>, course: Course, near: [Port], far: [Port]) {
+  channels.push(Channel { course, from: near[0], to: far[far.size - 1] })
+  if near.size > 1 or far.size > 1 {
+    channels.push(Channel { course, from: near[near.size - 1], to: far[0] })
+  }
+}
+
+fn dead_end(ports: [Port]) -> Channel {
+  if ports is [from, to] { return Channel { course: :hairpin, from, to } }
+  Channel { course: :pool, from: ports[0], to: ports[0] }
+}

@@ -1,0 +1,64 @@
+// A tile, and the places on its border where water passes to a neighbor.
+import ./square { Square }
+import ./stencil { Sheet, Stencil }
+import ./tiling { subdivide }
+
+// Sides are numbered clockwise from the top.
+pub type Side = Int where 0 <= it < 4
+
+// `place` counts quarters of the side, clockwise.
+pub data Port { side: Side, place: Int }
+
+// Where a port is on the sheet, in half cells. Two neighbors' ports meet at one mouth.
+pub data Mouth { x: Int, y: Int }
+
+pub data Tile { square: Square, meets_smaller: List<Bool> }
+
+pub data Layout { stencil: Stencil, tiles: List<Tile> }
+
+pub fn Layout.new(stencil: Stencil) -> Layout {
+  squares = subdivide(stencil)
+  known = Set.of(squares)
+  tiles = squares.map(square => Tile {
+    square,
+    meets_smaller: List.filled_by(4, side => has_smaller_neighbor(known, square, side)),
+  })
+
+  Layout { stencil, tiles }
+}
+
+// From a square's top left quarter to a half-width square beyond each side.
+const steps_out = [(0, -1), (2, 0), (0, 2), (-1, 0)]
+
+fn has_smaller_neighbor(tiles: Set<Square>, square: Square, side: Side) -> Bool {
+  (across, down) = steps_out[side]
+  square.level > 0 and square.quarter(0, 0).moved(across, down) is some(half) and tiles.has(half)
+}
+
+// A side opens at its middle, unless it meets two smaller tiles. Then it opens at each of theirs.
+pub fn Tile.ports(self, side: Side) -> List<Port> {
+  if @meets_smaller[side] { return [Port { side, place: 1 }, Port { side, place: 3 }] }
+  [Port { side, place: 2 }]
+}
+
+pub fn Tile.mouth(self, port: Port) -> Mouth {
+  (left, top, width) = (2 * @square.left(), 2 * @square.top(), 2 * @square.width())
+  along = width * port.place / 4
+  match port.side {
+    0 => Mouth { x: left + along, y: top }
+    1 => Mouth { x: left + width, y: top + along }
+    2 => Mouth { x: left + width - along, y: top + width }
+    else => Mouth { x: left, y: top + width - along }
+  }
+}
+
+pub fn mouth_count(sheet: Sheet) -> Int { (2 * sheet.width() + 1) * (2 * sheet.height() + 1) }
+
+pub fn Mouth.number(self, sheet: Sheet) -> Int { @y * (2 * sheet.width() + 1) + @x }
+
+// A cell's mouth lies between two corners, and follows the one whose coordinates have an even sum.
+// The mouths then agree in pairs, so that twin arcs can always turn along a letter's edge.
+pub fn Mouth.is_in_word(self, stencil: Stencil) -> Bool {
+  (x, y) = (@x / 2, @y / 2)
+  if (x + y) % 2 == 0 { stencil.is_in_letter(x, y) } else { stencil.is_in_letter(@x - x, @y - y) }
+}
