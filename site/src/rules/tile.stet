@@ -52,9 +52,11 @@ pub fn Tile.mouth(self, port: Port) -> Mouth {
   }
 }
 
-pub fn mouth_count(sheet: Sheet) -> Int { (2 * sheet.width() + 1) * (2 * sheet.height() + 1) }
+pub fn mouth_count(sheet: Sheet) -> Size {
+  Size((2 * sheet.width() + 1) * (2 * sheet.height() + 1))
+}
 
-pub fn Mouth.number(self, sheet: Sheet) -> Int { @y * (2 * sheet.width() + 1) + @x }
+pub fn Mouth.number(self, sheet: Sheet) -> Size { Size(@y * (2 * sheet.width() + 1) + @x) }
 
 // A cell's mouth lies between two corners, and follows the one whose coordinates have an even sum.
 // The mouths then agree in pairs, so that twin arcs can always turn along a letter's edge.
