@@ -6,6 +6,13 @@ import ./tile { Layout, mouth_count }
 // A channel in its place on the sheet: the tile that it's on, and the numbers of its two mouths.
 pub data Reach { tile: Size, channel: Channel, from: Size, to: Size }
 
+// Whether each of its mouths is inside a letter.
+pub fn Reach.ends_in_word(self, layout: Layout) -> (Bool, Bool) {
+  tile = layout.tiles[@tile]
+  (from, to) = (tile.mouth(@channel.from), tile.mouth(@channel.to))
+  (from.is_in_word(layout.stencil), to.is_in_word(layout.stencil))
+}
+
 // A stream is known by the lowest number among its mouths, so one that's left alone keeps its id.
 pub type Streams = Map<Size, List<Reach>>
 

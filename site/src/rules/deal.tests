@@ -1,0 +1,47 @@
+import ./samples { blotted, layout_of }
+import ./stencil { Sheet, Stencil }
+import ./streams { streams_of }
+
+fn only(motif: Motif) -> Mix {
+  var mix = Mix { weights: [0; 6] }
+  mix.set(motif, 1)
+  mix
+}
+
+test "a seed always deals the same faces, and another seed deals others" {
+  layout = layout_of("S")
+  expect deal(layout, Mix {}, 1, Map()) == deal(layout, Mix {}, 1, Map())
+  expect deal(layout, Mix {}, 1, Map()) != deal(layout, Mix {}, 2, Map())
+}
+
+test "in open water, motifs come in proportion to their weights" {
+  layout = Layout(Stencil(Sheet { columns: 40, rows: 25 }))
+  faces = deal(layout, Mix { weights: [1, 4, 0, 0, 0, 5] }, 7, Map())
+  counts = Motif.all.map(motif => faces.count(face => face.motif == motif))
+  expect 70 < counts[0] < 130 and 350 < counts[1] < 450 and 450 < counts[5] < 550
+}
+
+test "with nothing chosen, twin arcs stand in" {
+  expect deal(layout_of("S"), Mix { weights: [0; 6] }, 1, Map()).all(face => face.motif == :arcs)
+}
+
+test "arcs, backwaters or springs keep water from crossing a letter's edge" (
+  blots: List<(u8, u8)>,
+  seed: u8,
+) {
+  layout = blotted(blots)
+  var mix = only(each(Motif.arcs, Motif.backwater, Motif.springs))
+  mix.set(:fork, 5)
+  for _, stream in streams_of(layout, deal(layout, mix, seed, Map())) {
+    side = stream[0].ends_in_word(layout).0
+    expect stream.all(reach => reach.ends_in_word(layout) == (side, side))
+  }
+}
+
+test "the usual mix makes long streams, and none that takes over the sheet" {
+  layout = layout_of("River")
+  streams = streams_of(layout, deal(layout, Mix {}, each(1..4), Map())).values()
+  reaches = streams.sum(stream => stream.size)
+  expect streams.all(stream => stream.size < reaches / 5)
+  expect streams.filter(it => it.size >= 20).sum(it => it.size) > reaches / 2
+}

@@ -1,0 +1,28 @@
+// Which motifs the designer has chosen, and how much of each.
+import ./face { Motif }
+
+pub const most_weight = 5
+
+pub type Weight = Int where 0 <= it <= most_weight
+
+// The weights are in the order of Motif.all.
+pub data Mix { weights: [Weight; 6] = [5, 1, 1, 1, 0, 0] }
+
+pub fn Mix.weight(self, motif: Motif) -> Weight { @weights[Int(motif)] }
+
+pub fn Mix.set(edit self, motif: Motif, weight: Weight) { @weights[Int(motif)] = weight }
+
+pub fn Mix.is_empty(self) -> Bool { @weights.all(weight => weight == 0) }
+
+// The sheet has to be covered, so twin arcs stand in when nothing is chosen.
+pub spec fn Mix.allows(self, motif: Motif) -> Bool {
+  @weight(motif) > 0 or (@is_empty() and motif == :arcs)
+}
+
+// Each motif, as many times as its weight.
+pub fn Mix.deck(self) -> List<Motif> {
+  claim every motif in result { @allows(motif) }
+
+  if @is_empty() { return [:arcs] }
+  Motif.all.flat_map(motif => List.filled(@weight(motif), motif))
+}
