@@ -104,7 +104,10 @@ fn Dealer.best_turn(edit self, layout: Layout, tile: Size, motif: Motif) -> Choi
   choices.min_by(choice => choice.cost) else panic("there are four choices")
 }
 
-fn Dealer.connector(edit self) -> Connector { Connector.all[@rng.below(Connector.all.size)] }
+// Half of all connectors fork. Each one that tapers ends a stream, and more would chop them short.
+const connector_deck = [Connector.both, Connector.both, Connector.first, Connector.second]
+
+fn Dealer.connector(edit self) -> Connector { connector_deck[@rng.below(connector_deck.size)] }
 
 fn Dealer.cost_of(self, layout: Layout, reach: Reach) -> Int {
   (starts_in_word, ends_in_word) = reach.ends_in_word(layout)

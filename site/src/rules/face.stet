@@ -38,8 +38,8 @@ pub fn Face.channels(self, tile: Tile) -> List<Channel> {
     side = (start + @turns) % 4
     near = @open_ports(tile, side)
     match course {
-      :bend => join(edit channels, course, near, @open_ports(tile, (side + 1) % 4))
-      :run => join(edit channels, course, near, @open_ports(tile, (side + 2) % 4))
+      :bend => channels.append(bends(near, @open_ports(tile, (side + 1) % 4)))
+      :run => channels.append(runs(near, @open_ports(tile, (side + 2) % 4)))
       else => channels.push(dead_end(near))
     }
   }
@@ -56,10 +56,15 @@ pub fn Face.channels(self, tile: Tile) -> List<Channel> {
 fn Face.capped_port(self, tile: Tile, side: Side) -> Port? {
   if not tile.meets_smaller[side] { return none }
   match @connectors[side] {
-    :both => none
-    :first => tile.ports(side)[1]
+    // A fork's stem always tapers, or its two arms would cross to reach both tiles.
+    :both if not @is_stem(side) => none
+    :both | :first => tile.ports(side)[1]
     :second => tile.ports(side)[0]
   }
+}
+
+fn Face.is_stem(self, side: Side) -> Bool {
+  @motif is :fork | :tributary and side == (2 + @turns) % 4
 }
 
 fn Face.open_ports(self, tile: Tile, side: Side) -> List<Port> {
@@ -67,12 +72,16 @@ fn Face.open_ports(self, tile: Tile, side: Side) -> List<Port> {
   tile.ports(side).filter(port => port != capped)
 }
 
-// Ports go clockwise, so the first of one side pairs with the last of another without crossing.
-fn join(edit channels: List<Channel>, course: Course, near: [Port], far: [Port]) {
-  channels.push(Channel { course, from: near[0], to: far[far.size - 1] })
-  if near.size > 1 or far.size > 1 {
-    channels.push(Channel { course, from: near[near.size - 1], to: far[0] })
-  }
+// Ports go clockwise, so the first of one side pairs with the last of the next without crossing.
+fn bends(near: [Port], far: [Port]) -> List<Channel> {
+  outer = Channel { course: :bend, from: near[0], to: far[far.size - 1] }
+  inner = Channel { course: :bend, from: near[near.size - 1], to: far[0] }
+  if inner == outer { [outer] } else { [outer, inner] }
+}
+
+// Runs all pass through the middle of the tile, so each port is joined to each across from it.
+fn runs(near: [Port], far: [Port]) -> List<Channel> {
+  near.flat_map(from => far.map(to => Channel { course: :run, from, to }))
 }
 
 fn dead_end(ports: [Port]) -> Channel {
