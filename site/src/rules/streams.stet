@@ -33,7 +33,7 @@ pub fn streams_of(layout: Layout, faces: [Face]) -> Streams {
   trace_streams(reaches, mouth_count(layout.stencil.sheet))
 }
 
-spec fn Reach.meets(self, other: Reach) -> Bool {
+pub spec fn Reach.meets(self, other: Reach) -> Bool {
   @from == other.from or @from == other.to or @to == other.from or @to == other.to
 }
 

@@ -1,0 +1,72 @@
+// Gives each stream one ink.
+import ./streams { Reach, Streams }
+import ./tile { Layout }
+
+pub const ink_count = 5
+
+// A palette has two sets of inks, one for the word and one for the water around it.
+pub type Ink = Int where 0 <= it < ink_count
+
+pub data Stream {
+  key id: Size,
+  reaches: List<Reach>,
+  // The sum of the widths of the tiles that it's on, in cells.
+  length: Int,
+  is_in_word: Bool,
+  ink: Ink,
+}
+
+pub fn tiles_of(reaches: [Reach]) -> Set<Size> { Set.of(reaches.map(reach => Size(reach.tile))) }
+
+// The streams come longest first.
+pub fn ink_streams(layout: Layout, streams: Streams) -> List<Stream> {
+  claim every id, _ in streams {
+    any stream in result { stream.id == id }
+  }
+
+  claim every stream in result { streams.get(stream.id) == stream.reaches }
+  claim every a in result {
+    every b in result {
+      if a.id == b.id { a == b }
+    }
+  }
+
+  inks = contrasting_inks(layout, streams)
+  inked = streams.map((id, reaches) => Stream {
+    id,
+    reaches,
+    length: length_of(layout, reaches),
+    is_in_word: 2 * reaches.count(reach => reach.ends_in_word(layout).0) > reaches.size,
+    ink: inks.get(id) else panic("every stream was given an ink"),
+  })
+
+  inked.sorted_by(stream => -stream.length)
+}
+
+fn length_of(layout: Layout, reaches: [Reach]) -> Int {
+  var length = 0
+  for tile in tiles_of(reaches) { length += layout.tiles[tile].square.width() }
+  length
+}
+
+// From the longest down, each stream takes the ink that's least seen on its own tiles, so that the
+// eye can follow it. A tie goes to the ink that's least used on the sheet.
+fn contrasting_inks(layout: Layout, streams: Streams) -> Map<Size, Ink> {
+  var inks = Map<Size, Ink>()
+  var on_tile = List.filled(layout.tiles.size, [0; ink_count])
+  var on_sheet = [0; ink_count]
+  lengths = streams.map((id, reaches) => (length_of(layout, reaches), id))
+  for (length, id) in lengths.sorted_by(it => -it.0) {
+    reaches = streams.get(id) else continue
+    clashes = List.filled_by(
+      ink_count,
+      ink => (reaches.sum(it => on_tile[it.tile][ink]), on_sheet[ink], ink),
+    )
+    (_, _, ink) = clashes.min() else panic("there are inks")
+    inks[id] = ink
+    on_sheet[ink] += length
+    for reach in reaches { on_tile[reach.tile][ink] = 1 }
+  }
+
+  inks
+}
