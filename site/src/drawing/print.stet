@@ -1,0 +1,58 @@
+// The finished print: a sheet of paper, and one filled path for each stream.
+import colors { Color }
+import ../rules/face { Channel }
+import ../rules/inking { Stream }
+import ../rules/streams { Reach }
+import ../rules/tile { Layout }
+import ./outline { Outline, Piece, units_per_cell }
+import ./palettes { Clarity, Palette, between }
+import ./ribbon { widest_swell }
+
+pub data Rivulet { key id: Size, path: Text, color: Color }
+
+pub data Print { width: Int, height: Int, paper: Color, rivulets: List<Rivulet> }
+
+pub fn Print.new(layout: Layout, streams: [Stream], palette: Palette, clarity: Clarity) -> Print {
+  var outlines = Outlines()
+  var rivulets = List<Rivulet>()
+  for stream in streams {
+    var path = ""
+    for reach in stream.reaches { path.add(path_of(edit outlines, layout, reach, clarity)) }
+    color = palette.color(stream.ink, stream.is_in_word, clarity)
+    rivulets.push(Rivulet { id: stream.id, path, color })
+  }
+
+  Print {
+    width: layout.stencil.sheet.width() * units_per_cell,
+    height: layout.stencil.sheet.height() * units_per_cell,
+    paper: palette.paper(),
+    rivulets,
+  }
+}
+
+// A sheet has thousands of reaches, but only a few hundred shapes.
+type Outlines = Map<(Channel, Int, Bool, Bool), Outline>
+
+fn path_of(edit outlines: Outlines, layout: Layout, reach: Reach, clarity: Clarity) -> Text {
+  square = layout.tiles[reach.tile].square
+  (starts_in_word, ends_in_word) = reach.ends_in_word(layout)
+  shape = (reach.channel, square.width(), starts_in_word, ends_in_word)
+  if not outlines.has(shape) {
+    outlines[shape] = Outline(Piece {
+      channel: reach.channel,
+      cells: square.width(),
+      from_swell: swell(starts_in_word, clarity),
+      to_swell: swell(ends_in_word, clarity),
+    })
+  }
+
+  outlines[shape].on(square)
+}
+
+const even_swell = 0.32
+const thinnest_swell = 0.27
+
+// The plainer the word, the fuller the water runs inside it, and the thinner outside.
+fn swell(is_in_word: Bool, clarity: Clarity) -> F64 {
+  between(even_swell, if is_in_word { widest_swell } else { thinnest_swell }, F64(clarity) / 100.0)
+}

@@ -1,0 +1,68 @@
+// Reads the print back from the page, knowing only SVG and none of the code that drew it.
+import test_tabs { BrowserTab, css }
+
+pub data Drawn { path: Text, fill: Text }
+
+pub fn drawn(tab: BrowserTab) -> List<Drawn> {
+  List.filled_by(tab.count(css(".rivulets path")), i => drawn_at(tab, i))
+}
+
+pub fn drawn_at(tab: BrowserTab, index: Int) -> Drawn {
+  target = css(".rivulets path:nth-child({index + 1})")
+  Drawn { path: tab.attribute(target, "d") else "", fill: tab.attribute(target, "fill") else "" }
+}
+
+// A straight edge of an outline, where water leaves a tile. Its middle is given in half cells.
+pub data Opening { x: Int, y: Int, span: Int }
+
+pub fn openings(path: Str) -> List<Opening> {
+  var found = List<Opening>()
+  for piece in path.split('M').list()[1..] {
+    steps = commands("M{piece.cut('z').0}")
+    var at = (0, 0)
+    for (command, across, down) in steps {
+      next = (at.0 + across, at.1 + down)
+      if command == 'l' { found.push(opening(at, next)) }
+      at = next
+    }
+
+    found.push(opening(at, (steps[0].1, steps[0].2)))
+  }
+
+  found
+}
+
+fn opening(from: (Int, Int), to: (Int, Int)) -> Opening {
+  Opening {
+    x: (from.0 + to.0 + 100) / 200,
+    y: (from.1 + to.1 + 100) / 200,
+    span: to.0 - from.0 + to.1 - from.1,
+  }
+}
+
+// Each command's letter, and the last two of its numbers, which say where it ends.
+fn commands(path: Str) -> List<(u8, Int, Int)> {
+  marked = path.replace("c", ";c").replace("l", ";l").replace("a", ";a")
+  marked.split(';').list().map(command => {
+    numbers = command[1..].words().list().filter_map(word => word.to_int())
+    (command[0], numbers[numbers.size - 2], numbers[numbers.size - 1])
+  })
+}
+
+// Counts the openings that don't run off the sheet, or on into water of the same color and width.
+// Each tile rounds its own banks to whole units, so two widths may differ by 2.
+pub fn count_breaks(shapes: [Drawn], width: Int, height: Int) -> Int {
+  var meetings = Map<(Int, Int), List<(Int, Text)>>()
+  for shape in shapes {
+    for it in openings(shape.path) {
+      meetings.get_or_insert((it.x, it.y), []).push((it.span, shape.fill))
+    }
+  }
+
+  meetings.count((place, ends) => {
+    (span, fill) = ends[0]
+    runs_off = place.0 % (2 * width) == 0 or place.1 % (2 * height) == 0
+    runs_on = ends.any(end => (end.0 + span).abs() <= 2)
+    not (runs_off or runs_on) or ends.any(end => end.1 != fill)
+  })
+}
