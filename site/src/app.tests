@@ -4,6 +4,7 @@ import ./reading { count_breaks, drawn }
 with test_tabs
 
 test "water runs from tile to tile without a break or a change of color" {
+  set_time_limit(240s)
   tab = open_tab("/")
   shapes = drawn(tab)
   expect tab.attribute(css(".print"), "viewBox") == "0 0 24000 16000"

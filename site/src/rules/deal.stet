@@ -4,7 +4,7 @@ import ./basins { Basins }
 import ./face { Connector, Face, Motif }
 import ./mix { Mix }
 import ./streams { Reach, reaches_on }
-import ./tile { Layout, mouth_count }
+import ./tile { Layout, Tile, mouth_count }
 
 // Faces that stay as they are, by the index of their tile.
 pub type Pins = Map<Size, Face>
@@ -95,10 +95,10 @@ fn Dealer.best_turn(edit self, layout: Layout, tile: Size, motif: Motif) -> Choi
   start = @rng.below(4)
   var choices = List<Choice>()
   for turn in 0..4 {
-    connectors = [@connector(), @connector(), @connector(), @connector()]
-    face = Face { motif, turns: (start + turn) % 4, connectors }
+    face = Face { motif, turns: (start + turn) % 4, connectors: @connectors(layout.tiles[tile]) }
     cost = reaches_on(layout, tile, face).sum(reach => @cost_of(layout, reach))
     choices.push(Choice { face, cost })
+    if cost == 0 { break }
   }
 
   choices.min_by(choice => choice.cost) else panic("there are four choices")
@@ -107,7 +107,16 @@ fn Dealer.best_turn(edit self, layout: Layout, tile: Size, motif: Motif) -> Choi
 // Half of all connectors fork. Each one that tapers ends a stream, and more would chop them short.
 const connector_deck = [Connector.both, Connector.both, Connector.first, Connector.second]
 
-fn Dealer.connector(edit self) -> Connector { connector_deck[@rng.below(connector_deck.size)] }
+fn Dealer.connectors(edit self, tile: Tile) -> [Connector; 4] {
+  var connectors = [Connector.both; 4]
+  for side, is_needed in tile.meets_smaller {
+    if is_needed {
+      connectors[side] = connector_deck[@rng.below(connector_deck.size)]
+    }
+  }
+
+  connectors
+}
 
 fn Dealer.cost_of(self, layout: Layout, reach: Reach) -> Int {
   (starts_in_word, ends_in_word) = reach.ends_in_word(layout)
