@@ -9,7 +9,8 @@ pub fn drawn(tab: BrowserTab) -> List<Drawn> {
 
 pub fn drawn_at(tab: BrowserTab, index: Int) -> Drawn {
   target = css(".rivulets path:nth-child({index + 1})")
-  Drawn { path: tab.attribute(target, "d") else "", fill: tab.attribute(target, "fill") else "" }
+  with_alpha = tab.attribute(target, "fill") else ""
+  Drawn { path: tab.attribute(target, "d") else "", fill: with_alpha.first_bytes(7) }
 }
 
 // A straight edge of an outline, where water leaves a tile. Its middle is given in half cells.

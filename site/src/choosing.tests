@@ -1,0 +1,62 @@
+import test_tabs { BrowserTab, css, open_tab }
+import ./reading { drawn_at }
+
+with test_tabs
+
+fn hint(tab: BrowserTab) -> Text { tab.texts(css("#word-hint")).join("") }
+
+fn count_filled(tab: BrowserTab, color: Str) -> Int {
+  tab.count(css(".rivulets path[fill='{color}ff']"))
+}
+
+test "the shape and the grain set the size of the sheet" {
+  tab = open_tab("/")
+  tab.type("Hidden word", "O")
+  sizes = ["Portrait", "Square", "Banner", "Coarse", "Fine"].map(choice => {
+    tab.click(choice)
+    expect tab.attribute(choice, "aria-pressed") == "true"
+    tab.attribute(css(".print"), "viewBox") else ""
+  })
+
+  // A legible O needs a sheet that's 42 cells high, which for a banner is six steps.
+  expect sizes
+    == ["0 0 12800 19200", "0 0 12800 12800", "0 0 28800 9600", "0 0 24000 8000", "0 0 43200 14400"]
+}
+
+test "a palette changes the paper and the inks, and leaves the streams where they are" {
+  tab = open_tab("/")
+  before = drawn_at(tab, 0)
+  tab.click("Indigo")
+  expect tab.attribute(css(".print > rect"), "fill") == "#f6f0e1ff"
+  expect (before.fill, drawn_at(tab, 0).fill) == ("#1f6187", "#8dbdd0")
+  expect drawn_at(tab, 0).path == before.path
+}
+
+test "a hidden word has the water's inks, and a plain one has its own" {
+  tab = open_tab("/")
+  water = ["#1f6187", "#27899c", "#31519c", "#1b746e", "#4a80b8"]
+  tab.type("How plainly the word shows", "0")
+  expect water.sum(color => count_filled(tab, color)) == tab.count(css(".rivulets path"))
+  tab.type("How plainly the word shows", "100")
+  expect count_filled(tab, "#ffcf70") > 0
+}
+
+test "the hint says what was left out of the word, or that there's no word" {
+  tab = open_tab("/")
+  tab.type("Hidden word", "a水@")
+  expect hint(tab).starts_with("Left out: 水 @.")
+  tab.type("Hidden word", " ")
+  expect hint(tab) == "Open water. Type a word to hide in it."
+  expect tab.count(css(".rivulets path")) > 10
+}
+
+test "each reshuffle makes new streams" {
+  tab = open_tab("/")
+  var seen = Set.of([drawn_at(tab, 0).path])
+  for _ in 0..2 {
+    tab.click("Reshuffle")
+    seen.add(drawn_at(tab, 0).path)
+  }
+
+  expect seen.size == 3
+}
