@@ -2,6 +2,7 @@ import icons { Icon }
 import ./studio
 import ./views/controls { InkChoices, SheetChoices, WordField }
 import ./views/sheet { CloseUp }
+import ./views/tile_choices { TileChoices }
 
 view Page() {
   <main class="studio">
@@ -21,6 +22,7 @@ view Page() {
       <div class="stage"><CloseUp/></div>
     </section>
     <aside class="choices" aria-label="Choices">
+      <TileChoices/>
       <InkChoices/>
       <SheetChoices/>
     </aside>

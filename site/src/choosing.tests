@@ -26,9 +26,10 @@ test "the shape and the grain set the size of the sheet" {
 test "a palette changes the paper and the inks, and leaves the streams where they are" {
   tab = open_tab("/")
   before = drawn_at(tab, 0)
+  in_first_ink = count_filled(tab, "#1f6187")
   tab.click("Indigo")
   expect tab.attribute(css(".print > rect"), "fill") == "#f6f0e1ff"
-  expect (before.fill, drawn_at(tab, 0).fill) == ("#1f6187", "#8dbdd0")
+  expect in_first_ink > 0 and count_filled(tab, "#8dbdd0") == in_first_ink
   expect drawn_at(tab, 0).path == before.path
 }
 
@@ -59,4 +60,24 @@ test "each reshuffle makes new streams" {
   }
 
   expect seen.size == 3
+}
+
+test "the print has only the tiles that are switched on, and says when they won't do" {
+  tab = open_tab("/")
+  tab.type("Hidden word", "")
+  for motif in ["Twin arcs", "Backwater"] {
+    expect tab.count(css(".warning")) == 0
+    tab.click(motif)
+    expect tab.value("How many: {motif}") == "0"
+  }
+
+  expect tab.has_text(css(".warning"), "can't turn along a letter's edge")
+  tab.click("Fork")
+  tab.click("Tributary")
+  expect tab.texts(css(".warning")) == ["Every tile is off, so twin arcs stand in."]
+
+  // Springs alone make a pond on each side of each of the 12 by 8 tiles.
+  tab.type("How many: Springs", "2")
+  expect tab.attribute("Springs", "aria-pressed") == "true"
+  expect tab.count(css(".rivulets path")) == 12 * 9 + 13 * 8
 }

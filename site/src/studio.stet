@@ -3,6 +3,8 @@ import ./design { Design }
 import ./drawing/palettes { Clarity, Palette }
 import ./drawing/print { Print }
 import ./letters/lettering { Grain, Shape }
+import ./rules/face { Motif }
+import ./rules/mix { Weight }
 import ./rules/pattern { Pattern }
 
 pub var current = Design {}
@@ -23,6 +25,8 @@ pub fn set_word(word: Str) { @current.setting.word = word }
 pub fn set_shape(shape: Shape) { @current.setting.shape = shape }
 
 pub fn set_grain(grain: Grain) { @current.setting.grain = grain }
+
+pub fn set_weight(motif: Motif, weight: Weight) { @current.mix.set(motif, weight) }
 
 pub fn set_palette(chosen: Palette) { @current.palette = chosen }
 

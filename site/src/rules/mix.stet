@@ -1,18 +1,23 @@
 // Which motifs the designer has chosen, and how much of each.
 import ./face { Motif }
 
-pub const most_weight = 5
+pub const most_weight = 10
 
 pub type Weight = Int where 0 <= it <= most_weight
 
 // The weights are in the order of Motif.all.
-pub data Mix { weights: [Weight; 6] = [5, 1, 1, 1, 0, 0] }
+pub data Mix { weights: [Weight; 6] = [10, 2, 1, 1, 0, 0] }
 
 pub fn Mix.weight(self, motif: Motif) -> Weight { @weights[Int(motif)] }
 
 pub fn Mix.set(edit self, motif: Motif, weight: Weight) { @weights[Int(motif)] = weight }
 
 pub fn Mix.is_empty(self) -> Bool { @weights.all(weight => weight == 0) }
+
+// The other motifs join opposite sides, so somewhere they'd carry water across a letter's edge.
+pub fn Mix.can_follow_edges(self) -> Bool {
+  @deck().any(motif => motif is :arcs | :backwater | :springs)
+}
 
 // The sheet has to be covered, so twin arcs stand in when nothing is chosen.
 pub spec fn Mix.allows(self, motif: Motif) -> Bool {

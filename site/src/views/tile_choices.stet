@@ -1,0 +1,61 @@
+// The tiles to choose among. Each has a switch, and a slider for how often it's dealt.
+import ../drawing/outline { Outline, Piece, units_per_cell }
+import ../rules/face { Face, Motif }
+import ../rules/mix { most_weight }
+import ../rules/square { Square }
+import ../rules/tile { Tile }
+import ../studio
+
+pub view TileChoices() {
+  <fieldset>
+    <legend>"Tiles " <small class="muted">"and how many of each"</small></legend>
+    <div class="motifs">
+      for motif in Motif.all {
+        <MotifChoice motif={motif}/>
+      }
+    </div>
+    if studio.mix.is_empty() {
+      <small class="warning" role="status">"Every tile is off, so twin arcs stand in."</small>
+    } else if not studio.mix.can_follow_edges() {
+      <small class="warning" role="status">
+        "These tiles can't turn along a letter's edge. Add twin arcs to sharpen the word."
+      </small>
+    }
+  </fieldset>
+}
+
+view MotifChoice(motif: Motif) {
+  live weight = studio.mix.weight(motif)
+
+  <div class="motif">
+    <button
+      class="plain choice"
+      aria-pressed={@weight > 0}
+      on.click={studio.set_weight(motif, if @weight > 0 { 0 } else { most_weight / 2 })}
+    >
+      <svg viewBox="0 0 {units_per_cell} {units_per_cell}" aria-hidden="true">
+        <path d={sample_of(motif)}/>
+      </svg>
+      {motif.label}
+    </button>
+    <input
+      type="range"
+      aria-label="How many: {motif.label}"
+      min="0"
+      max={most_weight}
+      value={@weight}
+      on.input={studio.set_weight(motif, value)}
+    />
+  </div>
+}
+
+fn sample_of(motif: Motif) -> Text {
+  square = Square { level: 0, column: 0, row: 0 }
+  face = Face { motif, turns: 0, connectors: [:both; 4] }
+  var path = ""
+  for channel in face.channels(Tile { square, meets_smaller: List.filled(4, false) }) {
+    path.add(Outline(Piece { channel, cells: 1, from_swell: 0.26, to_swell: 0.26 }).on(square))
+  }
+
+  path
+}
