@@ -1,6 +1,8 @@
 import icons { Icon }
+import widgets/toasts
 import ./studio
 import ./views/controls { InkChoices, SheetChoices, WordField }
+import ./views/saving { SaveMenu }
 import ./views/sheet { CloseUp }
 import ./views/tile_choices { TileChoices }
 
@@ -18,6 +20,7 @@ view Page() {
         <button class="primary end" on.click={studio.reshuffle()}>
           <Icon name={icons.shuffle}/>"Reshuffle"
         </button>
+        <SaveMenu/>
       </div>
       <div class="stage"><CloseUp/></div>
     </section>
@@ -26,5 +29,6 @@ view Page() {
       <InkChoices/>
       <SheetChoices/>
     </aside>
+    <toasts.ToastList/>
   </main>
 }

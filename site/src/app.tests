@@ -1,12 +1,12 @@
 import test_tabs { css, open_tab }
-import ./reading { count_breaks, drawn }
+import ./reading { count_breaks, saved }
 
 with test_tabs
 
 test "water runs from tile to tile without a break or a change of color" {
-  set_time_limit(240s)
+  set_time_limit(120s)
   tab = open_tab("/")
-  shapes = drawn(tab)
+  shapes = saved(tab)
   expect tab.attribute(css(".print"), "viewBox") == "0 0 24000 16000"
   expect count_breaks(shapes, 120, 80) == 0
   expect Set.of(shapes.map(shape => shape.fill)).size == 10
@@ -16,4 +16,11 @@ test "a longer word gets a finer sheet" {
   tab = open_tab("/")
   tab.type("Hidden word", "Meander")
   expect tab.attribute(css(".print"), "viewBox") == "0 0 38400 25600"
+}
+
+test "water that crosses a letter's edge swells there, and still keeps its color" {
+  set_time_limit(120s)
+  tab = open_tab("/")
+  for motif in ["Twin arcs", "Backwater", "Narrows"] { tab.click(motif) }
+  expect count_breaks(saved(tab), 120, 80) == 0
 }

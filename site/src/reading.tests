@@ -13,6 +13,17 @@ pub fn drawn_at(tab: BrowserTab, index: Int) -> Drawn {
   Drawn { path: tab.attribute(target, "d") else "", fill: with_alpha.first_bytes(7) }
 }
 
+// Much quicker than `drawn`, and saving.tests shows that the two agree.
+pub fn saved(tab: BrowserTab) -> List<Drawn> {
+  tab.click("Save print")
+  tab.click("SVG, one shape per stream")
+  text = (tab.downloads().last() else panic("nothing was saved")).text()
+  text.lines().filter(line => line.starts_with("<path")).map(line => {
+    parts = line.split('"').list()
+    Drawn { path: parts[3], fill: parts[1] }
+  })
+}
+
 // A straight edge of an outline, where water leaves a tile. Its middle is given in half cells.
 pub data Opening { x: Int, y: Int, span: Int }
 
