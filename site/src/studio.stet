@@ -5,7 +5,7 @@ import ./drawing/print { Print }
 import ./letters/lettering { Grain, Shape }
 import ./rules/face { Motif }
 import ./rules/mix { Weight }
-import ./rules/pattern { Pattern }
+import ./rules/pattern { Kept, Pattern }
 
 pub var current = Design {}
 
@@ -17,7 +17,7 @@ pub live palette = @current.palette
 pub live clarity = @current.clarity
 
 pub live layout = @setting.layout()
-pub live dealt = Pattern(@layout, @mix, @seed)
+pub live dealt = Pattern(@layout, @mix, @seed, Kept {})
 pub live picture = Print(@layout, @dealt.streams, @palette, @clarity)
 
 pub fn set_word(word: Str) { @current.setting.word = word }

@@ -16,10 +16,14 @@ pub data Stream {
   ink: Ink,
 }
 
-pub fn tiles_of(reaches: [Reach]) -> Set<Size> { Set.of(reaches.map(reach => Size(reach.tile))) }
+fn tiles_of(reaches: [Reach]) -> Set<Size> { Set.of(reaches.map(reach => Size(reach.tile))) }
 
-// The streams come longest first.
-pub fn ink_streams(layout: Layout, streams: Streams) -> List<Stream> {
+// The streams come longest first. `chosen` has inks for some of them, by id, and affects no others.
+pub fn ink_streams(layout: Layout, streams: Streams, chosen: Map<Size, Ink>) -> List<Stream> {
+  claim every stream in result {
+    if chosen.get(stream.id) is some(ink) { stream.ink == ink }
+  }
+
   claim every id, _ in streams {
     any stream in result { stream.id == id }
   }
@@ -37,7 +41,7 @@ pub fn ink_streams(layout: Layout, streams: Streams) -> List<Stream> {
     reaches,
     length: length_of(layout, reaches),
     is_in_word: 2 * reaches.count(reach => reach.ends_in_word(layout).0) > reaches.size,
-    ink: inks.get(id) else panic("every stream was given an ink"),
+    ink: chosen.get(id) else inks.get(id) else panic("every stream was given an ink"),
   })
 
   inked.sorted_by(stream => -stream.length)

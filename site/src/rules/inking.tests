@@ -8,13 +8,13 @@ import ./streams { streams_of }
 test "a ring comes first, and the four corners around it take the other inks" {
   layout = Layout(Stencil(Sheet { columns: 2, rows: 2 }))
   faces = [1, 0, 0, 1].map(turns => Face { motif: :arcs, turns, connectors: [:both; 4] })
-  streams = ink_streams(layout, streams_of(layout, faces))
+  streams = ink_streams(layout, streams_of(layout, faces), Map())
   expect streams.map(it => (it.length, Int(it.ink))) == [(32, 0), (8, 1), (8, 2), (8, 3), (8, 4)]
 }
 
 test "a stream takes the word's inks if it's inside a letter" {
   layout = layout_of("I")
-  streams = ink_streams(layout, streams_of(layout, deal(layout, Mix {}, 1, Map())))
+  streams = ink_streams(layout, streams_of(layout, deal(layout, Mix {}, 1, Map())), Map())
   for stream in streams {
     squares = stream.reaches.map(reach => layout.tiles[reach.tile].square)
 

@@ -1,7 +1,7 @@
-// One deal of the tiles, traced and inked.
-import ./deal { deal }
+// One deal of the tiles, traced and inked, and what's kept of it for the next deal.
+import ./deal { Pins, deal }
 import ./face { Face }
-import ./inking { Stream, ink_streams }
+import ./inking { Ink, Stream, ink_streams }
 import ./mix { Mix }
 import ./streams { streams_of }
 import ./tile { Layout }
@@ -10,16 +10,42 @@ pub type Pattern { pub readonly faces: List<Face>, pub readonly streams: List<St
   // Wherever water meets water, it's the same color.
   claim every one in @streams {
     every other in @streams {
-      if any a in one.reaches {
-        any b in other.reaches { a.meets(b) }
-      } {
-        one.ink == other.ink and one.is_in_word == other.is_in_word
-      }
+      if are_joined(one, other) { one.ink == other.ink and one.is_in_word == other.is_in_word }
     }
   }
 
-pub fn Pattern.new(layout: Layout, mix: Mix, seed: Int) -> Pattern {
-  faces = deal(layout, mix, seed, Map())
-  streams = ink_streams(layout, streams_of(layout, faces))
+pub spec fn are_joined(one: Stream, other: Stream) -> Bool {
+  any a in one.reaches {
+    any b in other.reaches { a.meets(b) }
+  }
+}
+
+// Both tiles at each of a stream's mouths carry that stream. So while its tiles keep their faces,
+// nothing can join it or cut it.
+pub data Kept { faces: Pins = Map(), inks: Map<Size, Ink> = Map() }
+
+pub fn Pattern.new(layout: Layout, mix: Mix, seed: Int, kept: Kept) -> Pattern {
+  claim result.faces.size == layout.tiles.size
+  claim every tile, face in kept.faces {
+    if tile < result.faces.size { result.faces[tile] == face }
+  }
+
+  claim every stream in result.streams {
+    if kept.inks.get(stream.id) is some(ink) { stream.ink == ink }
+  }
+
+  faces = deal(layout, mix, seed, kept.faces)
+  streams = ink_streams(layout, streams_of(layout, faces), kept.inks)
   Pattern { faces, streams }
+}
+
+pub fn Pattern.keep(self, locked: [Size]) -> Kept {
+  var kept = Kept {}
+  for stream in @streams {
+    if not locked.has(stream.id) { continue }
+    kept.inks[stream.id] = stream.ink
+    for reach in stream.reaches { kept.faces[reach.tile] = @faces[reach.tile] }
+  }
+
+  kept
 }
