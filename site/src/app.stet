@@ -4,6 +4,7 @@ import ./studio
 import ./views/controls { InkChoices, SheetChoices, WordField }
 import ./views/saving { SaveMenu }
 import ./views/sheet { CloseUp }
+import ./views/shelf { Shelf }
 import ./views/tile_choices { TileChoices }
 
 view Page() {
@@ -23,6 +24,7 @@ view Page() {
         <SaveMenu/>
       </div>
       <div class="stage"><CloseUp/></div>
+      <Shelf/>
     </section>
     <aside class="choices" aria-label="Choices">
       <TileChoices/>

@@ -2,7 +2,9 @@
 import ./drawing/palettes { Clarity, Palette }
 import ./letters/glyph { spell }
 import ./letters/lettering { Grain, Shape, set_word }
+import ./rules/inking { Stream, ink_count }
 import ./rules/mix { Mix }
+import ./rules/pattern { Kept, Pattern }
 import ./rules/tile { Layout }
 
 pub const longest_word = 16
@@ -12,10 +14,43 @@ pub data Setting { word: Text = "River", shape: Shape = :landscape, grain: Grain
 
 pub fn Setting.layout(self) -> Layout { Layout(set_word(spell(@word).words, @shape, @grain)) }
 
+fn Setting.has_same_tiles(self, other: Setting) -> Bool {
+  spell(@word).words == spell(other.word).words and @shape == other.shape and @grain == other.grain
+}
+
 pub data Design {
   setting: Setting = Setting {},
   mix: Mix = Mix {},
   seed: Int = 1,
   palette: Palette = :night,
   clarity: Clarity = 80,
+  // What the present deal was given to keep. It's apart from the locks, which are for the next
+  // deal, so that locking or unlocking a stream never changes the print.
+  kept: Kept = Kept {},
+  locked: List<Size> = [],
+}
+
+pub fn Design.toggle_lock(edit self, id: Size) {
+  if @locked.has(id) { @locked.retain(other => other != id) } else { @locked.push(id) }
+}
+
+// `shown` is the pattern that this design has made.
+pub fn Design.deal_again(edit self, shown: Pattern, mix: Mix, seed: Int) {
+  @kept = shown.keep(@locked)
+  @mix = mix
+  @seed = seed
+}
+
+pub fn Design.give_next_ink(edit self, stream: Stream) {
+  @kept.inks[stream.id] = (stream.ink + 1) % ink_count
+}
+
+// A stream can't outlast the tiles that it's on.
+pub fn Design.change_setting(edit self, setting: Setting) {
+  if not setting.has_same_tiles(@setting) {
+    @kept = Kept {}
+    @locked = []
+  }
+
+  @setting = setting
 }

@@ -13,6 +13,12 @@ pub fn drawn_at(tab: BrowserTab, index: Int) -> Drawn {
   Drawn { path: tab.attribute(target, "d") else "", fill: with_alpha.first_bytes(7) }
 }
 
+pub fn locked_paths(tab: BrowserTab) -> List<Text> {
+  List.filled_by(tab.count(css(".locked path")), i => {
+    tab.attribute(css(".locked path:nth-child({i + 1})"), "d") else ""
+  })
+}
+
 // Much quicker than `drawn`, and saving.tests shows that the two agree.
 pub fn saved(tab: BrowserTab) -> List<Drawn> {
   tab.click("Save print")

@@ -1,14 +1,18 @@
 // The finished print: a sheet of paper, and one filled path for each stream.
 import colors { Color }
+import vectors { vec2 }
 import ../rules/face { Channel }
 import ../rules/inking { Stream }
 import ../rules/streams { Reach }
 import ../rules/tile { Layout }
 import ./outline { Outline, Piece, units_per_cell }
 import ./palettes { Clarity, Palette, between }
-import ./ribbon { widest_swell }
+import ./ribbon { Point, Ribbon, widest_swell }
 
-pub data Rivulet { key id: Size, path: Text, color: Color }
+// `bounds` is the box around its tiles, and `marker` is a point in its water.
+pub data Rivulet { key id: Size, path: Text, color: Color, bounds: Bounds, marker: Point }
+
+pub data Bounds { low: Point, high: Point }
 
 pub data Print { width: Int, height: Int, paper: Color, rivulets: List<Rivulet> }
 
@@ -19,7 +23,13 @@ pub fn Print.new(layout: Layout, streams: [Stream], palette: Palette, clarity: C
     var path = ""
     for reach in stream.reaches { path.add(path_of(edit outlines, layout, reach, clarity)) }
     color = palette.color(stream.ink, stream.is_in_word, clarity)
-    rivulets.push(Rivulet { id: stream.id, path, color })
+    rivulets.push(Rivulet {
+      id: stream.id,
+      path,
+      color,
+      bounds: bounds_of(layout, stream),
+      marker: marker_of(layout, stream),
+    })
   }
 
   Print {
@@ -47,6 +57,28 @@ fn path_of(edit outlines: Outlines, layout: Layout, reach: Reach, clarity: Clari
   }
 
   outlines[shape].on(square)
+}
+
+fn bounds_of(layout: Layout, stream: Stream) -> Bounds {
+  var low = place(layout, stream.reaches[0], vec2(0.0, 0.0))
+  var high = low
+  for reach in stream.reaches {
+    low = low.min(place(layout, reach, vec2(0.0, 0.0)))
+    high = high.max(place(layout, reach, vec2(1.0, 1.0)))
+  }
+
+  Bounds { low, high }
+}
+
+fn marker_of(layout: Layout, stream: Stream) -> Point {
+  reach = stream.reaches[stream.reaches.size / 2]
+  place(layout, reach, Ribbon(reach.channel, 0.0, 0.0).middle(0.5))
+}
+
+// Where a point of a reach's tile is on the print.
+fn place(layout: Layout, reach: Reach, point: Point) -> Point {
+  square = layout.tiles[reach.tile].square
+  (vec2(F64(square.column), F64(square.row)) + point) * F64(square.width() * units_per_cell)
 }
 
 const even_swell = 0.32

@@ -1,25 +1,77 @@
-// The print, up close.
-import extra/zoomable { Zoomable }
+// The print up close, where a click on a stream locks it.
+import extra/zoomable { Zoom, Zoomable }
+import ../drawing/print { Rivulet }
 import ../studio
 
 pub view CloseUp() {
-  <Zoomable label="The print, up close" fills={true} wheel_zooms={true}>
+  var zoom = Zoom.new()
+
+  // A padlock is about the same size on the screen whatever the sheet and the zoom.
+  live padlock_scale =
+    F64(max(studio.picture.width, studio.picture.height * 3 / 2)) / 1000.0 / @zoom.scale
+
+  <Zoomable label="The print, up close" zoom={edit @zoom} fills={true} wheel_zooms={true}>
     <svg
       class="print"
       viewBox="0 0 {studio.picture.width} {studio.picture.height}"
       role="img"
       aria-label="Winding streams that hide “{studio.setting.word}”"
+      class.on-dark={studio.picture.paper.green() < 128}
     >
-      <Rivulets/>
+      <rect
+        width={studio.picture.width}
+        height={studio.picture.height}
+        fill="{studio.picture.paper}"
+      />
+      <g class="rivulets" on.pointerleave={studio.point_at(none)}>
+        for i, rivulet in studio.picture.rivulets key i {
+          <path
+            role="presentation"
+            d={rivulet.path}
+            fill="{rivulet.color}"
+            on.pointerenter={studio.point_at(rivulet.id)}
+            on.click={studio.toggle_lock(rivulet.id)}
+          />
+        }
+      </g>
+      <Marks padlock_scale={@padlock_scale}/>
     </svg>
   </Zoomable>
 }
 
-pub view Rivulets() {
-  <rect width={studio.picture.width} height={studio.picture.height} fill="{studio.picture.paper}"/>
-  <g class="rivulets">
-    for i, rivulet in studio.picture.rivulets key i {
-      <path d={rivulet.path} fill="{rivulet.color}"/>
+// These are only on the screen, and never in a saved print.
+view Marks(padlock_scale: F64) {
+  live locked = studio.picture.rivulets.filter(it => studio.locked.has(it.id))
+
+  <g class="marks">
+    if studio.picture.rivulets.first_where(it => it.id == studio.pointed_at) is some(rivulet) {
+      <path class="pointed" d={rivulet.path}/>
     }
+    <g class="locked">
+      for rivulet in @locked {
+        <path d={rivulet.path} fill="{rivulet.color}"/>
+      }
+    </g>
+    for rivulet in @locked {
+      <Padlock rivulet={rivulet} scale={padlock_scale}/>
+    }
+  </g>
+}
+
+view Padlock(rivulet: Rivulet, scale: F64) {
+  <g
+    class="padlock"
+    role="presentation"
+    transform="translate({rivulet.marker.x} {rivulet.marker.y}) scale({scale})"
+    on.click={studio.toggle_lock(rivulet.id)}
+  >
+    <circle r="13" stroke="{studio.picture.paper}" stroke-width="2"/>
+    <path
+      d="M-3.2 -1v-3a3.2 3.2 0 0 1 6.4 0v3"
+      fill="none"
+      stroke="{studio.picture.paper}"
+      stroke-width="1.8"
+    />
+    <rect x="-5.5" y="-1.5" width="11" height="8.5" rx="1.5" fill="{studio.picture.paper}"/>
   </g>
 }

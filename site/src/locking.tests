@@ -1,0 +1,90 @@
+import test_tabs { BrowserTab, css, open_tab, wait }
+import ./reading { drawn_at, locked_paths, saved }
+
+with test_tabs
+
+fn open_small() -> BrowserTab {
+  tab = open_tab("/")
+  tab.type("Hidden word", "S")
+  tab
+}
+
+fn tally(tab: BrowserTab) -> Text { tab.texts(css("#tally strong")).join("").trim() }
+
+test "a locked stream keeps its shape and color while the others are reshuffled" {
+  tab = open_small()
+  before = saved(tab)
+  expect tally(tab) == "{before.size} streams."
+  tab.click("Lock stream 3")
+  expect saved(tab) == before
+
+  for step in ["Reshuffle", "Twin arcs", "Reshuffle"] {
+    tab.click(step)
+    after = saved(tab)
+    expect before[..5].filter(it => after.has(it)) == [before[2]]
+    expect locked_paths(tab) == [before[2].path]
+    expect tally(tab) == "1 of {after.size} streams locked."
+  }
+}
+
+test "unlocking changes nothing until the next reshuffle" {
+  tab = open_small()
+  longest = drawn_at(tab, 0)
+  tab.click("Lock stream 1")
+  tab.click("Reshuffle")
+  before = saved(tab)
+  tab.click(each("Unlock all", css("li [aria-pressed=true]")))
+  expect saved(tab) == before and locked_paths(tab) == []
+  tab.click("Reshuffle")
+  expect not saved(tab).has(longest)
+}
+
+test "a locked stream can take another ink, which changes no other and outlasts a reshuffle" {
+  tab = open_small()
+  before = saved(tab)
+  tab.click("Lock stream 1")
+  tab.click("Change the color of stream 1")
+  after = saved(tab)
+  expect after[0].path == before[0].path and after[0].fill != before[0].fill
+  expect after[1..] == before[1..]
+  tab.click("Reshuffle")
+  expect saved(tab).has(after[0])
+}
+
+test "locks outlast new inks and a retyped word, but not new tiles" {
+  tab = open_small()
+  tab.click("Lock stream 1")
+  tab.click("Lock stream 2")
+  tab.click("Aurora")
+  tab.type("Hidden word", "s ")
+  tab.click("Landscape")
+  expect locked_paths(tab).size == 2
+
+  change = each("Square", "Fine", "Hidden word")
+  if change == "Hidden word" { tab.type(change, "Z") } else { tab.click(change) }
+  expect locked_paths(tab) == []
+  expect tab.has_text(css(".toast"), "released 2 locks")
+}
+
+test "a click in the water locks that stream, and a drag doesn't" {
+  set_time_limit(120s)
+  tab = open_small()
+  tab.click("Lock stream 1")
+  (padlock, stage) = (tab.bounding_box(css(".padlock")), tab.bounding_box(css(".stage")))
+  x = padlock.x + padlock.width / 2.0 - stage.x
+  y = padlock.y + padlock.height / 2.0 - stage.y
+  tab.click("Unlock all")
+
+  tab.point_at(css(".stage"), x, y)
+  expect tab.attribute(css(".pointed"), "d") == drawn_at(tab, 0).path
+  tab.pointer_down()
+  tab.point_at(css(".stage"), x + 40.0, y)
+  tab.point_at(css(".stage"), x, y)
+  tab.pointer_up()
+  expect locked_paths(tab) == []
+
+  wait(1s)
+  tab.pointer_down()
+  tab.pointer_up()
+  expect locked_paths(tab) == [drawn_at(tab, 0).path]
+}

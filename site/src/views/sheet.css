@@ -1,0 +1,19 @@
+.print { color: #14181d; }
+.print.on-dark { color: #fff; }
+
+.rivulets path, .padlock { cursor: pointer; }
+
+/* A stroke that isn't painted still takes clicks, so one on a glint or just off a bank counts. */
+.rivulets path { pointer-events: all; stroke-width: 80; stroke-linejoin: bevel; }
+
+/* The fill hides the stroke wherever two of a stream's pieces meet, which leaves just its banks. */
+.locked {
+  paint-order: stroke;
+  stroke: currentColor;
+  stroke-width: 44;
+  stroke-linejoin: round;
+  pointer-events: none;
+}
+
+.pointed { fill: currentColor; fill-opacity: 0.65; pointer-events: none; }
+.padlock circle { fill: currentColor; }

@@ -1,0 +1,72 @@
+// A row of cards for the longest streams and the locked ones. It's how to lock one by keyboard.
+import icons { Icon }
+import ../drawing/print { Rivulet }
+import ../studio
+
+const longest_shown = 10
+
+pub view Shelf() {
+  live total = studio.picture.rivulets.size
+  live locks = studio.locked.size
+
+  <div class="shelf" tabindex="-1">
+    <div class="caption">
+      <p id="tally" role="status">
+        if @locks == 0 {
+          <strong>"{@total.with_noun("stream", "streams")}. "</strong>
+          "Click one to lock it, on the print or among the longest here."
+        } else {
+          <strong>"{@locks} of {@total.with_noun("stream", "streams")} locked. "</strong>
+          "Reshuffle changes the rest."
+        }
+      </p>
+      if @locks > 0 {
+        <button class="link" on.click={studio.unlock_all()}>"Unlock all"</button>
+      }
+    </div>
+    <ul aria-label="Streams">
+      for i, rivulet in studio.picture.rivulets key i {
+        if i < longest_shown or studio.locked.has(rivulet.id) {
+          <Card rivulet={rivulet} rank={i + 1}/>
+        }
+      }
+    </ul>
+  </div>
+}
+
+view Card(rivulet: Rivulet, rank: Int) {
+  live is_locked = studio.locked.has(rivulet.id)
+  live extent = rivulet.bounds.high - rivulet.bounds.low
+
+  <li>
+    <button
+      class="plain choice"
+      aria-label="Lock stream {rank}"
+      aria-pressed={@is_locked}
+      on.click={studio.toggle_lock(rivulet.id)}
+      on.pointerenter={studio.point_at(rivulet.id)}
+      on.pointerleave={studio.point_at(none)}
+      on.focus={studio.point_at(rivulet.id)}
+      on.blur={studio.point_at(none)}
+    >
+      <svg
+        viewBox="{rivulet.bounds.low.x} {rivulet.bounds.low.y} {@extent.x} {@extent.y}"
+        aria-hidden="true"
+        style.background-color="{studio.picture.paper}"
+      >
+        <path d={rivulet.path} fill="{rivulet.color}"/>
+      </svg>
+    </button>
+    if @is_locked {
+      <span class="seal"><Icon name={icons.lock}/></span>
+      <button
+        class="icon small"
+        aria-label="Change the color of stream {rank}"
+        data-tip="Change its color"
+        on.click={studio.give_next_ink(rivulet.id)}
+      >
+        <Icon name={icons.paint_bucket}/>
+      </button>
+    }
+  </li>
+}
