@@ -1,6 +1,6 @@
-import icons { Icon }
 import widgets/toasts
-import ./studio
+import widgets/tooltips
+import ./views/commands { Commands, hear_key }
 import ./views/controls { InkChoices, SheetChoices, WordField }
 import ./views/saving { SaveMenu }
 import ./views/sheet { CloseUp }
@@ -8,7 +8,7 @@ import ./views/shelf { Shelf }
 import ./views/tile_choices { TileChoices }
 
 view Page() {
-  <main class="studio">
+  <main class="studio" on.keydown={hear_key(event)}>
     <header class="masthead">
       <hgroup>
         <h1>"Rivulets"</h1>
@@ -18,9 +18,7 @@ view Page() {
     </header>
     <section class="bench" aria-label="Print">
       <div class="tools">
-        <button class="primary end" on.click={studio.reshuffle()}>
-          <Icon name={icons.shuffle}/>"Reshuffle"
-        </button>
+        <Commands/>
         <SaveMenu/>
       </div>
       <div class="stage"><CloseUp/></div>
@@ -32,5 +30,6 @@ view Page() {
       <SheetChoices/>
     </aside>
     <toasts.ToastList/>
+    <tooltips.Tooltips/>
   </main>
 }

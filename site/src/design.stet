@@ -30,27 +30,24 @@ pub data Design {
   locked: List<Size> = [],
 }
 
-pub fn Design.toggle_lock(edit self, id: Size) {
-  if @locked.has(id) { @locked.retain(other => other != id) } else { @locked.push(id) }
+pub fn Design.with_lock_toggled(self, id: Size) -> Design {
+  locked = if @locked.has(id) { @locked.filter(other => other != id) } else { @locked + [id] }
+  Design { ..self, locked }
 }
 
 // `shown` is the pattern that this design has made.
-pub fn Design.deal_again(edit self, shown: Pattern, mix: Mix, seed: Int) {
-  @kept = shown.keep(@locked)
-  @mix = mix
-  @seed = seed
+pub fn Design.dealt_again(self, shown: Pattern, mix: Mix, seed: Int) -> Design {
+  Design { ..self, mix, seed, kept: shown.keep(@locked) }
 }
 
-pub fn Design.give_next_ink(edit self, stream: Stream) {
-  @kept.inks[stream.id] = (stream.ink + 1) % ink_count
+pub fn Design.with_next_ink(self, stream: Stream) -> Design {
+  var next = self
+  next.kept.inks[stream.id] = (stream.ink + 1) % ink_count
+  next
 }
 
 // A stream can't outlast the tiles that it's on.
-pub fn Design.change_setting(edit self, setting: Setting) {
-  if not setting.has_same_tiles(@setting) {
-    @kept = Kept {}
-    @locked = []
-  }
-
-  @setting = setting
+pub fn Design.with_setting(self, setting: Setting) -> Design {
+  if setting.has_same_tiles(@setting) { return Design { ..self, setting } }
+  Design { ..self, setting, kept: Kept {}, locked: [] }
 }

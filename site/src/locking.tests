@@ -1,13 +1,7 @@
-import test_tabs { BrowserTab, css, open_tab, wait }
-import ./reading { drawn_at, locked_paths, saved }
+import test_tabs { BrowserTab, css, wait }
+import ./reading { drawn_at, locked_paths, open_small, saved }
 
 with test_tabs
-
-fn open_small() -> BrowserTab {
-  tab = open_tab("/")
-  tab.type("Hidden word", "S")
-  tab
-}
 
 fn tally(tab: BrowserTab) -> Text { tab.texts(css("#tally strong")).join("").trim() }
 

@@ -1,5 +1,12 @@
 // Reads the print back from the page, knowing only SVG and none of the code that drew it.
-import test_tabs { BrowserTab, css }
+import test_tabs { BrowserTab, css, open_tab }
+
+// One letter makes a small print, which is quicker to read.
+pub fn open_small() -> BrowserTab {
+  tab = open_tab("/")
+  tab.type("Hidden word", "S")
+  tab
+}
 
 pub data Drawn { path: Text, fill: Text }
 

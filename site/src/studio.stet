@@ -1,11 +1,12 @@
 // The page's state: the design, all that's worked out from it, and the ways to change it.
+import extra/undo
 import widgets/toasts
 import ./design { Design, Setting }
 import ./drawing/palettes { Clarity, Palette }
 import ./drawing/print { Print }
 import ./letters/lettering { Grain, Shape }
 import ./rules/face { Motif }
-import ./rules/mix { Weight }
+import ./rules/mix { Weight, most_weight }
 import ./rules/pattern { Pattern }
 
 pub var current = Design {}
@@ -28,39 +29,77 @@ pub var pointed_at: Size? = none
 
 pub fn point_at(id: Size?) { @pointed_at = id }
 
-pub fn set_word(word: Str) { change_setting(Setting { ..@setting, word }) }
+// A burst of typing or the drag of a slider is one step to undo, however many changes it makes.
+type Gesture = typing | clarifying | weighing(Motif)
+
+var history = undo.History<Design>.new(max_steps: 200)
+var gesture: Gesture? = none
+
+pub live can_undo = @history.can_undo()
+pub live can_redo = @history.can_redo()
+
+fn adopt(next: Design, during: Gesture? = none) {
+  if next == @current { return }
+  if during is none or during != @gesture { @history.record(@current) }
+  @gesture = during
+  @current = next
+}
+
+pub fn end_gesture() { @gesture = none }
+
+pub fn step_back() {
+  end_gesture()
+  @history.undo(edit @current)
+}
+
+pub fn step_forward() {
+  end_gesture()
+  @history.redo(edit @current)
+}
+
+pub fn set_word(word: Str) {
+  change_setting(Setting { ..@setting, word }, during: :typing)
+}
 
 pub fn set_shape(shape: Shape) { change_setting(Setting { ..@setting, shape }) }
 
 pub fn set_grain(grain: Grain) { change_setting(Setting { ..@setting, grain }) }
 
-fn change_setting(next: Setting) {
+fn change_setting(next: Setting, during: Gesture? = none) {
   locks = @locked.size
-  @current.change_setting(next)
+  adopt(@current.with_setting(next), during: during)
   if @locked.size < locks {
-    toasts.show("The tiles were laid afresh, which released {locks.with_noun("lock", "locks")}.")
+    toasts.show("New tiles released {locks.with_noun("lock", "locks")}. Undo goes back.")
   }
 }
 
 pub fn set_weight(motif: Motif, weight: Weight) {
-  var next = copy @mix
-  next.set(motif, weight)
-  @current.deal_again(@dealt, next, @seed)
+  adopt(
+    @current.dealt_again(@dealt, @mix.with_weight(motif, weight), @seed),
+    during: :weighing(motif),
+  )
+}
+
+pub fn toggle_motif(motif: Motif) {
+  weight = if @mix.weight(motif) > 0 { 0 } else { most_weight / 2 }
+  adopt(@current.dealt_again(@dealt, @mix.with_weight(motif, weight), @seed))
 }
 
 pub fn reshuffle() {
-  @current.deal_again(@dealt, @mix, Random.below(1_000_000_000))
+  adopt(@current.dealt_again(@dealt, @mix, Random.below(1_000_000_000)))
 }
 
-pub fn set_palette(chosen: Palette) { @current.palette = chosen }
+pub fn set_palette(chosen: Palette) { adopt(Design { ..@current, palette: chosen }) }
 
-pub fn set_clarity(chosen: Clarity) { @current.clarity = chosen }
+pub fn set_clarity(chosen: Clarity) {
+  adopt(Design { ..@current, clarity: chosen }, during: :clarifying)
+}
 
-pub fn toggle_lock(id: Size) { @current.toggle_lock(id) }
+pub fn toggle_lock(id: Size) { adopt(@current.with_lock_toggled(id)) }
 
-pub fn unlock_all() { @current.locked = [] }
+pub fn unlock_all() { adopt(Design { ..@current, locked: [] }) }
 
 pub fn give_next_ink(id: Size) {
   stream = @dealt.streams.first_where(it => it.id == id) else return
-  @current.give_next_ink(stream)
+  adopt(@current.with_next_ink(stream))
 }

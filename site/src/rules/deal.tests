@@ -2,11 +2,7 @@ import ./samples { blotted, layout_of }
 import ./stencil { Sheet, Stencil }
 import ./streams { streams_of }
 
-fn only(motif: Motif) -> Mix {
-  var mix = Mix { weights: [0; 6] }
-  mix.set(motif, 1)
-  mix
-}
+fn only(motif: Motif) -> Mix { Mix { weights: [0; 6] }.with_weight(motif, 1) }
 
 test "a seed always deals the same faces, and another seed deals others" {
   layout = layout_of("S")
@@ -30,8 +26,7 @@ test "arcs, backwaters or springs keep water from crossing a letter's edge" (
   seed: u8,
 ) {
   layout = blotted(blots)
-  var mix = only(each(Motif.arcs, Motif.backwater, Motif.springs))
-  mix.set(:fork, 5)
+  mix = only(each(Motif.arcs, Motif.backwater, Motif.springs)).with_weight(:fork, 5)
   for _, stream in streams_of(layout, deal(layout, mix, seed, Map())) {
     side = stream[0].ends_in_word(layout).0
     expect stream.all(reach => reach.ends_in_word(layout) == (side, side))

@@ -10,7 +10,11 @@ pub data Mix { weights: [Weight; 6] = [10, 2, 1, 1, 0, 0] }
 
 pub fn Mix.weight(self, motif: Motif) -> Weight { @weights[Int(motif)] }
 
-pub fn Mix.set(edit self, motif: Motif, weight: Weight) { @weights[Int(motif)] = weight }
+pub fn Mix.with_weight(self, motif: Motif, weight: Weight) -> Mix {
+  var next = self
+  next.weights[Int(motif)] = weight
+  next
+}
 
 pub fn Mix.is_empty(self) -> Bool { @weights.all(weight => weight == 0) }
 

@@ -19,6 +19,7 @@ pub view WordField() {
         aria-describedby="word-hint"
         value={studio.setting.word}
         on.input={studio.set_word(value)}
+        on.change={studio.end_gesture()}
       />
     </label>
     <small id="word-hint" role="status" class.warning={not @spelling.missing.is_empty()}>
@@ -59,6 +60,7 @@ pub view InkChoices() {
         step="5"
         value={studio.clarity}
         on.input={studio.set_clarity(value)}
+        on.change={studio.end_gesture()}
       />
       <small>"Plain"</small>
     </div>

@@ -28,11 +28,7 @@ view MotifChoice(motif: Motif) {
   live weight = studio.mix.weight(motif)
 
   <div class="motif">
-    <button
-      class="plain choice"
-      aria-pressed={@weight > 0}
-      on.click={studio.set_weight(motif, if @weight > 0 { 0 } else { most_weight / 2 })}
-    >
+    <button class="plain choice" aria-pressed={@weight > 0} on.click={studio.toggle_motif(motif)}>
       <svg viewBox="0 0 {units_per_cell} {units_per_cell}" aria-hidden="true">
         <path d={sample_of(motif)}/>
       </svg>
@@ -45,6 +41,7 @@ view MotifChoice(motif: Motif) {
       max={most_weight}
       value={@weight}
       on.input={studio.set_weight(motif, value)}
+      on.change={studio.end_gesture()}
     />
   </div>
 }
