@@ -1,4 +1,5 @@
 // Everything that the designer has chosen. The print follows from it.
+import json { Json }
 import ./drawing/palettes { Clarity, Palette }
 import ./letters/glyph { spell }
 import ./letters/lettering { Grain, Shape, set_word }
@@ -9,8 +10,11 @@ import ./rules/tile { Layout }
 
 pub const longest_word = 16
 
+pub type Word = Text where it.char_count() <= longest_word
+
 // The choices that decide where the tiles lie.
-pub data Setting { word: Text = "River", shape: Shape = :landscape, grain: Grain = :medium }
+pub data Setting { word: Word = "River", shape: Shape = :landscape, grain: Grain = :medium }
+Setting is Json
 
 pub fn Setting.layout(self) -> Layout { Layout(set_word(spell(@word).words, @shape, @grain)) }
 
@@ -29,6 +33,7 @@ pub data Design {
   kept: Kept = Kept {},
   locked: List<Size> = [],
 }
+Design is Json
 
 pub fn Design.with_lock_toggled(self, id: Size) -> Design {
   locked = if @locked.has(id) { @locked.filter(other => other != id) } else { @locked + [id] }

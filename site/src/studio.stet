@@ -1,7 +1,8 @@
 // The page's state: the design, all that's worked out from it, and the ways to change it.
+import storage
 import extra/undo
 import widgets/toasts
-import ./design { Design, Setting }
+import ./design { Design, Setting, Word }
 import ./drawing/palettes { Clarity, Palette }
 import ./drawing/print { Print }
 import ./letters/lettering { Grain, Shape }
@@ -9,7 +10,16 @@ import ./rules/face { Motif }
 import ./rules/mix { Weight, most_weight }
 import ./rules/pattern { Pattern }
 
-pub var current = Design {}
+live stored = storage.slot("design", Design {}, on.outside_change: follow_other_tab())
+
+var current = @stored.value
+
+// This tab's history goes, or Undo would erase what was done in the other.
+fn follow_other_tab() {
+  @current = @stored.value
+  @history.clear()
+  end_gesture()
+}
 
 // Each stage reads only its own part of the design, so a new palette doesn't deal the tiles again.
 pub live setting = @current.setting
@@ -43,21 +53,23 @@ fn adopt(next: Design, during: Gesture? = none) {
   if during is none or during != @gesture { @history.record(@current) }
   @gesture = during
   @current = next
+  @stored.set(@current)
 }
 
 pub fn end_gesture() { @gesture = none }
 
 pub fn step_back() {
   end_gesture()
-  @history.undo(edit @current)
+  if @history.undo(edit @current) { @stored.set(@current) }
 }
 
 pub fn step_forward() {
   end_gesture()
-  @history.redo(edit @current)
+  if @history.redo(edit @current) { @stored.set(@current) }
 }
 
-pub fn set_word(word: Str) {
+pub fn set_word(typed: Str) {
+  word = Word.of(typed) else return
   change_setting(Setting { ..@setting, word }, during: :typing)
 }
 

@@ -35,3 +35,42 @@ test "two words are two steps, and a choice that changes nothing is none" {
   tab.click("Undo")
   expect tab.value("Hidden word") == "S"
 }
+
+test "the print and its locks are still there after a reload" {
+  tab = open_small()
+  for step in ["Koi pond", "Lock stream 2", "Springs", "Reshuffle", "Aurora", "Undo"] {
+    tab.click(step)
+  }
+
+  (shapes, locks) = (saved(tab), locked_paths(tab))
+  tab.reload()
+  expect saved(tab) == shapes and locked_paths(tab) == locks and locks.size == 1
+}
+
+test "a tab follows another, and can't undo its work" {
+  one = open_small()
+  other = open_tab("/")
+  other.type("Hidden word", "Z")
+  expect one.value("Hidden word") == "Z" and one.is_disabled("Undo")
+  one.click("Lock stream 1")
+  other.click("Lock stream 2")
+  expect locked_paths(one).size == 2 and locked_paths(one) == locked_paths(other)
+}
+
+test "a damaged design gives way to the first one" {
+  tab = open_small()
+  tab.store(
+    :local,
+    "design",
+    each("[", `{"clarity":900}`, `{"setting":{"word":"seventeen letters"}}`),
+  )
+  tab.reload()
+  expect tab.value("Hidden word") == "River"
+}
+
+test "the page goes on working when the browser's storage is full" {
+  tab = open_small()
+  tab.set_storage_full(true)
+  tab.click("Lock stream 1")
+  expect locked_paths(tab).size == 1
+}

@@ -1,5 +1,6 @@
 // The papers and inks to print with.
 import colors { Color }
+import json { Json }
 import math { pi, tau }
 import ../rules/inking { Ink }
 
@@ -14,6 +15,7 @@ pub table Palette | label: Str    | paper_hex: Str {
   aurora          | "Aurora"      | "#140f2b"
   sumi            | "Sumi ink"    | "#f5f3ee"
 }
+Palette is Json
 
 table water_inks(palette: Palette) -> [Str; 5] {
   :night   => ["#1f6187", "#27899c", "#31519c", "#1b746e", "#4a80b8"]

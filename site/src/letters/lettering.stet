@@ -1,4 +1,5 @@
 // Sets the word on a sheet that has enough cells for it to be read.
+import json { Json }
 import vectors { Vec2, vec2 }
 import ../rules/stencil { Sheet, Stencil }
 import ./glyph { Glyph, Stroke }
@@ -10,12 +11,14 @@ pub table Shape | label: Str  | columns: Int | rows: Int {
   portrait      | "Portrait"  | 2            | 3
   banner        | "Banner"    | 3            | 1
 }
+Shape is Json
 
 pub table Grain | label: Str | percent: Int {
   coarse        | "Coarse"   | 75
   medium        | "Medium"   | 100
   fine          | "Fine"     | 135
 }
+Grain is Json
 
 // These are in the alphabet's units.
 const letter_gap = 3.7

@@ -1,4 +1,5 @@
 // What a tile bears: a motif, and a connector on each side that meets two smaller tiles.
+import json { Json }
 import ./tile { Port, Side, Tile }
 
 pub table Motif | label: Str {
@@ -9,12 +10,15 @@ pub table Motif | label: Str {
   narrows       | "Narrows"
   springs       | "Springs"
 }
+Motif is Json
 
 // A connector leads the water to both of the smaller tiles, or tapers it to one and caps the other.
 pub type Connector = both | first | second
+Connector is Json
 
 // A side that needs no connector ignores its own, so any face fits any tile.
 pub data Face { motif: Motif, turns: Side, connectors: [Connector; 4] }
+Face is Json
 
 // A bend goes to the next side and a run to the opposite one. A pool is a dead end. Only connectors
 // have the other two: a hairpin comes back to the same side, and a cap is a very short dead end.

@@ -1,4 +1,5 @@
 // Which motifs the designer has chosen, and how much of each.
+import json { Json }
 import ./face { Motif }
 
 pub const most_weight = 10
@@ -7,6 +8,7 @@ pub type Weight = Int where 0 <= it <= most_weight
 
 // The weights are in the order of Motif.all.
 pub data Mix { weights: [Weight; 6] = [10, 2, 1, 1, 0, 0] }
+Mix is Json
 
 pub fn Mix.weight(self, motif: Motif) -> Weight { @weights[Int(motif)] }
 

@@ -1,4 +1,5 @@
 // One deal of the tiles, traced and inked, and what's kept of it for the next deal.
+import json { Json }
 import ./deal { Pins, deal }
 import ./face { Face }
 import ./inking { Ink, Stream, ink_streams }
@@ -23,6 +24,7 @@ pub spec fn are_joined(one: Stream, other: Stream) -> Bool {
 // Both tiles at each of a stream's mouths carry that stream. So while its tiles keep their faces,
 // nothing can join it or cut it.
 pub data Kept { faces: Pins = Map(), inks: Map<Size, Ink> = Map() }
+Kept is Json
 
 pub fn Pattern.new(layout: Layout, mix: Mix, seed: Int, kept: Kept) -> Pattern {
   claim result.faces.size == layout.tiles.size
