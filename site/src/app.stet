@@ -1,10 +1,8 @@
 import widgets/toasts
 import widgets/tooltips
-import ./views/commands { Commands, hear_key }
+import ./views/bench { Bench }
+import ./views/commands { hear_key }
 import ./views/controls { InkChoices, SheetChoices, WordField }
-import ./views/saving { SaveMenu }
-import ./views/sheet { CloseUp }
-import ./views/shelf { Shelf }
 import ./views/tile_choices { TileChoices }
 
 view Page() {
@@ -16,14 +14,7 @@ view Page() {
       </hgroup>
       <WordField/>
     </header>
-    <section class="bench" aria-label="Print">
-      <div class="tools">
-        <Commands/>
-        <SaveMenu/>
-      </div>
-      <div class="stage"><CloseUp/></div>
-      <Shelf/>
-    </section>
+    <Bench/>
     <aside class="choices" aria-label="Choices">
       <TileChoices/>
       <InkChoices/>

@@ -2,8 +2,9 @@
 import extra/zoomable { Zoom, Zoomable }
 import ../drawing/print { Rivulet }
 import ../studio
+import ./tiles { Seams }
 
-pub view CloseUp() {
+pub view CloseUp(shows_seams: Bool) {
   var zoom = Zoom.new()
 
   // A padlock is about the same size on the screen whatever the sheet and the zoom.
@@ -34,6 +35,7 @@ pub view CloseUp() {
           />
         }
       </g>
+      if shows_seams { <Seams/> }
       <Marks padlock_scale={@padlock_scale}/>
     </svg>
   </Zoomable>

@@ -1,0 +1,51 @@
+import test_tabs { BrowserTab, css, open_tab }
+import ./reading { open_small }
+
+with test_tabs
+
+// The left, top and width of each square that's drawn, in cells.
+fn squares(tab: BrowserTab) -> List<(Int, Int, Int)> {
+  path = tab.attribute(css(".seams"), "d") else ""
+  path.split('M').list()[1..].map(square => {
+    spaced = square.cut('v').0.replace("h", " ")
+    numbers = spaced.words().list().filter_map(word => word.to_int())
+    (numbers[0] / 200, numbers[1] / 200, numbers[2] / 200)
+  })
+}
+
+test "the tiles that are drawn cover the sheet once, are balanced, and match their counts" {
+  tab = open_small()
+  tab.click("Tiles")
+  tiles = squares(tab)
+  var widths = List.filled(64, List.filled(96, 0))
+  for (left, top, width) in tiles {
+    for y in top..top + width {
+      for x in left..left + width {
+        expect widths[y][x] == 0
+        widths[y][x] = width
+      }
+    }
+  }
+
+  expect widths.all(row => not row.has(0))
+  var connectors = 0
+  for (x, y, width) in tiles {
+    beyond = [(x - 1, y), (x, y - 1), (x + width, y), (x, y + width)]
+    neighbors = beyond.filter(it => 0 <= it.0 < 96 and 0 <= it.1 < 64).map(it => widths[it.1][it.0])
+    expect neighbors.all(other => other <= 2 * width)
+    connectors += neighbors.count(other => other < width)
+  }
+
+  counts = [8, 4, 2, 1].map(width => tiles.count(tile => tile.2 == width)) + [connectors]
+  expect tab.texts(css(".census dd")) == counts.map(count => count.with_commas())
+  expect tab.texts(css(".census dt"))
+    == ["8 × 8 tiles", "4 × 4 tiles", "2 × 2 tiles", "1 × 1 tiles", "Connectors"]
+  expect (tab.attribute(css(".connectors"), "d") else "").bytes.count(it => it == 'M') == connectors
+}
+
+test "with no word, no tile splits" {
+  tab = open_tab("/")
+  tab.type("Hidden word", "")
+  tab.click("Tiles")
+  expect tab.texts(css(".census dd")) == ["96", "0", "0", "0", "0"]
+}
