@@ -37,12 +37,13 @@
 .bench {
   grid-area: bench;
   display: grid;
-  grid-template: auto minmax(14rem, 1fr) minmax(6.75rem, auto) / minmax(0, 1fr);
+  grid-template: auto minmax(14rem, 1fr) auto / minmax(0, 1fr);
   gap: 0.75rem;
   padding: 0.75rem 1.5rem;
   background: var(--bench);
 }
 
+.advice { margin: 0; text-align: center; }
 .tools { display: flex; flex-wrap: wrap; align-items: center; justify-content: space-between; gap: 0.5rem; }
 .stage { position: relative; min-height: 0; margin: 0; padding: 0; }
 

@@ -33,6 +33,7 @@ pub data Design {
   kept: Kept = Kept {},
   locked: List<Size> = [],
 }
+
 Design is Json
 
 pub fn Design.with_lock_toggled(self, id: Size) -> Design {

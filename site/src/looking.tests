@@ -1,5 +1,5 @@
 import test_tabs { BrowserTab, css, open_tab }
-import ./reading { open_small }
+import ./reading { drawn_at, open_small }
 
 with test_tabs
 
@@ -48,4 +48,13 @@ test "with no word, no tile splits" {
   tab.type("Hidden word", "")
   tab.click("Tiles")
   expect tab.texts(css(".census dd")) == ["96", "0", "0", "0", "0"]
+}
+
+test "the same print hangs across the room" {
+  tab = open_small()
+  (count, longest) = (tab.count(css(".rivulets path")), drawn_at(tab, 0))
+  tab.click("Across the room")
+  expect tab.count(css(".distant path")) == count
+  expect tab.attribute(css(".distant path:first-child"), "d") == longest.path
+  expect tab.attribute(css(".distant path:first-child"), "fill") == "{longest.fill}ff"
 }

@@ -15,6 +15,7 @@ pub table Palette | label: Str    | paper_hex: Str {
   aurora          | "Aurora"      | "#140f2b"
   sumi            | "Sumi ink"    | "#f5f3ee"
 }
+
 Palette is Json
 
 table water_inks(palette: Palette) -> [Str; 5] {

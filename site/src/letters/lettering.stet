@@ -11,6 +11,7 @@ pub table Shape | label: Str  | columns: Int | rows: Int {
   portrait      | "Portrait"  | 2            | 3
   banner        | "Banner"    | 3            | 1
 }
+
 Shape is Json
 
 pub table Grain | label: Str | percent: Int {
@@ -18,6 +19,7 @@ pub table Grain | label: Str | percent: Int {
   medium        | "Medium"   | 100
   fine          | "Fine"     | 135
 }
+
 Grain is Json
 
 // These are in the alphabet's units.

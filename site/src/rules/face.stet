@@ -10,6 +10,7 @@ pub table Motif | label: Str {
   narrows       | "Narrows"
   springs       | "Springs"
 }
+
 Motif is Json
 
 // A connector leads the water to both of the smaller tiles, or tapers it to one and caps the other.

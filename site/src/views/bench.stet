@@ -1,14 +1,16 @@
 // The print, the ways of looking at it, and the buttons that act on it.
 import widgets/tabs
 import ./commands { Commands }
+import ./room { Room }
 import ./saving { SaveMenu }
 import ./sheet { CloseUp }
 import ./shelf { Shelf }
 import ./tiles { Census }
 
 table Vantage | label: Str {
-  close | "Up close"
-  tiles | "Tiles"
+  close       | "Up close"
+  tiles       | "Tiles"
+  room        | "Across the room"
 }
 
 pub view Bench() {
@@ -16,7 +18,13 @@ pub view Bench() {
 
   <section class="bench" aria-label="Print">
     <div class="tools">
-      <tabs.Tabs id="vantage" aria-label="View" items={Vantage.all} selected={@vantage} on.select={@vantage = value}>
+      <tabs.Tabs
+        id="vantage"
+        aria-label="View"
+        items={Vantage.all}
+        selected={@vantage}
+        on.select={@vantage = value}
+      >
         view label(item) { {item.label} }
       </tabs.Tabs>
       <div class="row">
@@ -25,8 +33,14 @@ pub view Bench() {
       </div>
     </div>
     <tabs.Panel id="vantage" class="stage">
-      <CloseUp shows_seams={@vantage == :tiles}/>
+      if @vantage == :room { <Room/> } else { <CloseUp shows_seams={@vantage == :tiles}/> }
     </tabs.Panel>
-    if @vantage == :tiles { <Census/> } else { <Shelf/> }
+    match @vantage {
+      :close => <Shelf/>
+      :tiles => <Census/>
+      :room => <p class="advice muted">
+        "Can you read it from here? If not, move the slider under Inks toward Plain."
+      </p>
+    }
   </section>
 }
