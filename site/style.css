@@ -4,7 +4,7 @@
 
 :root {
   --font-heading: "Iowan Old Style", "Palatino Linotype", Palatino, Georgia, serif;
-  --bench: light-dark(#ebe6dc, #262524);
+  --bench: light-dark(#e4e0d8, #262524);
 }
 
 .studio {
@@ -45,8 +45,9 @@
 
 .advice { margin: 0; text-align: center; }
 .tools { display: flex; flex-wrap: wrap; align-items: center; justify-content: space-between; gap: 0.5rem; }
-.stage { position: relative; min-height: 0; margin: 0; padding: 0; }
+.stage { container-type: size; position: relative; min-height: 0; margin: 0; padding: 0; }
 
+.stage .zoomable-picture { width: fit-content; margin-inline: auto; }
 .stage .zoomable-buttons { border-radius: var(--radius); background: var(--background); box-shadow: 0 1px 4px #0004; }
 
 @media (width < 56rem) {

@@ -58,3 +58,17 @@ test "the same print hangs across the room" {
   expect tab.attribute(css(".distant path:first-child"), "d") == longest.path
   expect tab.attribute(css(".distant path:first-child"), "fill") == "{longest.fill}ff"
 }
+
+test "each shape of print fills the stage one way and is centered, on a laptop and on a phone" {
+  set_time_limit(120s)
+  tab = open_small()
+  tab.resize(each(1280, 390), 720)
+  for shape in ["Portrait", "Square", "Banner", "Landscape"] {
+    tab.click(shape)
+    (stage, sheet) = (tab.bounding_box(css(".stage")), tab.bounding_box(css(".print")))
+    (beside, above) = ((stage.width - sheet.width) / 2.0, (stage.height - sheet.height) / 2.0)
+    expect min(beside, above).abs() < 1.0
+    expect (sheet.x - stage.x - beside).abs() < 1.0 and (sheet.y - stage.y - above).abs() < 1.0
+    expect not tab.overflows_horizontally(css("html"))
+  }
+}

@@ -1,4 +1,11 @@
-.print { color: #14181d; }
+/* It's as large as fits on the stage. Its color is for the marks that are drawn over it. */
+.print {
+  width: min(100cqw, 100cqh * var(--ratio));
+  outline: 1px solid #8884;
+  outline-offset: -1px;
+  color: #14181d;
+}
+
 .print.on-dark { color: #fff; }
 
 .rivulets path, .padlock { cursor: pointer; }
@@ -17,3 +24,7 @@
 
 .pointed { fill: currentColor; fill-opacity: 0.65; pointer-events: none; }
 .padlock circle { fill: currentColor; }
+
+@media (width < 40rem) {
+  .padlock > * { scale: 2; }
+}

@@ -17,6 +17,7 @@ pub view CloseUp(shows_seams: Bool) {
       viewBox="0 0 {studio.picture.width} {studio.picture.height}"
       role="img"
       aria-label="Winding streams that hide “{studio.setting.word}”"
+      style.--ratio="{F64(studio.picture.width) / F64(studio.picture.height)}"
       class.on-dark={studio.picture.paper.green() < 128}
     >
       <rect
