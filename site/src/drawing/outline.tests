@@ -7,11 +7,11 @@ fn path_of(channel: Channel, square: Square) -> Text {
   Outline(Piece { channel, cells: square.width(), from_swell: 0.25, to_swell: 0.25 }).on(square)
 }
 
-test "a dead end opens across its mouth, tapers, and ends in a half circle" {
+test "a dead end opens across its mouth, and ends in a half circle" {
   expect path_of(
     Channel { course: :pool, from: top, to: top },
     Square { level: 0, column: 3, row: 1 },
-  ) == "M675 200c0 9 5 19 5 28a20 20 0 0 0 40 0c0 -9 5 -19 5 -28z"
+  ) == "M675 200c0 7 0 13 0 20a25 25 0 0 0 50 0c0 -7 0 -13 0 -20z"
 }
 
 test "only a wide channel has a glint" {

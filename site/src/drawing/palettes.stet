@@ -28,7 +28,7 @@ table water_inks(palette: Palette) -> [Str; 5] {
 }
 
 table word_inks(palette: Palette) -> [Str; 5] {
-  :night   => ["#ffcf70", "#fff1cf", "#ff9868", "#f9e27d", "#ffb7a3"]
+  :night   => ["#ffcf70", "#fff1cf", "#ff9868", "#ffb04f", "#ffb7a3"]
   :indigo  => ["#12305e", "#0b5560", "#0d5290", "#221f5c", "#0a3d52"]
   :koi     => ["#ff7a45", "#fff4e6", "#ffa05c", "#ffcb66", "#ff8f85"]
   :estuary => ["#a8321c", "#6e1f1a", "#b8501b", "#8a2440", "#53251c"]

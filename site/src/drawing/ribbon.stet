@@ -15,16 +15,14 @@ pub data Ribbon { spine: List<Point>, from_width: F64, to_width: F64, pinch: F64
 // A swell is the share of a mouth's side that's water. Both tiles at a mouth use the same one, and
 // measure it on the smaller of their sides, so their banks line up.
 pub fn Ribbon.new(channel: Channel, from_swell: F64, to_swell: F64) -> Ribbon {
-  tip = if channel.course == :pool { pool_taper } else { 1.0 }
   Ribbon {
     spine: spine_from_top(channel).map(point => turned(point, channel.from.side)),
     from_width: from_swell * side_at(channel.from),
-    to_width: to_swell * side_at(channel.to) * tip,
+    to_width: to_swell * side_at(channel.to),
     pinch: pinch_of(channel),
   }
 }
 
-const pool_taper = 0.8
 const quarter_circle_handle = 0.5523
 
 // Water narrows where it squeezes past other water.
@@ -51,7 +49,7 @@ fn spine_from_top(channel: Channel) -> List<Point> {
     }
     :run => through_middle(from, 1.0 - to)
     :hairpin => [start, vec2(from, 0.27), vec2(to, 0.27), vec2(to, 0.0)]
-    :pool => straight_in(start, 0.14 * side_at(channel.from))
+    :pool => straight_in(start, 0.1 * side_at(channel.from))
     :cap => straight_in(start, 0.01)
   }
 }

@@ -31,7 +31,7 @@ const line_gap = 1.8
 const legible_scale = 2.2
 const fewest_steps = 4
 const most_steps = 12
-const most_stretch = 1.45
+const most_stretch = 1.3
 
 pub fn set_word(words: [List<Glyph>], shape: Shape, grain: Grain) -> Stencil {
   block = best_block(words, sheet_of(shape, 1))
