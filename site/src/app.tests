@@ -18,7 +18,7 @@ test "a longer word gets a finer sheet" {
   expect tab.attribute(css(".print"), "viewBox") == "0 0 38400 25600"
 }
 
-test "water that crosses a letter's edge swells there, and still keeps its color" {
+test "so does water that's all forks and straight runs" {
   set_time_limit(120s)
   tab = open_tab("/")
   for motif in ["Twin arcs", "Backwater", "Narrows"] { tab.click(motif) }

@@ -10,24 +10,21 @@ pub const units_per_cell = 200
 // From this many cells up, a channel has a glint: a sliver of bare paper along its current.
 const least_width_to_glint = 0.45
 
-// Everything that decides a channel's outline, apart from where its tile is.
-pub data Piece { channel: Channel, cells: Int, from_swell: F64, to_swell: F64 }
-
-// `moves` are relative to the start, so one outline serves every tile that has the same piece.
+// `moves` are relative to the start, so one outline serves every tile that has the same shape.
 pub type Outline { start: (Int, Int), moves: Text }
 
-pub fn Outline.new(piece: Piece) -> Outline {
-  ribbon = Ribbon(piece.channel, piece.from_swell, piece.to_swell)
-  curves = match piece.channel.course {
+pub fn Outline.new(channel: Channel, cells: Int, swell: F64) -> Outline {
+  ribbon = Ribbon(channel, swell)
+  curves = match channel.course {
     :pool | :cap => 1
     :bend if ribbon.pinch == 0.0 => 2
     else => 4
   }
 
-  var pen = Pen(F64(piece.cells * units_per_cell), ribbon.point(0.0, 1.0))
+  var pen = Pen(F64(cells * units_per_cell), ribbon.point(0.0, 1.0))
   start = pen.at
   pen.follow(curves, t => ribbon.point(t, 1.0))
-  if piece.channel.from == piece.channel.to {
+  if channel.from == channel.to {
     pen.round_to(ribbon.point(1.0, -1.0))
   } else {
     pen.step("l", ribbon.point(1.0, -1.0))
@@ -36,8 +33,8 @@ pub fn Outline.new(piece: Piece) -> Outline {
   pen.follow(curves, t => ribbon.point(1.0 - t, -1.0))
   pen.close(start)
 
-  is_wide = ribbon.width(0.5) * F64(piece.cells) >= least_width_to_glint
-  if is_wide and piece.channel.course is :bend | :run { cut_glint(edit pen, ribbon, curves) }
+  is_wide = ribbon.width(0.5) * F64(cells) >= least_width_to_glint
+  if is_wide and channel.course is :bend | :run { cut_glint(edit pen, ribbon, curves) }
   Outline { start, moves: pen.moves }
 }
 

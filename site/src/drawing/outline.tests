@@ -4,7 +4,7 @@ const top = Port { side: 0, place: 2 }
 const right = Port { side: 1, place: 2 }
 
 fn path_of(channel: Channel, square: Square) -> Text {
-  Outline(Piece { channel, cells: square.width(), from_swell: 0.25, to_swell: 0.25 }).on(square)
+  Outline(channel, square.width(), 0.25).on(square)
 }
 
 test "a dead end opens across its mouth, and ends in a half circle" {

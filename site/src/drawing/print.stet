@@ -5,7 +5,7 @@ import ../rules/face { Channel }
 import ../rules/inking { Stream }
 import ../rules/streams { Reach }
 import ../rules/tile { Layout }
-import ./outline { Outline, Piece, units_per_cell }
+import ./outline { Outline, units_per_cell }
 import ./palettes { Clarity, Palette, between }
 import ./ribbon { Point, Ribbon, widest_swell }
 
@@ -20,13 +20,10 @@ pub fn Print.new(layout: Layout, streams: [Stream], palette: Palette, clarity: C
   var outlines = Outlines()
   var rivulets = List<Rivulet>()
   for stream in streams {
-    var path = ""
-    for reach in stream.reaches { path.add(path_of(edit outlines, layout, reach, clarity)) }
-    color = palette.color(stream.ink, stream.is_in_word, clarity)
     rivulets.push(Rivulet {
       id: stream.id,
-      path,
-      color,
+      path: path_of(edit outlines, layout, stream, clarity),
+      color: palette.color(stream.ink, stream.is_in_word, clarity),
       bounds: bounds_of(layout, stream),
       marker: marker_of(layout, stream),
     })
@@ -41,22 +38,21 @@ pub fn Print.new(layout: Layout, streams: [Stream], palette: Palette, clarity: C
 }
 
 // A sheet has thousands of reaches, but only a few hundred shapes.
-type Outlines = Map<(Channel, Int, Bool, Bool), Outline>
+type Outlines = Map<(Channel, Int, Bool), Outline>
 
-fn path_of(edit outlines: Outlines, layout: Layout, reach: Reach, clarity: Clarity) -> Text {
-  square = layout.tiles[reach.tile].square
-  (starts_in_word, ends_in_word) = reach.ends_in_word(layout)
-  shape = (reach.channel, square.width(), starts_in_word, ends_in_word)
-  if not outlines.has(shape) {
-    outlines[shape] = Outline(Piece {
-      channel: reach.channel,
-      cells: square.width(),
-      from_swell: swell(starts_in_word, clarity),
-      to_swell: swell(ends_in_word, clarity),
-    })
+fn path_of(edit outlines: Outlines, layout: Layout, stream: Stream, clarity: Clarity) -> Text {
+  var path = ""
+  for reach in stream.reaches {
+    square = layout.tiles[reach.tile].square
+    shape = (reach.channel, square.width(), stream.is_in_word)
+    if not outlines.has(shape) {
+      outlines[shape] = Outline(reach.channel, square.width(), swell(stream.is_in_word, clarity))
+    }
+
+    path.add(outlines[shape].on(square))
   }
 
-  outlines[shape].on(square)
+  path
 }
 
 fn bounds_of(layout: Layout, stream: Stream) -> Bounds {
@@ -72,7 +68,7 @@ fn bounds_of(layout: Layout, stream: Stream) -> Bounds {
 
 fn marker_of(layout: Layout, stream: Stream) -> Point {
   reach = stream.reaches[stream.reaches.size / 2]
-  place(layout, reach, Ribbon(reach.channel, 0.0, 0.0).middle(0.5))
+  place(layout, reach, Ribbon(reach.channel, 0.0).middle(0.5))
 }
 
 // Where a point of a reach's tile is on the print.

@@ -8,17 +8,16 @@ pub type Point = Vec2<F64>
 // Any more, and two streams on one tile would touch.
 pub const widest_swell = 0.36
 
-// The spine is a Bézier curve. The width eases from one end's to the other's, and halfway along it
-// loses the share `pinch`.
+// The spine is a Bézier curve. Halfway along it, the ribbon loses the share `pinch` of its width.
 pub data Ribbon { spine: List<Point>, from_width: F64, to_width: F64, pinch: F64 }
 
 // A swell is the share of a mouth's side that's water. Both tiles at a mouth use the same one, and
 // measure it on the smaller of their sides, so their banks line up.
-pub fn Ribbon.new(channel: Channel, from_swell: F64, to_swell: F64) -> Ribbon {
+pub fn Ribbon.new(channel: Channel, swell: F64) -> Ribbon {
   Ribbon {
     spine: spine_from_top(channel).map(point => turned(point, channel.from.side)),
-    from_width: from_swell * side_at(channel.from),
-    to_width: to_swell * side_at(channel.to),
+    from_width: swell * side_at(channel.from),
+    to_width: swell * side_at(channel.to),
     pinch: pinch_of(channel),
   }
 }

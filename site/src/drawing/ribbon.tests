@@ -25,7 +25,7 @@ fn ports_reached(channels: [Channel], start: Port) -> Set<Port> {
   ports
 }
 
-fn widest(channel: Channel) -> Ribbon { Ribbon(channel, widest_swell, widest_swell) }
+fn widest(channel: Channel) -> Ribbon { Ribbon(channel, widest_swell) }
 
 fn discs_along(ribbon: Ribbon) -> List<(Point, F64)> {
   samples.map(t => (ribbon.middle(t), ribbon.width(t) / 2.0))

@@ -23,14 +23,16 @@ pub fn deal(layout: Layout, mix: Mix, seed: Int, pins: Pins) -> List<Face> {
   dealer.rng.shuffle(edit order)
 
   deck = mix.deck()
-  undealt = Face { motif: deck[0], turns: 0, connectors: [:both; 4] }
+  stand_in = if mix.can_follow_edges() { deck[0] } else { :arcs }
+  undealt = Face { motif: stand_in, turns: 0, connectors: [:both; 4] }
   var faces = List.filled_by(layout.tiles.size, tile => pins.get(tile) else undealt)
   for tile in order {
     invariant faces.size == layout.tiles.size
     invariant every i in 0..faces.size { is_fair(faces[i], pins.get(i), mix) }
 
     if pins.has(tile) { continue }
-    faces[tile] = dealer.choose(layout, tile, deck)
+    faces[tile] =
+      dealer.choose(layout, tile, deck) else dealer.best_turn(layout, tile, stand_in).face
     dealer.lay(reaches_on(layout, tile, faces[tile]))
   }
 
@@ -68,23 +70,21 @@ fn Dealer.lay(edit self, reaches: [Reach]) {
   }
 }
 
-// Draws motifs until one can be turned so that it doesn't spill. Failing that, takes the least bad.
-fn Dealer.choose(edit self, layout: Layout, tile: Size, deck: [Motif]) -> Face {
-  claim deck.has(result.motif)
+// Draws motifs until one can be turned so that it doesn't spill. Returns none if none can.
+fn Dealer.choose(edit self, layout: Layout, tile: Size, deck: [Motif]) -> Face? {
+  claim if result is some(face) { deck.has(face.motif) }
 
-  var best = @best_turn(layout, tile, deck[@rng.below(deck.size)])
-  var tried: List<Motif> = [best.face.motif]
-  while best.cost >= cost_of_spilling {
-    invariant deck.has(best.face.motif)
+  var rest: List<Motif> = deck
+  while not rest.is_empty() {
+    invariant every motif in rest { deck.has(motif) }
 
-    rest = deck.filter(motif => not tried.has(motif))
-    if rest.is_empty() { break }
-    next = @best_turn(layout, tile, rest[@rng.below(rest.size)])
-    tried.push(next.face.motif)
-    if next.cost < best.cost { best = next }
+    drawn = rest[@rng.below(rest.size)]
+    choice = @best_turn(layout, tile, drawn)
+    if choice.cost < cost_of_spilling { return choice.face }
+    rest = rest.filter(motif => motif != drawn)
   }
 
-  best.face
+  none
 }
 
 type Choice { face: Face, cost: Int }
@@ -101,7 +101,7 @@ fn Dealer.best_turn(edit self, layout: Layout, tile: Size, motif: Motif) -> Choi
     if cost == 0 { break }
   }
 
-  choices.min_by(choice => choice.cost) else panic("there are four choices")
+  choices.min_by(choice => choice.cost) else panic("the first turn is always tried")
 }
 
 // Half of all connectors fork. Each one that tapers ends a stream, and more would chop them short.

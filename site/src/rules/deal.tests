@@ -17,16 +17,23 @@ test "in open water, motifs come in proportion to their weights" {
   expect 70 < counts[0] < 130 and 350 < counts[1] < 450 and 450 < counts[5] < 550
 }
 
+test "with only forks, twin arcs stand in along the letters' edges and nowhere else" {
+  layout = layout_of("S")
+  for i, face in deal(layout, only(:fork), 1, Map()) {
+    expect face.motif == :fork or layout.stencil.has_edge(layout.tiles[i].square)
+  }
+}
+
 test "with nothing chosen, twin arcs stand in" {
   expect deal(layout_of("S"), Mix { weights: [0; 6] }, 1, Map()).all(face => face.motif == :arcs)
 }
 
-test "arcs, backwaters or springs keep water from crossing a letter's edge" (
+test "whatever tiles are chosen, no water crosses a letter's edge" (
   blots: List<(u8, u8)>,
   seed: u8,
 ) {
   layout = blotted(blots)
-  mix = only(each(Motif.arcs, Motif.backwater, Motif.springs)).with_weight(:fork, 5)
+  mix = only(each(Motif.all)).with_weight(:fork, 5)
   for _, stream in streams_of(layout, deal(layout, mix, seed, Map())) {
     side = stream[0].ends_in_word(layout).0
     expect stream.all(reach => reach.ends_in_word(layout) == (side, side))

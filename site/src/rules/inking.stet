@@ -40,7 +40,7 @@ pub fn ink_streams(layout: Layout, streams: Streams, chosen: Map<Size, Ink>) -> 
     id,
     reaches,
     length: length_of(layout, reaches),
-    is_in_word: 2 * reaches.count(reach => reach.ends_in_word(layout).0) > reaches.size,
+    is_in_word: reaches[0].ends_in_word(layout).0,
     ink: chosen.get(id) else inks.get(id) else panic("every stream was given an ink"),
   })
 

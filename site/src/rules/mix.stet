@@ -22,12 +22,12 @@ pub fn Mix.is_empty(self) -> Bool { @weights.all(weight => weight == 0) }
 
 // The other motifs join opposite sides, so somewhere they'd carry water across a letter's edge.
 pub fn Mix.can_follow_edges(self) -> Bool {
-  @deck().any(motif => motif is :arcs | :backwater | :springs)
+  @weight(:arcs) > 0 or @weight(:backwater) > 0 or @weight(:springs) > 0
 }
 
-// The sheet has to be covered, so twin arcs stand in when nothing is chosen.
+// Twin arcs stand in if the word couldn't be drawn without them.
 pub spec fn Mix.allows(self, motif: Motif) -> Bool {
-  @weight(motif) > 0 or (@is_empty() and motif == :arcs)
+  @weight(motif) > 0 or (not @can_follow_edges() and motif == :arcs)
 }
 
 // Each motif, as many times as its weight.

@@ -1,5 +1,5 @@
 // The tiles to choose among. Each has a switch, and a slider for how often it's dealt.
-import ../drawing/outline { Outline, Piece, units_per_cell }
+import ../drawing/outline { Outline, units_per_cell }
 import ../rules/face { Face, Motif }
 import ../rules/mix { most_weight }
 import ../rules/square { Square }
@@ -18,7 +18,7 @@ pub view TileChoices() {
       <small class="warning" role="status">"Every tile is off, so twin arcs stand in."</small>
     } else if not studio.mix.can_follow_edges() {
       <small class="warning" role="status">
-        "These tiles can't turn along a letter's edge. Add twin arcs to sharpen the word."
+        "These tiles can't turn along a letter's edge, so twin arcs stand in there."
       </small>
     }
   </fieldset>
@@ -51,7 +51,7 @@ fn sample_of(motif: Motif) -> Text {
   face = Face { motif, turns: 0, connectors: [:both; 4] }
   var path = ""
   for channel in face.channels(Tile { square, meets_smaller: List.filled(4, false) }) {
-    path.add(Outline(Piece { channel, cells: 1, from_swell: 0.26, to_swell: 0.26 }).on(square))
+    path.add(Outline(channel, 1, 0.26).on(square))
   }
 
   path
