@@ -1,5 +1,5 @@
 import test_tabs { css, open_tab }
-import ./reading { count_breaks, saved }
+import ./reading { count_breaks, enter_word, saved }
 
 with test_tabs
 
@@ -14,7 +14,7 @@ test "water runs from tile to tile without a break or a change of color" {
 
 test "a longer word gets a finer sheet" {
   tab = open_tab("/")
-  tab.type("Hidden word", "Meander")
+  enter_word(tab, "Meander")
   expect tab.attribute(css(".print"), "viewBox") == "0 0 38400 25600"
 }
 
@@ -23,4 +23,19 @@ test "so does water that's all forks and straight runs" {
   tab = open_tab("/")
   for motif in ["Twin arcs", "Backwater", "Narrows"] { tab.click(motif) }
   expect count_breaks(saved(tab), 120, 80) == 0
+}
+
+test "the longest word fits on the finest sheet" {
+  set_time_limit(120s)
+  tab = open_tab("/")
+  tab.click("Fine")
+  enter_word(tab, "W".repeat(16))
+  expect tab.attribute(css(".print"), "viewBox") == "0 0 81600 54400"
+}
+
+test "clicking and typing at random breaks nothing" {
+  set_time_limit(240s)
+  tab = open_tab("/")
+  tab.click("Coarse")
+  tab.run_random_steps(60)
 }

@@ -1,5 +1,5 @@
-import test_tabs { BrowserTab, css, open_tab }
-import ./reading { drawn_at }
+import test_tabs { BrowserTab, css, open_tab, wait }
+import ./reading { drawn_at, enter_word }
 
 with test_tabs
 
@@ -11,7 +11,7 @@ fn count_filled(tab: BrowserTab, color: Str) -> Int {
 
 test "the shape and the grain set the size of the sheet" {
   tab = open_tab("/")
-  tab.type("Hidden word", "O")
+  enter_word(tab, "O")
   sizes = ["Portrait", "Square", "Banner", "Coarse", "Fine"].map(choice => {
     tab.click(choice)
     expect tab.attribute(choice, "aria-pressed") == "true"
@@ -44,9 +44,9 @@ test "a hidden word has the water's inks, and a plain one has its own" {
 
 test "the hint says what was left out of the word, or that there's no word" {
   tab = open_tab("/")
-  tab.type("Hidden word", "a水@")
+  enter_word(tab, "a水@")
   expect hint(tab).starts_with("Left out: 水 @.")
-  tab.type("Hidden word", " ")
+  enter_word(tab, " ")
   expect hint(tab) == "Open water. Type a word to hide in it."
   expect tab.count(css(".rivulets path")) > 10
 }
@@ -64,7 +64,7 @@ test "each reshuffle makes new streams" {
 
 test "the print has only the tiles that are switched on, and says when they won't do" {
   tab = open_tab("/")
-  tab.type("Hidden word", "")
+  enter_word(tab, "")
   for motif in ["Twin arcs", "Backwater"] {
     expect tab.count(css(".warning")) == 0
     tab.click(motif)
@@ -80,4 +80,17 @@ test "the print has only the tiles that are switched on, and says when they won'
   tab.type("How many: Springs", "2")
   expect tab.attribute("Springs", "aria-pressed") == "true"
   expect tab.count(css(".rivulets path")) == 12 * 9 + 13 * 8
+}
+
+test "the print takes a word when the typing pauses, or at once when the field is left" {
+  tab = open_tab("/")
+  tab.type("Hidden word", "Io")
+  expect tab.name_of(css(".print")) == "Winding streams that hide “River”"
+  wait(300ms)
+  expect tab.name_of(css(".print")) == "Winding streams that hide “Io”"
+  tab.type("Hidden word", "Po")
+  tab.click("Lock stream 1")
+  expect tab.name_of(css(".print")) == "Winding streams that hide “Po”"
+  wait(1s)
+  expect tab.count(css(".padlock")) == 1
 }

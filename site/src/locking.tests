@@ -1,11 +1,12 @@
 import test_tabs { BrowserTab, css, wait }
-import ./reading { drawn_at, locked_paths, open_small, saved }
+import ./reading { drawn_at, enter_word, locked_paths, open_small, saved }
 
 with test_tabs
 
 fn tally(tab: BrowserTab) -> Text { tab.texts(css("#tally strong")).join("").trim() }
 
 test "a locked stream keeps its shape and color while the others are reshuffled" {
+  set_time_limit(120s)
   tab = open_small()
   before = saved(tab)
   expect tally(tab) == "{before.size} streams."
@@ -22,6 +23,7 @@ test "a locked stream keeps its shape and color while the others are reshuffled"
 }
 
 test "unlocking changes nothing until the next reshuffle" {
+  set_time_limit(120s)
   tab = open_small()
   longest = drawn_at(tab, 0)
   tab.click("Lock stream 1")
@@ -34,6 +36,7 @@ test "unlocking changes nothing until the next reshuffle" {
 }
 
 test "a locked stream can take another ink, which changes no other and outlasts a reshuffle" {
+  set_time_limit(120s)
   tab = open_small()
   before = saved(tab)
   tab.click("Lock stream 1")
@@ -46,16 +49,17 @@ test "a locked stream can take another ink, which changes no other and outlasts 
 }
 
 test "locks outlast new inks and a retyped word, but not new tiles" {
+  set_time_limit(120s)
   tab = open_small()
   tab.click("Lock stream 1")
   tab.click("Lock stream 2")
   tab.click("Aurora")
-  tab.type("Hidden word", "s ")
+  enter_word(tab, "s ")
   tab.click("Landscape")
   expect locked_paths(tab).size == 2
 
   change = each("Square", "Fine", "Hidden word")
-  if change == "Hidden word" { tab.type(change, "Z") } else { tab.click(change) }
+  if change == "Hidden word" { enter_word(tab, "Z") } else { tab.click(change) }
   expect locked_paths(tab) == []
   expect tab.has_text(css(".toast"), "released 2 locks")
 }

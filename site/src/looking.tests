@@ -1,5 +1,5 @@
 import test_tabs { BrowserTab, css, open_tab }
-import ./reading { drawn_at, open_small }
+import ./reading { drawn_at, enter_word, open_small }
 
 with test_tabs
 
@@ -45,7 +45,7 @@ test "the tiles that are drawn cover the sheet once, are balanced, and match the
 
 test "with no word, no tile splits" {
   tab = open_tab("/")
-  tab.type("Hidden word", "")
+  enter_word(tab, "")
   tab.click("Tiles")
   expect tab.texts(css(".census dd")) == ["96", "0", "0", "0", "0"]
 }

@@ -1,10 +1,15 @@
-// Reads the print back from the page, knowing only SVG and none of the code that drew it.
+// Helpers for page tests. They read the print back as SVG, with none of the code that drew it.
 import test_tabs { BrowserTab, css, open_tab }
+
+pub fn enter_word(tab: BrowserTab, word: Str) {
+  tab.type("Hidden word", word)
+  tab.press("enter")
+}
 
 // One letter makes a small print, which is quicker to read.
 pub fn open_small() -> BrowserTab {
   tab = open_tab("/")
-  tab.type("Hidden word", "S")
+  enter_word(tab, "S")
   tab
 }
 

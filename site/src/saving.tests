@@ -1,12 +1,12 @@
 import test_tabs { becomes_true, css, open_tab }
-import ./reading { drawn, saved }
+import ./reading { drawn, enter_word, saved }
 
 with test_tabs
 
 test "the SVG has just the streams that the page shows" {
   set_time_limit(120s)
   tab = open_tab("/")
-  tab.type("Hidden word", "Ö<")
+  enter_word(tab, "Ö<")
   tab.click("Portrait")
   tab.click("Coarse")
   expect saved(tab) == drawn(tab)

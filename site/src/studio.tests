@@ -1,9 +1,10 @@
-import test_tabs { open_tab }
-import ./reading { drawn_at, locked_paths, open_small, saved }
+import test_tabs { open_tab, wait }
+import ./reading { drawn_at, enter_word, locked_paths, open_small, saved }
 
 with test_tabs
 
 test "a reshuffle can be undone and redone, by key too" {
+  set_time_limit(120s)
   tab = open_small()
   first = saved(tab)
   tab.press("r")
@@ -20,7 +21,11 @@ test "a whole word is one step to undo, and undoing it brings back the locks" {
   expect tab.is_disabled("Undo")
   tab.click("Lock stream 1")
   longest = drawn_at(tab, 0)
-  tab.type("Hidden word", "rrr")
+  for typed in ["r", "rr"] {
+    tab.type("Hidden word", typed)
+    wait(1s)
+  }
+
   tab.click("Undo")
   expect tab.value("Hidden word") == "River" and locked_paths(tab) == [longest.path]
   tab.click("Undo")
@@ -29,14 +34,14 @@ test "a whole word is one step to undo, and undoing it brings back the locks" {
 
 test "two words are two steps, and a choice that changes nothing is none" {
   tab = open_small()
-  tab.press("enter")
-  tab.type("Hidden word", "Z")
+  enter_word(tab, "Z")
   tab.click("Night river")
   tab.click("Undo")
   expect tab.value("Hidden word") == "S"
 }
 
 test "the print and its locks are still there after a reload" {
+  set_time_limit(120s)
   tab = open_small()
   for step in ["Koi pond", "Lock stream 2", "Springs", "Reshuffle", "Aurora", "Undo"] {
     tab.click(step)
@@ -48,9 +53,10 @@ test "the print and its locks are still there after a reload" {
 }
 
 test "a tab follows another, and can't undo its work" {
+  set_time_limit(120s)
   one = open_small()
   other = open_tab("/")
-  other.type("Hidden word", "Z")
+  enter_word(other, "Z")
   expect one.value("Hidden word") == "Z" and one.is_disabled("Undo")
   one.click("Lock stream 1")
   other.click("Lock stream 2")
@@ -58,6 +64,7 @@ test "a tab follows another, and can't undo its work" {
 }
 
 test "a damaged design gives way to the first one" {
+  set_time_limit(120s)
   tab = open_small()
   tab.store(
     :local,

@@ -7,7 +7,29 @@ import ../rules/inking { ink_count }
 import ../studio
 
 pub view WordField() {
-  live spelling = spell(studio.setting.word)
+  // What's been typed and isn't on the print yet.
+  var draft: Text? = none
+
+  live typed = @draft else studio.setting.word
+  live spelling = spell(@typed)
+
+  // A long word takes a moment to lay out, so the print waits for a pause in the typing.
+  action hear(text: Text) {
+    restart if running
+
+    @draft = text
+    await sleep(220ms)
+    use_draft()
+  }
+
+  fn use_draft() {
+    if @draft.take() is some(word) { studio.set_word(word) }
+  }
+
+  fn finish() {
+    use_draft()
+    studio.end_gesture()
+  }
 
   <div class="word">
     <label>
@@ -17,9 +39,10 @@ pub view WordField() {
         autocomplete="off"
         spellcheck="false"
         aria-describedby="word-hint"
-        value={studio.setting.word}
-        on.input={studio.set_word(value)}
-        on.change={studio.end_gesture()}
+        value={@typed}
+        on.input={hear(value)}
+        on.keydown.enter={finish()}
+        on.blur={finish()}
       />
     </label>
     <small id="word-hint" role="status" class.warning={not @spelling.missing.is_empty()}>
