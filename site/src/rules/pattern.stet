@@ -4,7 +4,7 @@ import ./deal { Pins, deal }
 import ./face { Face }
 import ./inking { Ink, Stream, ink_streams }
 import ./mix { Mix }
-import ./streams { streams_of }
+import ./streams { Reach, streams_of }
 import ./tile { Layout }
 
 pub type Pattern { pub readonly faces: List<Face>, pub readonly streams: List<Stream> }
@@ -42,12 +42,33 @@ pub fn Pattern.new(layout: Layout, mix: Mix, seed: Int, kept: Kept) -> Pattern {
 }
 
 pub fn Pattern.keep(self, locked: [Size]) -> Kept {
+  // Every tile of a locked stream is kept.
+  claim every stream in @streams {
+    if locked.has(stream.id) { @is_pinned(stream.reaches, result) }
+  }
+
   var kept = Kept {}
-  for stream in @streams {
+  for done, stream in @streams {
+    invariant every i in 0..done {
+      if locked.has(@streams[i].id) { @is_pinned(@streams[i].reaches, kept) }
+    }
+
     if not locked.has(stream.id) { continue }
     kept.inks[stream.id] = stream.ink
-    for reach in stream.reaches { kept.faces[reach.tile] = @faces[reach.tile] }
+    for at, reach in stream.reaches {
+      invariant every i in 0..done {
+        if locked.has(@streams[i].id) { @is_pinned(@streams[i].reaches, kept) }
+      }
+
+      invariant @is_pinned(stream.reaches[..at], kept)
+
+      kept.faces[reach.tile] = @faces[reach.tile]
+    }
   }
 
   kept
+}
+
+spec fn Pattern.is_pinned(self, reaches: [Reach], kept: Kept) -> Bool {
+  every reach in reaches { kept.faces.get(reach.tile) == @faces.get(reach.tile) }
 }

@@ -17,6 +17,8 @@ pub data Tile { square: Square, meets_smaller: List<Bool> }
 pub data Layout { stencil: Stencil, tiles: List<Tile> }
 
 pub fn Layout.new(stencil: Stencil) -> Layout {
+  claim result.tiles.map(tile => tile.square) == subdivide(stencil)
+
   squares = subdivide(stencil)
   known = Set.of(squares)
   tiles = squares.map(square => Tile {
