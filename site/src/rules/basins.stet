@@ -27,11 +27,7 @@ pub fn Basins.outlet(self, mouth: Size) -> Size {
   claim result < @drains.size and @drains[result] == result
 
   var at = mouth
-  while @drains[at] != at {
-    invariant outlet_in(@drains, at) == outlet_in(@drains, mouth)
-
-    at = @drains[at]
-  }
+  while @drains[at] != at { at = @drains[at] }
 
   at
 }

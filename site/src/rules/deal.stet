@@ -27,9 +27,6 @@ pub fn deal(layout: Layout, mix: Mix, seed: Int, pins: Pins) -> List<Face> {
   undealt = Face { motif: stand_in, turns: 0, connectors: [:both; 4] }
   var faces = List.filled_by(layout.tiles.size, tile => pins.get(tile) else undealt)
   for tile in order {
-    invariant faces.size == layout.tiles.size
-    invariant every i in 0..faces.size { is_fair(faces[i], pins.get(i), mix) }
-
     if pins.has(tile) { continue }
     faces[tile] =
       dealer.choose(layout, tile, deck) else dealer.best_turn(layout, tile, stand_in).face

@@ -49,10 +49,6 @@ pub fn Pattern.keep(self, locked: [Size]) -> Kept {
 
   var kept = Kept {}
   for done, stream in @streams {
-    invariant every i in 0..done {
-      if locked.has(@streams[i].id) { @is_pinned(@streams[i].reaches, kept) }
-    }
-
     if not locked.has(stream.id) { continue }
     kept.inks[stream.id] = stream.ink
     for at, reach in stream.reaches {

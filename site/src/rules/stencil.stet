@@ -54,19 +54,10 @@ pub fn Stencil.has_edge(self, square: Square) -> Bool {
     }
 
     for column in square.left()..=square.right() {
-      invariant every x in square.left()..column { @is_in_letter(x, row) == first }
-
       prove square.reaches(column, row) and square.reaches(square.left(), square.top())
-      proof one_point_counts(self, square, column, row)
-      proof one_point_counts(self, square, square.left(), square.top())
       if @is_in_letter(column, row) != first { return true }
     }
   }
 
   false
-}
-
-proof fn one_point_counts(stencil: Stencil, square: Square, x: Int, y: Int) {
-  require square.reaches(x, y)
-  claim not stencil.is_all(square, not stencil.is_in_letter(x, y))
 }

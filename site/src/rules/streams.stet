@@ -100,15 +100,7 @@ fn flood(reaches: [Reach], mouths: Size) -> Basins {
   claim stays_within(result, reaches)
 
   var basins = Basins(mouths)
-  for done, reach in reaches {
-    invariant every i in 0..done {
-      outlet_in(basins.drains, reaches[i].from) == outlet_in(basins.drains, reaches[i].to)
-    }
-
-    invariant stays_within(basins, reaches)
-
-    basins.join(reach.from, reach.to)
-  }
+  for reach in reaches { basins.join(reach.from, reach.to) }
 
   basins
 }

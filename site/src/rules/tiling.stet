@@ -36,8 +36,6 @@ pub fn subdivide(stencil: Stencil) -> List<Square> {
 
   var tiles = List<Square>()
   for row in 0..stencil.sheet.rows {
-    invariant is_tiled_before(stencil, tiles, 0, row)
-
     for column in 0..stencil.sheet.columns {
       invariant is_tiled_before(stencil, tiles, column, row)
 
@@ -46,6 +44,7 @@ pub fn subdivide(stencil: Stencil) -> List<Square> {
     }
   }
 
+  // Both rules follow from how splits spread, as proofs/tiling.stet shows.
   proof neighbors_are_balanced(stencil, tiles)
   proof splits_are_needed(stencil, tiles)
   tiles

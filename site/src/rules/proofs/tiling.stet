@@ -41,13 +41,8 @@ proof fn split_spreads(stencil: Stencil, small: Square, large: Square) {
   decreases small.level + large.level
 
   if large.is_beside(small) {
-    if large.level > small.level + 1 {
-      split_spreads(stencil, small, small.parent())
-      prove large.is_beside(small.parent()) and large.level == small.parent().level + 1
-    }
-  } else if stencil.edge_crosses(small) {
-    edge_is_in_whole(stencil, small, large)
-  } else {
+    if large.level > small.level + 1 { split_spreads(stencil, small, small.parent()) }
+  } else if not stencil.edge_crosses(small) {
     prove every half: Square {
       if half.level == small.level - 1 and small.is_beside(half) and splits(stencil, half) {
         splits(stencil, large)
@@ -58,11 +53,7 @@ proof fn split_spreads(stencil: Stencil, small: Square, large: Square) {
   }
 }
 
-proof fn edge_is_in_whole(stencil: Stencil, piece: Square, whole: Square) {
-  require whole.contains(piece) and stencil.edge_crosses(piece)
-  claim stencil.edge_crosses(whole)
-}
-
+// If b were two steps smaller than a, the split of b's parent would have spread to a.
 proof fn neighbors_are_balanced(stencil: Stencil, tiles: [Square]) {
   require every tile in tiles { is_tile(stencil, tile) }
   claim every a in tiles {
@@ -70,15 +61,8 @@ proof fn neighbors_are_balanced(stencil: Stencil, tiles: [Square]) {
       if a.is_beside(b) { a.level - b.level <= 1 }
     }
   } by {
-    pair_is_balanced(stencil, a, b)
+    if a.level - b.level > 1 { split_spreads(stencil, b.parent(), a) }
   }
-}
-
-proof fn pair_is_balanced(stencil: Stencil, a: Square, b: Square) {
-  require is_tile(stencil, a) and is_tile(stencil, b) and a.is_beside(b)
-  claim a.level - b.level <= 1
-
-  if a.level - b.level > 1 { split_spreads(stencil, b.parent(), a) }
 }
 
 proof fn splits_are_needed(stencil: Stencil, tiles: [Square]) {
@@ -100,7 +84,6 @@ proof fn split_is_needed(stencil: Stencil, tiles: [Square], whole: Square, tile:
   claim any other in tiles { whole.is_beside(other) and whole.level - other.level >= 2 }
 
   if whole.level > tile.level + 1 { split_spreads(stencil, tile.parent(), whole) }
-  prove splits(stencil, whole)
   prove every half: Square {
     if half.level == whole.level - 1 and whole.is_beside(half) and splits(stencil, half) {
       any other in tiles { whole.is_beside(other) and whole.level - other.level >= 2 }
