@@ -1,5 +1,5 @@
 import test_tabs { BrowserTab, css, open_tab, wait }
-import ./reading { drawn_at, enter_word }
+import ./reading { drawn_at, enter_word, open_small, openings, saved }
 
 with test_tabs
 
@@ -93,4 +93,21 @@ test "the print takes a word when the typing pauses, or at once when the field i
   expect tab.name_of(css(".print")) == "Winding streams that hide “Po”"
   wait(1s)
   expect tab.count(css(".padlock")) == 1
+}
+
+test "a plain word's water runs fuller than the water around it" {
+  tab = open_small()
+  tab.type("How plainly the word shows", "100")
+  shapes = saved(tab)
+  narrowest = ["#ffcf70", "#1f6187"].map(ink => {
+    shapes
+        .filter(it => it.fill == ink)
+        .flat_map(it => openings(it.path))
+        .map(it => it.span.abs())
+        .min()
+      else 0
+  })
+
+  // These are 36% and 27% of a cell.
+  expect narrowest == [72, 54]
 }

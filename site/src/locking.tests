@@ -1,5 +1,5 @@
 import test_tabs { BrowserTab, css, wait }
-import ./reading { drawn_at, enter_word, locked_paths, open_small, saved }
+import ./reading { drawn_at, enter_word, locked_paths, open_small, openings, saved }
 
 with test_tabs
 
@@ -85,4 +85,28 @@ test "a click in the water locks that stream, and a drag doesn't" {
   tab.pointer_down()
   tab.pointer_up()
   expect locked_paths(tab) == [drawn_at(tab, 0).path]
+}
+
+test "nothing of a released stream turns up under the next word" {
+  set_time_limit(120s)
+  tab = open_small()
+  fresh = saved(tab)
+  enter_word(tab, "Z")
+  for step in ["Lock stream 1", "Springs", "Springs"] { tab.click(step) }
+  enter_word(tab, "S")
+  expect saved(tab) == fresh
+}
+
+test "a card shows the whole of its stream" {
+  tab = open_small()
+  for i in 0..10 {
+    card = ".shelf li:nth-child({i + 1}) .choice"
+    stream = drawn_at(tab, i)
+    expect tab.attribute(css("{card} path"), "d") == stream.path
+    frame = tab.attribute(css("{card} svg"), "viewBox") else ""
+    [x, y, width, height] =
+      frame.words().list().filter_map(it => it.to_int()) else panic("no frame")
+    expect openings(stream.path)
+      .all(it => x <= it.x * 100 <= x + width and y <= it.y * 100 <= y + height)
+  }
 }

@@ -58,6 +58,11 @@ fn adopt(next: Design, during: Gesture? = none) {
 
 pub fn end_gesture() { @gesture = none }
 
+// A press on a slider moves it before the word's field loses the focus, and that drag has to go on.
+pub fn end_typing() {
+  if @gesture is some(:typing) { end_gesture() }
+}
+
 pub fn step_back() {
   end_gesture()
   if @history.undo(edit @current) { @stored.set(@current) }

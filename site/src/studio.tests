@@ -81,3 +81,24 @@ test "the page goes on working when the browser's storage is full" {
   tab.click("Lock stream 1")
   expect locked_paths(tab).size == 1
 }
+
+test "each drag of a slider is one step to undo" {
+  set_time_limit(120s)
+  tab = open_small()
+  tab.resize(1280, 900)
+  slider = each("How plainly the word shows", "How many: Twin arcs")
+  var values = List<Text>()
+  for end in [60.0, 15.0] {
+    values.push(tab.value(slider))
+    tab.point_at(slider, 35.0, 10.0)
+    tab.pointer_down()
+    tab.point_at(slider, end, 10.0)
+    tab.pointer_up()
+  }
+
+  expect values[0] != values[1]
+  for before in values.reversed() {
+    tab.click("Undo")
+    expect tab.value(slider) == before
+  }
+}

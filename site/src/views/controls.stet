@@ -28,7 +28,7 @@ pub view WordField() {
 
   fn finish() {
     use_draft()
-    studio.end_gesture()
+    studio.end_typing()
   }
 
   <div class="word">
