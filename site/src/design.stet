@@ -37,16 +37,33 @@ pub data Design {
 Design is Json
 
 pub fn Design.with_lock_toggled(self, id: Size) -> Design {
+  claim result.locked.has(id) != @locked.has(id)
+  claim every other: Size {
+    other == id or result.locked.has(other) == @locked.has(other)
+  }
+
+  claim identical(result, Design { ..self, locked: result.locked })
+
   locked = if @locked.has(id) { @locked.filter(other => other != id) } else { @locked + [id] }
   Design { ..self, locked }
 }
 
 // `shown` is the pattern that this design has made.
 pub fn Design.dealt_again(self, shown: Pattern, mix: Mix, seed: Int) -> Design {
+  claim shown.keeps_just(@locked, result.kept)
+  claim identical(result, Design { ..self, mix, seed, kept: result.kept })
+
   Design { ..self, mix, seed, kept: shown.keep(@locked) }
 }
 
 pub fn Design.with_next_ink(self, stream: Stream) -> Design {
+  claim result.kept.inks.get(stream.id) is some(ink) and ink != stream.ink
+  claim every id: Size {
+    id == stream.id or result.kept.inks.get(id) == @kept.inks.get(id)
+  }
+
+  claim identical(result, Design { ..self, kept: Kept { ..@kept, inks: result.kept.inks } })
+
   var next = self
   next.kept.inks[stream.id] = (stream.ink + 1) % ink_count
   next

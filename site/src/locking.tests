@@ -22,6 +22,23 @@ test "a locked stream keeps its shape and color while the others are reshuffled"
   }
 }
 
+test "each of several locks holds through every kind of new deal, and the rest is dealt afresh" {
+  set_time_limit(120s)
+  tab = open_small()
+  before = saved(tab)
+  for rank in [4, 1, 3, 2, 3] { tab.click("Lock stream {rank}") }
+  held = [before[0], before[1], before[3]]
+
+  var previous = before
+  for step in ["Reshuffle", "Twin arcs", "How many: Springs", "Reshuffle"] {
+    if step.starts_with("How many") { tab.type(step, "7") } else { tab.click(step) }
+    after = saved(tab)
+    expect after != previous and before[..6].filter(it => after.has(it)) == held
+    expect locked_paths(tab) == held.map(it => it.path)
+    previous = after
+  }
+}
+
 test "unlocking changes nothing until the next reshuffle" {
   set_time_limit(120s)
   tab = open_small()

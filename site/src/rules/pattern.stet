@@ -14,6 +14,12 @@ pub type Pattern { pub readonly faces: List<Face>, pub readonly streams: List<St
       if are_joined(one, other) { one.ink == other.ink and one.is_in_word == other.is_in_word }
     }
   }
+  // An id names just one stream, so a lock does too.
+  claim every one in @streams {
+    every other in @streams {
+      if one.id == other.id { one == other }
+    }
+  }
 
 pub spec fn are_joined(one: Stream, other: Stream) -> Bool {
   any a in one.reaches {
@@ -42,20 +48,16 @@ pub fn Pattern.new(layout: Layout, mix: Mix, seed: Int, kept: Kept) -> Pattern {
 }
 
 pub fn Pattern.keep(self, locked: [Size]) -> Kept {
-  // Every tile of a locked stream is kept.
-  claim every stream in @streams {
-    if locked.has(stream.id) { @is_pinned(stream.reaches, result) }
-  }
+  claim @keeps_just(locked, result)
 
   var kept = Kept {}
   for done, stream in @streams {
+    invariant @keeps_all_of(@streams[..done], locked, kept) and @keeps_no_more(locked, kept)
+
     if not locked.has(stream.id) { continue }
     kept.inks[stream.id] = stream.ink
     for at, reach in stream.reaches {
-      invariant every i in 0..done {
-        if locked.has(@streams[i].id) { @is_pinned(@streams[i].reaches, kept) }
-      }
-
+      invariant @keeps_all_of(@streams[..done], locked, kept) and @keeps_no_more(locked, kept)
       invariant @is_pinned(stream.reaches[..at], kept)
 
       kept.faces[reach.tile] = @faces[reach.tile]
@@ -63,6 +65,32 @@ pub fn Pattern.keep(self, locked: [Size]) -> Kept {
   }
 
   kept
+}
+
+pub spec fn Pattern.keeps_just(self, locked: [Size], kept: Kept) -> Bool {
+  @keeps_all_of(@streams, locked, kept) and @keeps_no_more(locked, kept)
+}
+
+// A locked stream's ink is kept, and so is every one of its tiles.
+spec fn Pattern.keeps_all_of(self, streams: [Stream], locked: [Size], kept: Kept) -> Bool {
+  every stream in streams {
+    if locked.has(stream.id) {
+      kept.inks.get(stream.id) == stream.ink and @is_pinned(stream.reaches, kept)
+    }
+  }
+}
+
+// Every other tile and ink is left to the next deal.
+spec fn Pattern.keeps_no_more(self, locked: [Size], kept: Kept) -> Bool {
+  (every tile, _ in kept.faces { @has_locked_water(tile, locked) }) and every id, _ in kept.inks {
+    locked.has(id) and any stream in @streams { stream.id == id }
+  }
+}
+
+spec fn Pattern.has_locked_water(self, tile: Size, locked: [Size]) -> Bool {
+  any stream in @streams {
+    locked.has(stream.id) and any reach in stream.reaches { reach.tile == tile }
+  }
 }
 
 spec fn Pattern.is_pinned(self, reaches: [Reach], kept: Kept) -> Bool {
