@@ -37,9 +37,25 @@ table courses_of(motif: Motif) -> List<(Course, Int)> {
   :springs   => [(:pool, 0), (:pool, 1), (:pool, 2), (:pool, 3)]
 }
 
+pub spec fn ends_at(channels: [Channel], port: Port) -> Bool {
+  any channel in channels { channel.from == port or channel.to == port }
+}
+
 pub fn Face.channels(self, tile: Tile) -> List<Channel> {
+  // Whatever the face, there's water at every port of the tile, and nowhere else on its border.
+  claim every port: Port { ends_at(result, port) == tile.has_port(port) }
+  claim result.size <= 20
+  claim never panics
+
   var channels = List<Channel>()
-  for (course, start) in courses_of(@motif) {
+  courses = courses_of(@motif)
+  for done, (course, start) in courses {
+    invariant channels.size <= 4 * done
+    invariant every port: Port {
+      ends_at(channels, port)
+        == (@is_open(tile, port) and any i in 0..done { @leads_to(courses[i], port.side) })
+    }
+
     side = (start + @turns) % 4
     near = @open_ports(tile, side)
     match course {
@@ -49,13 +65,34 @@ pub fn Face.channels(self, tile: Tile) -> List<Channel> {
     }
   }
 
+  prove every side: Side {
+    any i in 0..courses.size { @leads_to(courses[i], side) }
+  }
+
   for side in 0..4 {
+    invariant channels.size <= 16 + side
+    invariant every port: Port {
+      ends_at(channels, port)
+        == (@is_open(tile, port) or (tile.has_port(port) and port.side < side))
+    }
+
     if @capped_port(tile, side) is some(port) {
       channels.push(Channel { course: :cap, from: port, to: port })
     }
   }
 
   channels
+}
+
+spec fn Face.leads_to(self, course: (Course, Int), side: Side) -> Bool {
+  near = (course.1 + @turns) % 4
+  side == near
+    or (course.0 == :bend and side == (near + 1) % 4)
+    or (course.0 == :run and side == (near + 2) % 4)
+}
+
+spec fn Face.is_open(self, tile: Tile, port: Port) -> Bool {
+  tile.has_port(port) and port != @capped_port(tile, port.side)
 }
 
 fn Face.capped_port(self, tile: Tile, side: Side) -> Port? {
@@ -73,12 +110,22 @@ fn Face.is_stem(self, side: Side) -> Bool {
 }
 
 fn Face.open_ports(self, tile: Tile, side: Side) -> List<Port> {
+  claim every port: Port {
+    result.has(port) == (port.side == side and @is_open(tile, port))
+  }
+
+  claim 1 <= result.size <= 2
+
   capped = @capped_port(tile, side)
   tile.ports(side).filter(port => port != capped)
 }
 
 // Ports go clockwise, so the first of one side pairs with the last of the next without crossing.
 fn bends(near: [Port], far: [Port]) -> List<Channel> {
+  proved require 1 <= near.size <= 2 and 1 <= far.size <= 2
+  claim every port: Port { ends_at(result, port) == (near.has(port) or far.has(port)) }
+  claim result.size <= 4
+
   outer = Channel { course: :bend, from: near[0], to: far[far.size - 1] }
   inner = Channel { course: :bend, from: near[near.size - 1], to: far[0] }
   if inner == outer { [outer] } else { [outer, inner] }
@@ -86,6 +133,10 @@ fn bends(near: [Port], far: [Port]) -> List<Channel> {
 
 // Runs all pass through the middle of the tile, so each port is joined to each across from it.
 fn runs(near: [Port], far: [Port]) -> List<Channel> {
+  proved require 1 <= near.size <= 2 and 1 <= far.size <= 2
+  claim every port: Port { ends_at(result, port) == (near.has(port) or far.has(port)) }
+  claim result.size <= 4
+
   near.flat_map(from => far.map(to => Channel { course: :run, from, to }))
 }
 

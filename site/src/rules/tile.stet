@@ -6,13 +6,15 @@ import ./tiling { subdivide }
 // Sides are numbered clockwise from the top.
 pub type Side = Int where 0 <= it < 4
 
-// `place` counts quarters of the side, clockwise.
-pub data Port { side: Side, place: Int }
+// A place counts quarters of its side, clockwise.
+pub type Place = Int where 1 <= it <= 3
+
+pub data Port { side: Side, place: Place }
 
 // Where a port is on the sheet, in half cells. Two neighbors' ports meet at one mouth.
 pub data Mouth { x: Int, y: Int }
 
-pub data Tile { square: Square, meets_smaller: List<Bool> }
+pub data Tile { square: Square, meets_smaller: List<Bool> } where meets_smaller.size == 4
 
 pub data Layout { stencil: Stencil, tiles: List<Tile> }
 
@@ -38,7 +40,13 @@ fn has_smaller_neighbor(tiles: Set<Square>, square: Square, side: Side) -> Bool 
 }
 
 // A side opens at its middle, unless it meets two smaller tiles. Then it opens at each of theirs.
+pub spec fn Tile.has_port(self, port: Port) -> Bool {
+  (port.place == 2) != @meets_smaller[port.side]
+}
+
 pub fn Tile.ports(self, side: Side) -> List<Port> {
+  claim every port: Port { result.has(port) == (port.side == side and @has_port(port)) }
+
   if @meets_smaller[side] { return [Port { side, place: 1 }, Port { side, place: 3 }] }
   [Port { side, place: 2 }]
 }
