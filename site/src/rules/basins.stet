@@ -6,6 +6,7 @@ pub type Basins { pub readonly drains: List<Size> }
   claim every mouth in 0..@drains.size { @drains[mouth] <= mouth }
 
 pub spec fn outlet_in(drains: [Size], mouth: Size) -> Size {
+  claim result <= mouth and (result >= drains.size or drains[result] >= result)
   decreases mouth
 
   if mouth < drains.size and drains[mouth] < mouth {

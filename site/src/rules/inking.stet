@@ -29,10 +29,8 @@ pub fn ink_streams(layout: Layout, streams: Streams, chosen: Map<Size, Ink>) -> 
   }
 
   claim every stream in result { streams.get(stream.id) == stream.reaches }
-  claim every a in result {
-    every b in result {
-      if a.id == b.id { a == b }
-    }
+  claim every i, one in result {
+    every j, other in result { i == j or one.id != other.id }
   }
 
   inks = contrasting_inks(layout, streams)

@@ -4,7 +4,7 @@ import ./deal { Pins, deal }
 import ./face { Face }
 import ./inking { Ink, Stream, ink_streams }
 import ./mix { Mix }
-import ./streams { Reach, streams_of }
+import ./streams { Reach, is_stream, streams_of, water_on }
 import ./tile { Layout }
 
 pub type Pattern { pub readonly faces: List<Face>, pub readonly streams: List<Stream> }
@@ -15,10 +15,8 @@ pub type Pattern { pub readonly faces: List<Face>, pub readonly streams: List<St
     }
   }
   // An id names just one stream, so a lock does too.
-  claim every one in @streams {
-    every other in @streams {
-      if one.id == other.id { one == other }
-    }
+  claim every i, one in @streams {
+    every j, other in @streams { i == j or one.id != other.id }
   }
 
 pub spec fn are_joined(one: Stream, other: Stream) -> Bool {
@@ -42,9 +40,26 @@ pub fn Pattern.new(layout: Layout, mix: Mix, seed: Int, kept: Kept) -> Pattern {
     if kept.inks.get(stream.id) is some(ink) { stream.ink == ink }
   }
 
+  claim result.is_traced_on(layout)
+
   faces = deal(layout, mix, seed, kept.faces)
   streams = ink_streams(layout, streams_of(layout, faces), kept.inks)
+  prove every one in streams {
+    every other in streams {
+      if are_joined(one, other) { one.id == other.id }
+    }
+  }
+
   Pattern { faces, streams }
+}
+
+// Every channel of every face is in a stream, and each stream is one whole body of that water.
+pub spec fn Pattern.is_traced_on(self, layout: Layout) -> Bool {
+  if @faces.size != layout.tiles.size { return false }
+  water = water_on(layout, @faces, @faces.size)
+  (every reach in water {
+    any stream in @streams { stream.reaches.has(reach) }
+  }) and every stream in @streams { is_stream(stream.id, stream.reaches, water) }
 }
 
 pub fn Pattern.keep(self, locked: [Size]) -> Kept {
