@@ -56,6 +56,17 @@ pub fn Design.dealt_again(self, shown: Pattern, mix: Mix, seed: Int) -> Design {
   Design { ..self, mix, seed, kept: shown.keep(@locked) }
 }
 
+// Whatever the new mix and seed, each locked stream is still there as it was, and still locked.
+pub proof fn locks_outlast_a_deal(design: Design, layout: Layout, mix: Mix, seed: Int) {
+  claim if Pattern(layout, design.mix, design.seed, design.kept) returns shown
+      and design.dealt_again(shown, mix, seed) returns next
+      and Pattern(layout, next.mix, next.seed, next.kept) returns dealt {
+    every stream in shown.streams {
+      if design.locked.has(stream.id) { dealt.streams.has(stream) and next.locked.has(stream.id) }
+    }
+  }
+}
+
 pub fn Design.with_next_ink(self, stream: Stream) -> Design {
   claim result.kept.inks.get(stream.id) is some(ink) and ink != stream.ink
   claim every id: Size {

@@ -16,6 +16,14 @@ pub data Stream {
   ink: Ink,
 }
 
+// Its length and its set of inks depend on its own reaches alone.
+pub spec fn Stream.is_measured_on(self, layout: Layout) -> Bool {
+  first = @reaches.first() else return false
+  first.tile < layout.tiles.size
+    and @is_in_word == first.ends_in_word(layout).0
+    and @length == length_of(layout, @reaches)
+}
+
 fn tiles_of(reaches: [Reach]) -> Set<Size> { Set.of(reaches.map(reach => Size(reach.tile))) }
 
 // The streams come longest first. `chosen` has inks for some of them, by id, and affects no others.
@@ -29,6 +37,7 @@ pub fn ink_streams(layout: Layout, streams: Streams, chosen: Map<Size, Ink>) -> 
   }
 
   claim every stream in result { streams.get(stream.id) == stream.reaches }
+  claim every stream in result { stream.is_measured_on(layout) }
   claim every i, one in result {
     every j, other in result { i == j or one.id != other.id }
   }

@@ -1,11 +1,16 @@
 // One deal of the tiles, traced and inked, and what's kept of it for the next deal.
 import json { Json }
 import ./deal { Pins, deal }
-import ./face { Face }
+import ./face { Face, ends_at }
 import ./inking { Ink, Stream, ink_streams }
 import ./mix { Mix }
-import ./streams { Reach, is_stream, streams_of, water_on }
+import ./streams {
+  Reach, is_connected, is_lowest_mouth, is_sealed, is_stream, is_whole, opens_at, reaches_on,
+  streams_of, water_on,
+}
 import ./tile { Layout }
+
+part proofs/pattern
 
 pub type Pattern { pub readonly faces: List<Face>, pub readonly streams: List<Stream> }
   // Wherever water meets water, it's the same color.
@@ -31,16 +36,8 @@ pub data Kept { faces: Pins = Map(), inks: Map<Size, Ink> = Map() }
 Kept is Json
 
 pub fn Pattern.new(layout: Layout, mix: Mix, seed: Int, kept: Kept) -> Pattern {
-  claim result.faces.size == layout.tiles.size
-  claim every tile, face in kept.faces {
-    if tile < result.faces.size { result.faces[tile] == face }
-  }
-
-  claim every stream in result.streams {
-    if kept.inks.get(stream.id) is some(ink) { stream.ink == ink }
-  }
-
   claim result.is_traced_on(layout)
+  claim result.follows(kept)
 
   faces = deal(layout, mix, seed, kept.faces)
   streams = ink_streams(layout, streams_of(layout, faces), kept.inks)
@@ -53,13 +50,24 @@ pub fn Pattern.new(layout: Layout, mix: Mix, seed: Int, kept: Kept) -> Pattern {
   Pattern { faces, streams }
 }
 
+// It has all the faces and inks that it was given to keep.
+pub spec fn Pattern.follows(self, kept: Kept) -> Bool {
+  (every tile, face in kept.faces { tile >= @faces.size or @faces[tile] == face })
+    and every stream in @streams {
+      if kept.inks.get(stream.id) is some(ink) { stream.ink == ink }
+    }
+}
+
 // Every channel of every face is in a stream, and each stream is one whole body of that water.
 pub spec fn Pattern.is_traced_on(self, layout: Layout) -> Bool {
   if @faces.size != layout.tiles.size { return false }
   water = water_on(layout, @faces, @faces.size)
   (every reach in water {
     any stream in @streams { stream.reaches.has(reach) }
-  }) and every stream in @streams { is_stream(stream.id, stream.reaches, water) }
+  })
+    and every stream in @streams {
+      is_stream(stream.id, stream.reaches, water) and stream.is_measured_on(layout)
+    }
 }
 
 pub fn Pattern.keep(self, locked: [Size]) -> Kept {
@@ -110,4 +118,23 @@ spec fn Pattern.has_locked_water(self, tile: Size, locked: [Size]) -> Bool {
 
 spec fn Pattern.is_pinned(self, reaches: [Reach], kept: Kept) -> Bool {
   every reach in reaches { kept.faces.get(reach.tile) == @faces.get(reach.tile) }
+}
+
+// A locked stream comes through any new deal as it was: the same id, reaches and ink.
+pub proof fn lock_holds(
+  layout: Layout,
+  before: Pattern,
+  locked: [Size],
+  kept: Kept,
+  after: Pattern,
+) {
+  require before.is_traced_on(layout) and before.keeps_just(locked, kept)
+  require after.is_traced_on(layout) and after.follows(kept)
+
+  about before.keeps_just(locked, kept), after.is_traced_on(layout)
+  claim every stream in before.streams {
+    if locked.has(stream.id) { after.streams.has(stream) }
+  } by {
+    kept_stream_returns(layout, before, after, stream)
+  }
 }
