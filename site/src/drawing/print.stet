@@ -3,6 +3,7 @@ import colors { Color }
 import vectors { vec2 }
 import ../rules/face { Channel }
 import ../rules/inking { Stream }
+import ../rules/pattern { Pattern, are_joined }
 import ../rules/streams { Reach }
 import ../rules/tile { Layout }
 import ./outline { Outline, units_per_cell }
@@ -17,9 +18,15 @@ pub data Bounds { low: Point, high: Point }
 pub data Print { width: Int, height: Int, paper: Color, rivulets: List<Rivulet> }
 
 pub fn Print.new(layout: Layout, streams: [Stream], palette: Palette, clarity: Clarity) -> Print {
+  claim result.rivulets.size == streams.size
+  claim every i, stream in streams { result.rivulets[i].shows(stream, layout, palette, clarity) }
+
   var outlines = Outlines()
   var rivulets = List<Rivulet>()
-  for stream in streams {
+  for done, stream in streams {
+    invariant are_true(outlines, clarity) and rivulets.size == done
+    invariant every i in 0..done { rivulets[i].shows(streams[i], layout, palette, clarity) }
+
     rivulets.push(Rivulet {
       id: stream.id,
       path: path_of(edit outlines, layout, stream, clarity),
@@ -37,19 +44,79 @@ pub fn Print.new(layout: Layout, streams: [Stream], palette: Palette, clarity: C
   }
 }
 
+// It's one color, and its path is the outlines of the stream's reaches. No other stream affects it.
+pub spec fn Rivulet.shows(
+  self,
+  stream: Stream,
+  layout: Layout,
+  palette: Palette,
+  clarity: Clarity,
+) -> Bool {
+  @id == stream.id
+    and @color == palette.color(stream.ink, stream.is_in_word, clarity)
+    and @path == outlines_of(layout, stream.reaches, stream.is_in_word, clarity)
+}
+
+// Wherever water meets water, it's printed in the same color.
+pub proof fn joined_water_is_one_color(
+  layout: Layout,
+  dealt: Pattern,
+  palette: Palette,
+  clarity: Clarity,
+) {
+  claim if Print(layout, dealt.streams, palette, clarity) returns picture {
+    every i, one in dealt.streams {
+      every j, other in dealt.streams {
+        if are_joined(one, other) { picture.rivulets[i].color == picture.rivulets[j].color }
+      }
+    }
+  }
+}
+
+spec fn outlines_of(layout: Layout, reaches: [Reach], is_in_word: Bool, clarity: Clarity) -> [u8] {
+  decreases reaches.size
+
+  last = reaches.last() else return []
+  outlines_of(layout, reaches[..reaches.size - 1], is_in_word, clarity)
+    + (outline_of(layout, last, is_in_word, clarity) else "").bytes
+}
+
+// A reach's outline, worked out afresh. To a proof, it's none if that would panic.
+fn outline_of(layout: Layout, reach: Reach, is_in_word: Bool, clarity: Clarity) -> Text? {
+  square = layout.tiles[reach.tile].square
+  Outline(reach.channel, square.width(), swell(is_in_word, clarity)).on(square)
+}
+
 // A sheet has thousands of reaches, but only a few hundred shapes.
 type Outlines = Map<(Channel, Int, Bool), Outline>
 
+spec fn are_true(outlines: Outlines, clarity: Clarity) -> Bool {
+  every shape, outline in outlines {
+    Outline(shape.0, shape.1, swell(shape.2, clarity)) returns _
+      and outline == Outline(shape.0, shape.1, swell(shape.2, clarity))
+  }
+}
+
 fn path_of(edit outlines: Outlines, layout: Layout, stream: Stream, clarity: Clarity) -> Text {
+  proved require are_true(outlines, clarity)
+  claim are_true(outlines, clarity)
+  claim result == outlines_of(layout, stream.reaches, stream.is_in_word, clarity)
+
   var path = ""
-  for reach in stream.reaches {
+  for done, reach in stream.reaches {
+    invariant are_true(outlines, clarity)
+    invariant path == outlines_of(layout, stream.reaches[..done], stream.is_in_word, clarity)
+
     square = layout.tiles[reach.tile].square
     shape = (reach.channel, square.width(), stream.is_in_word)
     if not outlines.has(shape) {
       outlines[shape] = Outline(reach.channel, square.width(), swell(stream.is_in_word, clarity))
     }
 
-    path.add(outlines[shape].on(square))
+    piece = outlines[shape].on(square)
+    prove outline_of(layout, reach, stream.is_in_word, clarity) == piece
+    prove stream.reaches[..done + 1][..done] == stream.reaches[..done]
+    path.add(piece)
   }
 
   path
