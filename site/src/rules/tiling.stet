@@ -1,26 +1,12 @@
 // Divides the sheet into tiles, which get smaller toward the edges of the letters.
 import ./square { Square, top_level, width_at }
-import ./stencil { Stencil }
+import ./stencil { Sheet, Stencil }
 
 part proofs/tiling
 
 pub fn subdivide(stencil: Stencil) -> List<Square> {
-  spec sheet = stencil.sheet
-
-  // The tiles cover each cell of the sheet exactly once, and nothing beyond it.
-  claim every x: Int {
-    every y: Int {
-      result.count(tile => tile.covers(x, y))
-        == (if 0 <= x < sheet.width() and 0 <= y < sheet.height() { 1 } else { 0 })
-    }
-  }
-
-  // Neighbors differ by at most one size step.
-  claim every a in result {
-    every b in result {
-      if a.is_beside(b) { a.level - b.level <= 1 }
-    }
-  }
+  claim covers_once(result, stencil.sheet)
+  claim is_balanced(result)
 
   // A square was split only for a letter's edge, or because it would otherwise be two steps larger
   // than a neighbor.
@@ -48,6 +34,25 @@ pub fn subdivide(stencil: Stencil) -> List<Square> {
   proof neighbors_are_balanced(stencil, tiles)
   proof splits_are_needed(stencil, tiles)
   tiles
+}
+
+// The tiles cover each cell of the sheet exactly once, and nothing beyond it.
+pub spec fn covers_once(tiles: [Square], sheet: Sheet) -> Bool {
+  every x: Int {
+    every y: Int {
+      tiles.count(tile => tile.covers(x, y))
+        == (if 0 <= x < sheet.width() and 0 <= y < sheet.height() { 1 } else { 0 })
+    }
+  }
+}
+
+// Neighbors differ by at most one size step.
+pub spec fn is_balanced(tiles: [Square]) -> Bool {
+  every a in tiles {
+    every b in tiles {
+      if a.is_beside(b) { a.level - b.level <= 1 }
+    }
+  }
 }
 
 fn tiles_in(stencil: Stencil, square: Square) -> List<Square> {
