@@ -3,15 +3,17 @@ import random { Rng }
 import ./basins { Basins }
 import ./face { Connector, Face, Motif }
 import ./mix { Mix }
+import ./stencil { Stencil }
 import ./streams { Reach, reaches_on }
-import ./tile { Layout, Tile, mouth_count }
+import ./tile { Layout, Port, Tile, mouth_count }
+
+part proofs/deal
 
 // Faces that stay as they are, by the index of their tile.
 pub type Pins = Map<Size, Face>
 
 pub fn deal(layout: Layout, mix: Mix, seed: Int, pins: Pins) -> List<Face> {
-  claim result.size == layout.tiles.size
-  claim every tile in 0..result.size { is_fair(result[tile], pins.get(tile), mix) }
+  claim is_fair_deal(result, layout, mix, pins)
 
   var dealer = Dealer(layout, seed)
   for tile, face in pins {
@@ -20,13 +22,20 @@ pub fn deal(layout: Layout, mix: Mix, seed: Int, pins: Pins) -> List<Face> {
 
   // Dealing row by row would comb all the streams one way.
   var order = List.filled_by(layout.tiles.size, tile => Size(tile))
+  prove every tile in 0..layout.tiles.size { order[tile] == tile and order.has(tile) }
   dealer.rng.shuffle(edit order)
+  prove every tile in 0..layout.tiles.size { order.has(tile) }
 
   deck = mix.deck()
   stand_in = if mix.can_follow_edges() { deck[0] } else { :arcs }
   undealt = Face { motif: stand_in, turns: 0, connectors: [:both; 4] }
   var faces = List.filled_by(layout.tiles.size, tile => pins.get(tile) else undealt)
-  for tile in order {
+  for done, tile in order {
+    invariant faces.size == layout.tiles.size
+    invariant every i, face in faces {
+      if pins.has(i) or order[..done].has(i) { is_fair(face, layout, i, mix, pins) }
+    }
+
     if pins.has(tile) { continue }
     faces[tile] =
       dealer.choose(layout, tile, deck) else dealer.best_turn(layout, tile, stand_in).face
@@ -36,9 +45,17 @@ pub fn deal(layout: Layout, mix: Mix, seed: Int, pins: Pins) -> List<Face> {
   faces
 }
 
-// A pinned tile keeps its face, and any other bears a motif that was chosen.
-spec fn is_fair(face: Face, pin: Face?, mix: Mix) -> Bool {
-  if pin is some(pinned) { face == pinned } else { mix.allows(face.motif) }
+pub spec fn is_fair_deal(faces: [Face], layout: Layout, mix: Mix, pins: Pins) -> Bool {
+  faces.size == layout.tiles.size
+    and every tile, face in faces { is_fair(face, layout, tile, mix, pins) }
+}
+
+// A pinned tile keeps its face, and any other bears a motif that's allowed in its place.
+spec fn is_fair(face: Face, layout: Layout, tile: Size, mix: Mix, pins: Pins) -> Bool {
+  require tile < layout.tiles.size
+
+  if pins.get(tile) is some(pinned) { return face == pinned }
+  mix.allows(face.motif, layout.is_on_edge(tile))
 }
 
 // What the dealer would rather not do, from worst to least bad.
@@ -70,10 +87,12 @@ fn Dealer.lay(edit self, reaches: [Reach]) {
 // Draws motifs until one can be turned so that it doesn't spill. Returns none if none can.
 fn Dealer.choose(edit self, layout: Layout, tile: Size, deck: [Motif]) -> Face? {
   claim if result is some(face) { deck.has(face.motif) }
+  claim if result is none { deck.is_empty() or layout.is_on_edge(tile) }
 
   var rest: List<Motif> = deck
   while not rest.is_empty() {
     invariant every motif in rest { deck.has(motif) }
+    invariant rest == deck or layout.is_on_edge(tile)
 
     drawn = rest[@rng.below(rest.size)]
     choice = @best_turn(layout, tile, drawn)
@@ -88,12 +107,14 @@ type Choice { face: Face, cost: Int }
 
 fn Dealer.best_turn(edit self, layout: Layout, tile: Size, motif: Motif) -> Choice {
   claim result.face.motif == motif
+  claim result.cost < cost_of_spilling or layout.is_on_edge(tile)
 
   start = @rng.below(4)
   var choices = List<Choice>()
   for turn in 0..4 {
     face = Face { motif, turns: (start + turn) % 4, connectors: @connectors(layout.tiles[tile]) }
-    cost = reaches_on(layout, tile, face).sum(reach => @cost_of(layout, reach))
+    cost = @cost_of_face(layout, tile, face)
+    proof only_edges_spill(layout, tile, face)
     choices.push(Choice { face, cost })
     if cost == 0 { break }
   }
@@ -115,7 +136,38 @@ fn Dealer.connectors(edit self, tile: Tile) -> [Connector; 4] {
   connectors
 }
 
+// The lesser costs can never add up to that of spilling.
+fn Dealer.cost_of_face(self, layout: Layout, tile: Size, face: Face) -> Int {
+  require tile < layout.tiles.size
+  claim result >= 0 and (result >= cost_of_spilling) == spills(layout, tile, face)
+
+  reaches = reaches_on(layout, tile, face)
+  var cost = 0
+  for done, reach in reaches {
+    invariant if (any it in reaches[..done] { it.crosses_edge(layout) }) {
+      cost >= cost_of_spilling
+    } else {
+      0 <= cost <= done * cost_of_flooding
+    }
+
+    cost += @cost_of(layout, reach)
+  }
+
+  cost
+}
+
+spec fn spills(layout: Layout, tile: Size, face: Face) -> Bool {
+  tile < layout.tiles.size
+    and any reach in reaches_on(layout, tile, face) { reach.crosses_edge(layout) }
+}
+
 fn Dealer.cost_of(self, layout: Layout, reach: Reach) -> Int {
+  claim if reach.crosses_edge(layout) {
+    result == cost_of_spilling
+  } else {
+    0 <= result <= cost_of_flooding
+  }
+
   (starts_in_word, ends_in_word) = reach.ends_in_word(layout)
   if starts_in_word != ends_in_word { return cost_of_spilling }
 

@@ -13,6 +13,9 @@ pub table Motif | label: Str {
 
 Motif is Json
 
+// These never join opposite sides, so they can be turned to follow a letter's edge.
+pub spec fn Motif.can_turn(self) -> Bool { self is :arcs | :backwater | :springs }
+
 // A connector leads the water to both of the smaller tiles, or tapers it to one and caps the other.
 pub type Connector = both | first | second
 Connector is Json

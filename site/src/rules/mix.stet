@@ -13,26 +13,39 @@ Mix is Json
 pub fn Mix.weight(self, motif: Motif) -> Weight { @weights[Int(motif)] }
 
 pub fn Mix.with_weight(self, motif: Motif, weight: Weight) -> Mix {
+  claim every other: Motif {
+    result.weight(other) == (if other == motif { weight } else { @weight(other) })
+  }
+
   var next = self
   next.weights[Int(motif)] = weight
   next
 }
 
-pub fn Mix.is_empty(self) -> Bool { @weights.all(weight => weight == 0) }
+pub fn Mix.is_empty(self) -> Bool {
+  claim result == every motif: Motif { @weight(motif) == 0 }
+
+  @weights.all(weight => weight == 0)
+}
 
 // The other motifs join opposite sides, so somewhere they'd carry water across a letter's edge.
 pub fn Mix.can_follow_edges(self) -> Bool {
+  claim result == any motif: Motif { @weight(motif) > 0 and motif.can_turn() }
+
   @weight(:arcs) > 0 or @weight(:backwater) > 0 or @weight(:springs) > 0
 }
 
-// Twin arcs stand in if the word couldn't be drawn without them.
-pub spec fn Mix.allows(self, motif: Motif) -> Bool {
-  @weight(motif) > 0 or (not @can_follow_edges() and motif == :arcs)
+// Twin arcs stand in along a letter's edge if no chosen motif can turn there. They stand in
+// elsewhere only if nothing is chosen.
+pub spec fn Mix.allows(self, motif: Motif, is_on_edge: Bool) -> Bool {
+  @weight(motif) > 0
+    or (motif == :arcs
+      and every other: Motif { @weight(other) == 0 or (is_on_edge and not other.can_turn()) })
 }
 
 // Each motif, as many times as its weight.
 pub fn Mix.deck(self) -> List<Motif> {
-  claim every motif in result { @allows(motif) }
+  claim every motif: Motif { result.has(motif) == @allows(motif, false) }
 
   if @is_empty() { return [:arcs] }
   Motif.all.flat_map(motif => List.filled(@weight(motif), motif))

@@ -1,6 +1,6 @@
 // One deal of the tiles, traced and inked, and what's kept of it for the next deal.
 import json { Json }
-import ./deal { Pins, deal }
+import ./deal { Pins, deal, is_fair_deal }
 import ./face { Face, ends_at }
 import ./inking { Ink, Stream, ink_streams }
 import ./mix { Mix }
@@ -36,6 +36,7 @@ pub data Kept { faces: Pins = Map(), inks: Map<Size, Ink> = Map() }
 Kept is Json
 
 pub fn Pattern.new(layout: Layout, mix: Mix, seed: Int, kept: Kept) -> Pattern {
+  claim is_fair_deal(result.faces, layout, mix, kept.faces)
   claim result.is_traced_on(layout)
   claim result.follows(kept)
 

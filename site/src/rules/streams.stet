@@ -20,6 +20,10 @@ pub fn Reach.ends_in_word(self, layout: Layout) -> (Bool, Bool) {
   (from.is_in_word(layout.stencil), to.is_in_word(layout.stencil))
 }
 
+pub spec fn Reach.crosses_edge(self, layout: Layout) -> Bool {
+  @tile < layout.tiles.size and @ends_in_word(layout).0 != @ends_in_word(layout).1
+}
+
 // A stream is known by the lowest number among its mouths, so one that's left alone keeps its id.
 pub type Streams = Map<Size, List<Reach>>
 

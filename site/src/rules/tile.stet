@@ -58,6 +58,10 @@ pub fn Layout.new(stencil: Stencil) -> Layout {
   Layout { stencil, tiles }
 }
 
+pub spec fn Layout.is_on_edge(self, tile: Size) -> Bool {
+  tile < @tiles.size and @stencil.edge_crosses(@tiles[tile].square)
+}
+
 // A side has a connector if the tiles across it are smaller, and not otherwise.
 spec fn has_its_connectors(tiles: [Tile]) -> Bool {
   every tile in tiles {
