@@ -1,7 +1,7 @@
 // Deals a face to every tile. Chance picks the motif, and it's turned to make the best water.
 import random { Rng }
 import ./basins { Basins }
-import ./face { Connector, Face, Motif }
+import ./face { Connector, Face, Motif, ends_at }
 import ./mix { Mix }
 import ./stencil { Stencil }
 import ./streams { Reach, reaches_on }
@@ -50,12 +50,13 @@ pub spec fn is_fair_deal(faces: [Face], layout: Layout, mix: Mix, pins: Pins) ->
     and every tile, face in faces { is_fair(face, layout, tile, mix, pins) }
 }
 
-// A pinned tile keeps its face, and any other bears a motif that's allowed in its place.
+// A pinned tile keeps its face. Any other bears a motif that's allowed in its place, and carries no
+// water across a letter's edge.
 spec fn is_fair(face: Face, layout: Layout, tile: Size, mix: Mix, pins: Pins) -> Bool {
   require tile < layout.tiles.size
 
   if pins.get(tile) is some(pinned) { return face == pinned }
-  mix.allows(face.motif, layout.is_on_edge(tile))
+  mix.allows(face.motif, layout.is_on_edge(tile)) and not spills(layout, tile, face)
 }
 
 // What the dealer would rather not do, from worst to least bad.
@@ -86,13 +87,17 @@ fn Dealer.lay(edit self, reaches: [Reach]) {
 
 // Draws motifs until one can be turned so that it doesn't spill. Returns none if none can.
 fn Dealer.choose(edit self, layout: Layout, tile: Size, deck: [Motif]) -> Face? {
-  claim if result is some(face) { deck.has(face.motif) }
-  claim if result is none { deck.is_empty() or layout.is_on_edge(tile) }
+  claim if result is some(face) { deck.has(face.motif) and not spills(layout, tile, face) }
+  claim if result is none {
+    every motif in deck { layout.is_on_edge(tile) and not motif.can_turn() }
+  }
 
   var rest: List<Motif> = deck
   while not rest.is_empty() {
     invariant every motif in rest { deck.has(motif) }
-    invariant rest == deck or layout.is_on_edge(tile)
+    invariant every motif in deck {
+      rest.has(motif) or (layout.is_on_edge(tile) and not motif.can_turn())
+    }
 
     drawn = rest[@rng.below(rest.size)]
     choice = @best_turn(layout, tile, drawn)
@@ -107,14 +112,22 @@ type Choice { face: Face, cost: Int }
 
 fn Dealer.best_turn(edit self, layout: Layout, tile: Size, motif: Motif) -> Choice {
   claim result.face.motif == motif
-  claim result.cost < cost_of_spilling or layout.is_on_edge(tile)
+  claim (result.cost >= cost_of_spilling) == spills(layout, tile, result.face)
+  claim result.cost < cost_of_spilling or (layout.is_on_edge(tile) and not motif.can_turn())
 
   start = @rng.below(4)
   var choices = List<Choice>()
   for turn in 0..4 {
+    invariant choices.size == turn
+    invariant every i, choice in choices {
+      choice.face.motif == motif
+        and (choice.cost >= cost_of_spilling) == spills(layout, tile, choice.face)
+        and (choice.cost < cost_of_spilling or may_spill(layout, tile, motif, (start + i) % 4))
+    }
+
     face = Face { motif, turns: (start + turn) % 4, connectors: @connectors(layout.tiles[tile]) }
     cost = @cost_of_face(layout, tile, face)
-    proof only_edges_spill(layout, tile, face)
+    proof spills_only_if_it_may(layout, tile, face)
     choices.push(Choice { face, cost })
     if cost == 0 { break }
   }

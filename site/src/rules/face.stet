@@ -47,6 +47,10 @@ pub spec fn ends_at(channels: [Channel], port: Port) -> Bool {
 pub fn Face.channels(self, tile: Tile) -> List<Channel> {
   // Whatever the face, there's water at every port of the tile, and nowhere else on its border.
   claim every port: Port { ends_at(result, port) == tile.has_port(port) }
+  claim if @motif.can_turn() {
+    every channel in result { @only_bends(channel) }
+  }
+
   claim result.size <= 20
   claim never panics
 
@@ -54,6 +58,10 @@ pub fn Face.channels(self, tile: Tile) -> List<Channel> {
   courses = courses_of(@motif)
   for done, (course, start) in courses {
     invariant channels.size <= 4 * done
+    invariant if @motif.can_turn() {
+      every channel in channels { @only_bends(channel) }
+    }
+
     invariant every port: Port {
       ends_at(channels, port)
         == (@is_open(tile, port) and any i in 0..done { @leads_to(courses[i], port.side) })
@@ -74,6 +82,10 @@ pub fn Face.channels(self, tile: Tile) -> List<Channel> {
 
   for side in 0..4 {
     invariant channels.size <= 16 + side
+    invariant if @motif.can_turn() {
+      every channel in channels { @only_bends(channel) }
+    }
+
     invariant every port: Port {
       ends_at(channels, port)
         == (@is_open(tile, port) or (tile.has_port(port) and port.side < side))
@@ -85,6 +97,12 @@ pub fn Face.channels(self, tile: Tile) -> List<Channel> {
   }
 
   channels
+}
+
+// The channel stays on one side, or bends around one of two opposite corners, which `turns` picks.
+pub spec fn Face.only_bends(self, channel: Channel) -> Bool {
+  (from, to) = (channel.from.side, channel.to.side)
+  from == to or (to == (from + 1) % 4 and from % 2 == @turns % 2)
 }
 
 spec fn Face.leads_to(self, course: (Course, Int), side: Side) -> Bool {
@@ -127,6 +145,7 @@ fn Face.open_ports(self, tile: Tile, side: Side) -> List<Port> {
 fn bends(near: [Port], far: [Port]) -> List<Channel> {
   proved require 1 <= near.size <= 2 and 1 <= far.size <= 2
   claim every port: Port { ends_at(result, port) == (near.has(port) or far.has(port)) }
+  claim every channel in result { near.has(channel.from) and far.has(channel.to) }
   claim result.size <= 4
 
   outer = Channel { course: :bend, from: near[0], to: far[far.size - 1] }
