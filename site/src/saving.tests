@@ -1,5 +1,6 @@
 import test_tabs { becomes_true, css, open_tab }
-import ./reading { drawn, enter_word, saved }
+import ./pixels { decode_png }
+import ./reading { drawn, enter_word, open_small, openings, saved }
 
 with test_tabs
 
@@ -30,4 +31,34 @@ test "the PNG is as large as the menu says" {
 
   // Bare paper would pack into far less than this.
   expect file.body.size > 1_000_000
+}
+
+test "the PNG has each stream where the SVG has it, in the same color, on bare paper" {
+  set_time_limit(240s)
+  (shape, palette, paper, cells_across) =
+    each(("Banner", "Night river", "#0a1a2bff", 144), ("Portrait", "Indigo", "#f6f0e1ff", 64))
+  tab = open_small()
+
+  // A lock's marks are only for the screen.
+  for step in [shape, palette, "Lock stream 1"] { tab.click(step) }
+  streams = saved(tab)
+  expect Set.of(streams.map(stream => stream.fill)).size == 10
+  tab.click("Save print")
+  tab.click(css("[role=menuitem]", showing: "PNG"))
+  expect becomes_true(30s, () => tab.downloads().size == 2)
+
+  png = decode_png(tab.downloads()[1].body)
+  for stream in streams {
+    for mouth in openings(stream.path) {
+      x = min(mouth.x * png.width / (2 * cells_across), png.width - 1)
+      y = min(mouth.y * png.width / (2 * cells_across), png.height - 1)
+      expect png.color_at(x, y) == "{stream.fill}ff"
+    }
+  }
+
+  // There's never water at the corner of a tile.
+  largest_tile = 8 * png.width / cells_across
+  for y in 0..png.height by largest_tile {
+    for x in 0..png.width by largest_tile { expect png.color_at(x, y) == paper }
+  }
 }
