@@ -1,5 +1,6 @@
 import test_tabs { css, open_tab }
-import ./reading { count_breaks, enter_word, saved }
+import ./letters/sketching { sketch }
+import ./reading { count_breaks, enter_word, openings, saved }
 
 with test_tabs
 
@@ -10,6 +11,36 @@ test "water runs from tile to tile without a break or a change of color" {
   expect tab.attribute(css(".print"), "viewBox") == "0 0 24000 16000"
   expect count_breaks(shapes, 120, 80) == 0
   expect Set.of(shapes.map(shape => shape.fill)).size == 10
+}
+
+test "the water that's in the word's inks spells what was typed" {
+  set_time_limit(120s)
+  tab = open_tab("/")
+  enter_word(tab, "on my river")
+  tab.type("How plainly the word shows", "100")
+  word_inks = ["#ffcf70", "#fff1cf", "#ff9868", "#ffb04f", "#ffb7a3"]
+  mouths = saved(tab).filter(it => word_inks.has(it.fill)).flat_map(it => openings(it.path))
+
+  // Each point of the picture is two cells wide.
+  inked = Set.of(mouths.map(mouth => (mouth.x / 4, mouth.y / 4)))
+  expect sketch(100, 100, (x, y) => inked.has((x, y))) == """
+               ▄▄█████▄   ████   ▄███    ▄███▄     ▄███ ▄███    ▄██
+              ██████████ ██████  ████    █████▄   ▄████ █████  ████
+             ████   ▀███████████ ████    ██████▄ ██████  ▀████████
+            ▄███▀    ████████████████    ██████████████   ▀██████
+            ▀████    ████████▀███████    ██████████████    ▀████
+             ████▄▄ ▄███▀████  ██████    ████ ████▀████     ████
+              █████████▀ ████   █████    ████      ████     ████
+               ▀▀▀▀▀▀▀    ▀▀▀    ▀▀▀▀    ▀▀▀▀       ▀▀▀     ▀▀▀▀
+                ▄▄▄▄▄▄▄▄    ▄▄▄ ▄▄▄     ▄▄▄  ▄▄▄▄▄▄▄▄  ▄▄▄▄▄▄▄
+               ▄█████████▄ ████████▄   ████ █████████ █████████▄
+               ████  ▀████ ████ ████  ▄███▀ ████      ████ ▀████
+               ████▄▄▄████ ████ ▀████ ████  ████▄▄▄▄  ████▄▄▄███
+               ██████████▀ ████  ████████   ████████  █████████▀
+               ████▀████▄  ████  ▀██████▀   ████      █████████
+               ████  █████ ████   ██████    ████████▄ ████ ▀████
+               ▀███   ████ ███▀    ████▀    █████████ ████  ▀███
+    """
 }
 
 test "a longer word gets a finer sheet" {

@@ -38,7 +38,8 @@ fn unfilter(edit rows: List<u8>, stride: Int) {
         1 => left
         2 => up
         3 => (left + up) / 2
-        else => paeth(left, up, if start > 0 and at > start + 4 { rows[at - stride - 4] } else { 0 })
+        else =>
+          paeth(left, up, if start > 0 and at > start + 4 { rows[at - stride - 4] } else { 0 })
       }
 
       rows[at] = u8.wrap(guess + rows[at])

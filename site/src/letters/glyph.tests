@@ -1,3 +1,5 @@
+import ./sketching { sketch }
+
 fn is_inked(letter: Str, x: F64, y: F64) -> Bool {
   spell(letter).words[0][0].strokes.any(stroke => stroke.covers(vec2(x, y)))
 }
@@ -35,4 +37,44 @@ test "what can't be drawn is left out, and named once" {
 
 test "any text can be spelled" (text: Text) {
   expect spell(text).words.all(word => not word.is_empty())
+}
+
+// Each part of the specimen is a heading, and a picture of the heading's characters.
+const specimen: [u8] = embed "specimen.txt"
+
+fn specimen_parts() -> List<(Text, Text)> {
+  specimen.utf8_lossy().split_text("# ").list()[1..].map(part => {
+    (heading, picture) = part.cut('\n')
+    ("{heading}", "{(picture else "").trim_end()}")
+  })
+}
+
+// There are three points to every two of the alphabet's units. The odd offset keeps them off the
+// very edge of the pen, where rounding would decide.
+fn picture_of(text: Str) -> Text {
+  glyphs = spell(text).words.flat_map(word => word)
+  var columns = List<(Int, F64)>()
+  for i, glyph in glyphs {
+    for x in 0..(glyph.width * 1.5).to_int_clamped(5, 99) + 7 {
+      columns.push((i, F64(x - 3) / 1.5 + 0.31))
+    }
+  }
+
+  sketch(columns.size, 34, (x, y) => {
+    (i, across) = columns[x]
+    glyphs[i].strokes.any(stroke => stroke.covers(vec2(across, F64(y - 10) / 1.5 + 0.31)))
+  })
+}
+
+test "each character looks as it does in the specimen" {
+  (heading, picture) = each(specimen_parts())
+  expect picture_of(heading) == picture
+}
+
+test "the specimen has every letter and accent in the alphabet" {
+  shown = unicode.nfd(specimen_parts().map(part => part.0).join(""))
+  for code in 0..0x3000 {
+    piece = Char(code)
+    expect shown.contains("{piece}") or (letter_path(piece) is none and accent_path(piece) is none)
+  }
 }

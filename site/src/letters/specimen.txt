@@ -1,0 +1,165 @@
+# ABCDEF
+      ▄███        ▄███████▄▄          ▄▄███▄▄▄    ▄██████▄▄       ▄█████████▄   ▄█████████▄
+     ▄█████       ███████████▄      ▄██████████   ██████████▄     ██████████▀   ██████████▀
+     ██████▄      ████    ████     ████▀    ▀▀▀   ████   ▀████▄   ████          ████
+    ▄███▀███      ████▄▄▄▄████    ▄███            ████     ████   ████          ████
+    ███▀ ████     ███████████     ████            ████      ███   ██████████    █████████▄
+   ████▄▄▄███▄    ████▀▀▀▀████▄   ████            ████      ███   ████▀▀▀▀▀▀    █████████▀
+  ▄███████████    ████     ████    ███▄           ████    ▄████   ████          ████
+  ███▀▀▀▀▀▀████   ████▄▄▄▄▄███▀    ▀████▄▄▄▄███   ████▄▄▄████▀    ████▄▄▄▄▄▄    ████
+ ████      ▀███   ███████████▀       ▀████████▀   █████████▀▀     ███████████   ████
+  ▀▀        ▀▀▀    ▀▀▀▀▀▀▀▀             ▀▀▀        ▀▀▀▀▀▀          ▀▀▀▀▀▀▀▀▀     ▀▀
+
+# GHIJKL
+     ▄▄████▄▄     ▄██▄     ▄██▄   ▄██▄                ██▄   ▄██▄     ▄██    ▄██▄
+   ▄██████████    ████     ████   ████               ████   ████   ▄████    ████
+  ████▀    ▀▀▀    ████     ████   ████               ████   ████ ▄████▀     ████
+ ▄███             ████     ████   ████               ████   ████████▀       ████
+ ████   ▄█████▄   █████████████   ████               ████   ███████▄        ████
+ ████   ███████   ████▀▀▀▀▀████   ████               ████   ████▀████       ████
+  ███▄     ▄███   ████     ████   ████        ▄██▄   ████   ████  ████▄     ████
+  ▀████▄▄▄████▀   ████     ████   ████        ▀███▄▄▄████   ████   ▀███▄    ████▄▄▄▄▄▄
+    ▀███████▀▀    ████     ████   ████         ▀███████▀    ████    ▀████   ███████████
+       ▀▀▀▀        ▀▀       ▀▀     ▀▀             ▀▀▀        ▀▀       ▀▀     ▀▀▀▀▀▀▀▀▀
+
+# MNOPQ
+ ▄███         ███▄  ▄██▄      ▄██▄      ▄▄███▄▄      ▄███████▄▄         ▄▄███▄▄
+ █████       █████  █████     ████    ▄█████████▄    ███████████▄     ▄█████████▄
+ ██████    ▄██████  ██████▄   ████   ████▀   ▀████   ████    ▀███    ████▀   ▀████
+ ███████▄ ▄███████  ███████▄  ████  ▄███      ▀███   ████     ███   ▄███      ▀███
+ ████▀███▄███▀████  ████▀███▄ ████  ████       ████  ████▄▄▄▄████   ████       ████
+ ████ ▀█████▀ ████  ████ ▀████████  ████       ███▀  ██████████▀    ████   ▄▄▄ ███▀
+ ████  ▀███▀  ████  ████   ███████   ███▄     ████   ████▀▀▀         ███▄  ███████
+ ████   ▀▀▀   ████  ████    ██████   ▀████▄▄▄████▀   ████            ▀████▄▄██████
+ ████         ████  ████     ▀████     ▀███████▀     ████              ▀███████████
+  ▀▀           ▀▀    ▀▀       ▀▀▀         ▀▀▀         ▀▀                  ▀▀▀  ▀▀█▀
+
+# RSTUV
+ ▄███████▄▄        ▄▄███▄▄     ▄████████████   ▄██▄      ██▄   ▄██▄       ██▄
+ ███████████▄    ▄█████████▄   ▀████████████   ████      ███   ▀███      ████
+ ████    ▀███    ███▀   ▀▀▀         ████       ████      ███    ████    ▄███
+ ████    ▄███    ███▄▄              ████       ████      ███     ███▄   ███▀
+ ████▄▄▄████▀    ▀███████▄          ████       ████      ███     ▀███  ████
+ █████████▀▀        ▀▀▀████▄        ████       ████      ███      ████▄███
+ ████  ████▄            ▀███        ████       ████     ████      ▀██████▀
+ ████   ▀███▄   ▄███▄▄▄▄████        ████        ████▄▄▄████▀       ██████
+ ████    ▀███    ▀████████▀         ████         ▀███████▀▀         ████
+  ▀▀       ▀▀       ▀▀▀▀             ▀▀             ▀▀▀▀             ▀▀
+
+# WXYZ
+ ▄██▄            ▄██   ▄██▄      ▄██   ▄██▄      ▄██▄   ███████████
+ ▀███    ▄██▄   ▄███   ▀███▄    ████   ▀███▄    ▄███▀   ███████████
+  ███▄  ▄████   ████    ▀████ ▄████     ▀████  ████▀          ████
+  ████  █████▄ ▄███       ███████▀        ████████          ▄████
+   ███▄▄██████ ████        ▀████▀          ██████          ▄███▀
+   ███████▀███████        ▄██████           ████          ▄███▀
+    ██████  ██████       ▄███▀████▄         ████         ▄███▀
+    █████   ▀████       ▄███▀  ▀███▄        ████        █████▄▄▄▄▄▄
+     ███▀    ████      ████▀    ▀███        ████       ████████████
+      ▀▀      ▀▀        ▀▀        ▀▀         ▀▀         ▀▀▀▀▀▀▀▀▀▀▀
+
+# ÆŒØŁ
+        ▄███████████       ▄▄█████████████       ▄▄████▄▄███     ▄██▄
+       ▄████████████     ▄████████████████     ▄███████████▀     ████
+      ▄███████          ████▀   ████          ████▀  ▄█████▄     ████
+     ▄███▀████         ▄███▀    ████         ▄███   ▄███▀███     ████████
+     ███▀ █████████▄   ████     █████████▄   ████  ████▀ ███▄   ▄██████▀
+    ████▄▄████▀▀▀▀▀    ████     ████▀▀▀▀▀    ████▄████   ███   ██████
+   ███████████          ███▄    ████          ██████▀   ████    ▀████
+  ████▀▀▀▀████▄▄▄▄▄▄    ▀████▄▄▄████▄▄▄▄▄▄    ▀█████▄▄▄████      ████▄▄▄▄▄▄
+ ████     ██████████      ▀███████████████    ███████████▀       ███████████
+  ▀▀       ▀▀▀▀▀▀▀▀▀         ▀▀▀▀▀▀▀▀▀▀▀▀▀    ▀▀▀  ▀▀▀▀           ▀▀▀▀▀▀▀▀▀
+
+# 01234
+    ▄▄███▄          ▄██▄      ▄▄████▄▄      ▄▄▄███▄▄             ▄███▄
+   ████████▄     ▄██████     ██████████     ██████████          ▄█████
+  ████  ▀███▄   ████████    ████    ████     ▀▀   ▀████        ███████
+ ▄███    ████    ▀▀ ████     ▀▀     ████        ▄▄▄███▀      ▄████████
+ ████     ███       ████          ▄████        ███████      ▄███▀ ████
+ ████    ▄███       ████        ▄████▀         ▀▀▀████▄    █████▄▄████▄
+  ███▄   ████       ████       ▄███▀               ▀███   ██████████████
+  ▀███▄▄████        ████     ▄█████▄▄▄▄    ▄██▄▄▄▄▄████    ▀▀▀▀▀▀▀████▀
+   ▀██████▀         ████    ████████████   ▀█████████▀            ████
+      ▀▀▀            ▀▀      ▀▀▀▀▀▀▀▀▀▀        ▀▀▀▀                ▀▀
+
+# 56789
+  ▄████████▄         ▄▄███     ▄██████████▄      ▄▄███▄▄        ▄▄███▄▄
+  ██████████       ▄██████     ▀███████████    ▄█████████▄    ▄█████████▄
+  ████            ████▀               ▄███     ███▀   ████   ▄███▀   ▀███
+  ███▄▄▄▄▄       ████▄▄▄▄            ▄███▀     ████▄▄▄████   ████     ███▀
+  █████████▄     ██████████          ████       █████████     █████▄█████
+        ▀████   ████▀▀ ▀████        ████       ████▀▀▀████     ▀█████████
+         ▄███   ████     ███▀      ▄███       ████     ███▄         ▄███
+ ▄██▄▄▄▄▄███▀    ████▄▄▄████      ▄███▀       ▀███▄▄▄▄████      ▄▄▄████▀
+ ▀█████████▀      ▀███████▀       ███▀         ▀████████▀      ██████▀
+     ▀▀▀▀           ▀▀▀▀           ▀▀             ▀▀▀▀          ▀▀▀
+
+# &!?.,:
+     ▄████▄▄        ▄██▄          ▄▄████▄▄
+   ▄████████▄       ████         ██████████
+   ████  ████       ████        ████    ████                           ▄▄
+   ▀███▄████▀       ████         ▀▀   ▄████                           ████
+   ▄██████▀  ▄▄▄    ████            ▄████▀                            ▀▀▀▀
+  █████████▄▄███    ████            ████
+ ████▀  ▀███████                     ▀▀
+ ▀███▄▄▄▄▄█████▄     ▄▄             ▄▄▄        ▄▄          ▄██▄        ▄▄
+  ▀█████████▀████   ████            ████      ████         ███▀       ████
+     ▀▀▀▀▀    ▀▀     ▀▀              ▀▀        ▀▀         ████         ▀▀
+                                                           ▀▀
+
+# -+'’♥❤
+                              ▄██         ▄██          ▄▄███▄▄ ▄▄███▄▄       ▄▄███▄▄ ▄▄███▄▄
+                   ▄          ███         ███         █████████████████     █████████████████
+                  ███        ████        ████        ████   ▀███▀   ████   ████   ▀███▀   ████
+                  ███        ▀▀▀▀        ▀▀▀▀        ▀███    ▀█▀    ████   ▀███    ▀█▀    ████
+ ▄▄▄▄▄▄▄▄▄   ▄████████████                            ████         ████     ████         ████
+ ▀████████    ▀▀▀▀███▀▀▀▀▀                             ████▄     ▄████▀      ████▄     ▄████▀
+                  ███                                   ▀████▄ ▄████▀         ▀████▄ ▄████▀
+                  ███                                     ▀███████▀             ▀███████▀
+                                                            ▀████                 ▀████
+                                                             ▀▀▀                   ▀▀▀
+
+# ÀÁÂÃĀ
+     ▄██▄               ▄▄██            ▄██▄▄           ▄█▄▄ ▄▄▄
+      ▀████            ███▀▀          ▄███▀███         ████████▀        ████████
+         ▀              ▀              ▀▀   ▀▀              ▀
+      ▄███             ▄███             ▄███             ▄███             ▄███
+     ▄█████           ▄█████           ▄█████           ▄█████           ▄█████
+     ██████▄          ██████▄          ██████▄          ██████▄          ██████▄
+    ▄███▀███         ▄███▀███         ▄███▀███         ▄███▀███         ▄███▀███
+    ███▀ ████        ███▀ ████        ███▀ ████        ███▀ ████        ███▀ ████
+   ████▄▄▄███▄      ████▄▄▄███▄      ████▄▄▄███▄      ████▄▄▄███▄      ████▄▄▄███▄
+  ▄███████████     ▄███████████     ▄███████████     ▄███████████     ▄███████████
+  ███▀▀▀▀▀▀████    ███▀▀▀▀▀▀████    ███▀▀▀▀▀▀████    ███▀▀▀▀▀▀████    ███▀▀▀▀▀▀████
+ ████      ▀███   ████      ▀███   ████      ▀███   ████      ▀███   ████      ▀███
+  ▀▀        ▀▀▀    ▀▀        ▀▀▀    ▀▀        ▀▀▀    ▀▀        ▀▀▀    ▀▀        ▀▀▀
+
+# ĂŻÄÅČ
+                                                         ▄
+    ███  ▄██           ▄▄            ▄▄   ▄▄          ▄█████▄         ██▄▄▄███
+     ██████▀           ███          ███   ██         ███  ███          ▀████▀
+       ▀▀▀                                            ██████▀            ▀
+      ▄███         ███████████        ▄███             ████            ▄▄███▄▄▄
+     ▄█████        ███████████       ▄█████           ▄█████         ▄██████████
+     ██████▄             ████        ██████▄          ██████▄       ████▀    ▀▀▀
+    ▄███▀███           ▄████        ▄███▀███         ▄███▀███      ▄███
+    ███▀ ████         ▄███▀         ███▀ ████        ███▀ ████     ████
+   ████▄▄▄███▄       ▄███▀         ████▄▄▄███▄      ████▄▄▄███▄    ████
+  ▄███████████      ▄███▀         ▄███████████     ▄███████████     ███▄
+  ███▀▀▀▀▀▀████    █████▄▄▄▄▄▄    ███▀▀▀▀▀▀████    ███▀▀▀▀▀▀████    ▀████▄▄▄▄███
+ ████      ▀███   ████████████   ████      ▀███   ████      ▀███      ▀████████▀
+  ▀▀        ▀▀▀    ▀▀▀▀▀▀▀▀▀▀▀    ▀▀        ▀▀▀    ▀▀        ▀▀▀         ▀▀▀
+
+# ÇĘ
+     ▄▄███▄▄▄    ▄█████████▄
+   ▄██████████   ██████████▀
+  ████▀    ▀▀▀   ████
+ ▄███            ████
+ ████            ██████████
+ ████            ████▀▀▀▀▀▀
+  ███▄           ████
+  ▀████▄▄▄▄███   ████▄▄▄▄▄▄
+    ▀████████▀   ███████████
+       ▀██        ▀▀▀▀▀▀███▀
+      ▄████             ████▄
+     ▀▀▀▀                 ▀▀▀
