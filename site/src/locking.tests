@@ -65,6 +65,39 @@ test "a locked stream can take another ink, which changes no other and outlasts 
   expect saved(tab).has(after[0])
 }
 
+test "the second of two locked streams goes through all five inks, wherever it's shown" {
+  set_time_limit(120s)
+  tab = open_small()
+  for rank in [1, 2] { tab.click("Lock stream {rank}") }
+  (first, second) = (drawn_at(tab, 0), drawn_at(tab, 1))
+  var fills = Set<Text>()
+  for _ in 0..5 {
+    tab.click("Change the color of stream 2")
+    fill = drawn_at(tab, 1).fill
+    fills.add(fill)
+    expect drawn_at(tab, 0) == first
+    expect tab.attribute(css(".locked path:nth-child(2)"), "fill") == "{fill}ff"
+    expect tab.attribute(css(".shelf li:nth-child(2) .choice path"), "fill") == "{fill}ff"
+  }
+
+  expect fills.size == 5 and drawn_at(tab, 1) == second
+}
+
+test "a short stream has a card while it's locked, and its padlock releases no other" {
+  set_time_limit(120s)
+  tab = open_small()
+  for rank in [15, 20] {
+    tab.fire_event(css(".rivulets path:nth-child({rank})"), "click")
+  }
+
+  (one, other) = (drawn_at(tab, 14).path, drawn_at(tab, 19).path)
+  expect locked_paths(tab) == [one, other] and tab.count(css(".shelf li")) == 12
+
+  tab.fire_event(css(".padlock:last-child"), "click")
+  expect locked_paths(tab) == [one] and tab.count(css(".shelf li")) == 11
+  expect tab.attribute(css(".shelf li:last-child .choice path"), "d") == one
+}
+
 test "locks outlast new inks and a retyped word, but not new tiles" {
   set_time_limit(120s)
   tab = open_small()

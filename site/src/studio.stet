@@ -34,6 +34,9 @@ pub live layout = @setting.layout()
 pub live dealt = Pattern(@layout, @mix, @seed, @kept)
 pub live picture = Print(@layout, @dealt.streams, @palette, @clarity)
 
+// Every lock is on a stream that's in the print. The page tests check this after each event.
+tested claim every id in @locked { @dealt.streams.any(stream => stream.id == id) }
+
 // The stream that's under the pointer, or whose card has the focus.
 pub var pointed_at: Size? = none
 

@@ -16,6 +16,16 @@ test "a reshuffle can be undone and redone, by key too" {
   expect saved(tab) == second and tab.is_disabled("Redo")
 }
 
+test "a step that's redone by key is still there after a reload" {
+  tab = open_small()
+  tab.click("Aurora")
+  tab.press("ctrl+z")
+  expect tab.attribute("Aurora", "aria-pressed") == "false"
+  tab.press("ctrl+shift+z")
+  tab.reload()
+  expect tab.attribute("Aurora", "aria-pressed") == "true"
+}
+
 test "a whole word is one step to undo, and undoing it brings back the locks" {
   tab = open_tab("/")
   expect tab.is_disabled("Undo")
