@@ -82,6 +82,18 @@ test "the print has only the tiles that are switched on, and says when they won'
   expect tab.count(css(".rivulets path")) == 12 * 9 + 13 * 8
 }
 
+test "each tile's button shows its own channels and dead ends" {
+  tab = open_small()
+  counts = List.filled_by(6, i => {
+    path = tab.attribute(css(".motif:nth-child({i + 1}) path"), "d") else ""
+
+    // Each channel starts with a move, and only a dead end has an arc.
+    (Int(path.bytes.count(it => it == 'M')), Int(path.bytes.count(it => it == 'a')))
+  })
+
+  expect counts == [(2, 0), (3, 1), (3, 1), (3, 2), (3, 2), (4, 4)]
+}
+
 test "the print takes a word when the typing pauses, or at once when the field is left" {
   tab = open_tab("/")
   tab.type("Hidden word", "Io")

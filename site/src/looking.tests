@@ -1,5 +1,5 @@
 import test_tabs { BrowserTab, css, open_tab }
-import ./reading { drawn_at, enter_word, open_small }
+import ./reading { enter_word, open_small, openings, saved }
 
 with test_tabs
 
@@ -43,6 +43,20 @@ test "the tiles that are drawn cover the sheet once, are balanced, and match the
   expect (tab.attribute(css(".connectors"), "d") else "").bytes.count(it => it == 'M') == connectors
 }
 
+test "each connector is drawn between two places where water crosses a seam" {
+  tab = open_small()
+  mouths = saved(tab).flat_map(stream => openings(stream.path))
+  places = Set.of(mouths.map(mouth => "{mouth.x * 100} {mouth.y * 100}"))
+  tab.click("Tiles")
+  lines = tab.attribute(css(".connectors"), "d") else ""
+  for line in lines.split('M').list()[1..] {
+    expect line.split('L').list() is [from, to]
+      and from != to
+      and places.has(from)
+      and places.has(to)
+  }
+}
+
 test "with no word, no tile splits" {
   tab = open_tab("/")
   enter_word(tab, "")
@@ -51,12 +65,16 @@ test "with no word, no tile splits" {
 }
 
 test "the same print hangs across the room" {
+  set_time_limit(120s)
   tab = open_small()
-  (count, longest) = (tab.count(css(".rivulets path")), drawn_at(tab, 0))
+  streams = saved(tab)
   tab.click("Across the room")
-  expect tab.count(css(".distant path")) == count
-  expect tab.attribute(css(".distant path:first-child"), "d") == longest.path
-  expect tab.attribute(css(".distant path:first-child"), "fill") == "{longest.fill}ff"
+  expect tab.count(css(".distant path")) == streams.size
+  for i, stream in streams {
+    hung = css(".distant path:nth-child({i + 1})")
+    expect tab.attribute(hung, "d") == stream.path
+    expect tab.attribute(hung, "fill") == "{stream.fill}ff"
+  }
 }
 
 test "each shape of print fills the stage one way and is centered, on a laptop and on a phone" {

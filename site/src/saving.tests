@@ -43,6 +43,7 @@ test "the PNG has each stream where the SVG has it, in the same color, on bare p
   for step in [shape, palette, "Lock stream 1"] { tab.click(step) }
   streams = saved(tab)
   expect Set.of(streams.map(stream => stream.fill)).size == 10
+  expect tab.downloads()[0].text().contains("fill=\"{paper.first_bytes(7)}\"/>")
   tab.click("Save print")
   tab.click(css("[role=menuitem]", showing: "PNG"))
   expect becomes_true(30s, () => tab.downloads().size == 2)

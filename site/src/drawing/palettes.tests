@@ -18,3 +18,11 @@ test "a plain word stands out from the paper more than any water does" (
   expect contrast(chosen.color(word, true, 100), paper)
     > 1.4 * contrast(chosen.color(water, false, 100), paper)
 }
+
+test "a new ink is always a new color" {
+  (chosen, is_in_word) = (each(Palette.all), each(false, true))
+  for clarity in 0..=100 {
+    inks = List.filled_by(5, ink => "{chosen.color(ink, is_in_word, clarity)}")
+    expect Set.of(inks).size == 5
+  }
+}

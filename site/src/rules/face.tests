@@ -19,6 +19,22 @@ test "a face has water at every port of its tile, and nowhere else" (
   expect ports.all(port => ends.has(port)) and ends.all(end => ports.has(end))
 }
 
+test "each motif has the channels that its name promises" {
+  channels = Motif.all.map(motif => {
+    face = Face { motif, turns: 0, connectors: [:both; 4] }
+    "{motif.label}: {described(face, [false; 4]).join(", ")}"
+  })
+
+  expect channels == [
+    "Twin arcs: bend 0.2 1.2, bend 2.2 3.2",
+    "Fork: bend 1.2 2.2, bend 2.2 3.2, pool 0.2 0.2",
+    "Tributary: run 0.2 2.2, bend 1.2 2.2, pool 3.2 3.2",
+    "Backwater: bend 0.2 1.2, pool 2.2 2.2, pool 3.2 3.2",
+    "Narrows: run 0.2 2.2, pool 1.2 1.2, pool 3.2 3.2",
+    "Springs: pool 0.2 0.2, pool 1.2 1.2, pool 2.2 2.2, pool 3.2 3.2",
+  ]
+}
+
 test "a turned fork joins three sides, and leaves a dead end on the fourth" {
   face = Face { motif: :fork, turns: 2, connectors: [:both; 4] }
   expect described(face, [false; 4]) == ["bend 3.2 0.2", "bend 0.2 1.2", "pool 2.2 2.2"]
