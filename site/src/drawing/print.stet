@@ -25,7 +25,6 @@ pub fn Print.new(layout: Layout, streams: [Stream], palette: Palette, clarity: C
   var rivulets = List<Rivulet>()
   for done, stream in streams {
     invariant are_true(outlines, clarity) and rivulets.size == done
-    invariant every i in 0..done { rivulets[i].shows(streams[i], layout, palette, clarity) }
 
     rivulets.push(Rivulet {
       id: stream.id,
@@ -105,7 +104,6 @@ fn path_of(edit outlines: Outlines, layout: Layout, stream: Stream, clarity: Cla
   var path = ""
   for done, reach in stream.reaches {
     invariant are_true(outlines, clarity)
-    invariant path == outlines_of(layout, stream.reaches[..done], stream.is_in_word, clarity)
 
     square = layout.tiles[reach.tile].square
     shape = (reach.channel, square.width(), stream.is_in_word)

@@ -118,7 +118,6 @@ fn Dealer.best_turn(edit self, layout: Layout, tile: Size, motif: Motif) -> Choi
   start = @rng.below(4)
   var choices = List<Choice>()
   for turn in 0..4 {
-    invariant choices.size == turn
     invariant every i, choice in choices {
       choice.face.motif == motif
         and (choice.cost >= cost_of_spilling) == spills(layout, tile, choice.face)

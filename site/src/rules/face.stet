@@ -51,6 +51,7 @@ pub fn Face.channels(self, tile: Tile) -> List<Channel> {
     every channel in result { @only_bends(channel) }
   }
 
+  // The dealer adds up a cost for each channel, and relies on there being only a few.
   claim result.size <= 20
   claim never panics
 
@@ -76,16 +77,12 @@ pub fn Face.channels(self, tile: Tile) -> List<Channel> {
     }
   }
 
+  // Every motif leads to all four sides, so only the capped ports are still dry.
   prove every side: Side {
     any i in 0..courses.size { @leads_to(courses[i], side) }
   }
 
   for side in 0..4 {
-    invariant channels.size <= 16 + side
-    invariant if @motif.can_turn() {
-      every channel in channels { @only_bends(channel) }
-    }
-
     invariant every port: Port {
       ends_at(channels, port)
         == (@is_open(tile, port) or (tile.has_port(port) and port.side < side))

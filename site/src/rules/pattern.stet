@@ -42,6 +42,8 @@ pub fn Pattern.new(layout: Layout, mix: Mix, seed: Int, kept: Kept) -> Pattern {
 
   faces = deal(layout, mix, seed, kept.faces)
   streams = ink_streams(layout, streams_of(layout, faces), kept.inks)
+
+  // Water that meets has one ink because it's one stream.
   prove every one in streams {
     every other in streams {
       if are_joined(one, other) { one.id == other.id }

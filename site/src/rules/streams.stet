@@ -63,11 +63,7 @@ pub fn streams_of(layout: Layout, faces: [Face]) -> Streams {
   claim every id, stream in result { is_stream(id, stream, water) }
 
   var reaches = List<Reach>()
-  for index, face in faces {
-    invariant reaches == water_on(layout, faces, index)
-
-    reaches.append(reaches_on(layout, index, face))
-  }
+  for index, face in faces { reaches.append(reaches_on(layout, index, face)) }
 
   trace_streams(reaches, mouth_count(layout.stencil.sheet))
 }
@@ -181,8 +177,6 @@ proof fn basin_is_a_stream(basins: Basins, reaches: [Reach], id: Size, stream: [
 
   filter_same(reaches, it => outlet_in(basins.drains, it.from) == id, it => stream.has(it))
   prove reaches.has(stream[0]) and outlet_in(basins.drains, stream[0].from) == id
-  prove outlet_in(basins.drains, id) == id and opens_at(reaches, id)
-  prove is_lowest_mouth(id, stream)
 }
 
 fn flood(reaches: [Reach], mouths: Size) -> Basins {

@@ -141,7 +141,6 @@ pub proof fn numbers_tell_mouths_apart(layout: Layout, one: Tile, a: Port, other
     == (one.mouth(a) == other.mouth(b))
   claim one.mouth(a).number(sheet) < mouth_count(sheet)
 
-  prove 0 <= one.mouth(a).x <= 2 * sheet.width() and 0 <= one.mouth(a).y <= 2 * sheet.height()
   prove 0 <= other.mouth(b).x <= 2 * sheet.width() and 0 <= other.mouth(b).y <= 2 * sheet.height()
 }
 

@@ -18,13 +18,12 @@ proof fn spills_only_if_it_may(layout: Layout, index: Size, face: Face) {
   prove every reach in reaches_on(layout, index, face) {
     if reach.crosses_edge(layout) { may_spill(layout, index, face.motif, face.turns) }
   } by {
+    // One mouth is in a letter and the other isn't, so the tile has corners of both kinds.
     mouth_follows_its_tile(layout.stencil, tile, reach.channel.from)
     mouth_follows_its_tile(layout.stencil, tile, reach.channel.to)
     prove layout.is_on_edge(index)
-    prove face.channels(tile).has(reach.channel)
     prove ends_at(face.channels(tile), reach.channel.from)
       and ends_at(face.channels(tile), reach.channel.to)
-    prove reach.channel.from.place == 2 and reach.channel.to.place == 2
     mouths_agree_in_pairs(layout.stencil, tile, reach.channel.from, reach.channel.to)
   }
 }
@@ -34,8 +33,6 @@ proof fn mouths_agree_in_pairs(stencil: Stencil, tile: Tile, port: Port, next: P
   claim if next.side == (port.side + 1) % 4
       and (tile.square.left() + tile.square.top() + port.side) % 2 == 1 {
     tile.mouth(port).is_in_word(stencil) == tile.mouth(next).is_in_word(stencil)
-  } by {
-    cases port.side
   }
 }
 

@@ -14,7 +14,6 @@ proof fn kept_stream_returns(layout: Layout, before: Pattern, after: Pattern, st
   count = layout.tiles.size
   water = water_on(layout, after.faces, count)
   stream_outlasts_deal(layout, before.faces, after.faces, stream.id, stream.reaches)
-  prove stream.reaches.size > 0 and water.has(stream.reaches[0])
   prove every other in after.streams {
     if other.reaches.has(stream.reaches[0]) { other == stream }
   } by {
@@ -50,7 +49,6 @@ proof fn faces_share_mouths(layout: Layout, one: Face, other: Face, own: Reach, 
 
   tile = layout.tiles[own.tile]
   port = if met.from == own.from or met.to == own.from { own.channel.from } else { own.channel.to }
-  prove ends_at(one.channels(tile), port)
   prove ends_at(other.channels(tile), port)
 }
 
@@ -74,7 +72,6 @@ proof fn stream_outlasts_deal(
   water_lies_on_faces(layout, after, count)
   prove is_whole(stream, was)
   order_is_kept(layout, before, after, stream, count)
-  prove stream == now.filter(reach => stream.has(reach))
 
   // Nothing joins it, since it was already on every tile that it meets.
   prove every a in stream {
@@ -86,7 +83,6 @@ proof fn stream_outlasts_deal(
     prove every met in reaches_on(layout, b.tile, before[b.tile]) {
       if a.meets(met) { before[b.tile] == after[b.tile] }
     } by {
-      prove met.tile == b.tile and was.has(met)
       prove stream.has(met)
     }
   }
@@ -107,8 +103,6 @@ proof fn order_is_kept(layout: Layout, before: [Face], after: [Face], stream: [R
     was = reaches_on(layout, last, before[last])
     now = reaches_on(layout, last, after[last])
     order_is_kept(layout, before, after, stream, last)
-    filter_join(water_on(layout, before, last), was, reach => stream.has(reach))
-    filter_join(water_on(layout, after, last), now, reach => stream.has(reach))
     if before[last] != after[last] {
       filter_none(was, reach => stream.has(reach))
       filter_none(now, reach => stream.has(reach))

@@ -7,7 +7,6 @@ proof fn lies_on_sheet(sheet: Sheet, squares: [Square], square: Square) {
   claim sheet.holds(square)
 
   (x, y) = (square.right() - 1, square.bottom() - 1)
-  prove square.covers(x, y)
   prove squares.count(tile => tile.covers(x, y)) > 0
 }
 
@@ -90,8 +89,6 @@ proof fn one_neighbor_tells(
     neighbors_match(sheet, squares, square, side, other, first)
     prove every half in squares {
       if half.covers(x, y) { half == first }
-    } by {
-      is_only_cover(sheet, squares, first, half, x, y)
     }
 
     looks_at_first_cell(sheet, known, square, side)
@@ -104,8 +101,6 @@ proof fn looks_at_first_cell(sheet: Sheet, known: Set<Square>, square: Square, s
   spec cell = cell_beyond(square, side, 0)
   claim has_smaller_neighbor(known, square, side) == any half: Square {
     known.has(half) and half.level == square.level - 1 and half.covers(cell.0, cell.1)
-  } by {
-    cases side
   }
 }
 
@@ -168,7 +163,6 @@ proof fn port_is_met(sheet: Sheet, tiles: [Tile], tile: Tile, port: Port) {
   claim any other in tiles { other.opens_toward(tile.mouth(port), port.side) }
 
   (x, y) = cell_beyond(tile.square, port.side, cells_along(tile, port))
-  lies_on_sheet(sheet, squares, tile.square)
   prove squares.count(it => it.covers(x, y)) == 1
   prove every other in tiles {
     if other.square.covers(x, y) { other.opens_toward(tile.mouth(port), port.side) }
@@ -191,11 +185,9 @@ proof fn ports_line_up(tile: Tile, port: Port, other: Tile) {
   claim other.opens_toward(tile.mouth(port), port.side)
 
   if other.square.level <= tile.square.level {
-    prove other.mouth(Port { side: facing, place: 2 }) == tile.mouth(port) by { cases port.side }
+    prove other.mouth(Port { side: facing, place: 2 }) == tile.mouth(port)
   } else {
     prove other.mouth(Port { side: facing, place: 1 }) == tile.mouth(port)
-        or other.mouth(Port { side: facing, place: 3 }) == tile.mouth(port) by {
-      cases port.side
-    }
+      or other.mouth(Port { side: facing, place: 3 }) == tile.mouth(port)
   }
 }
