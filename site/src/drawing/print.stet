@@ -24,7 +24,7 @@ pub fn Print.new(layout: Layout, streams: [Stream], palette: Palette, clarity: C
   var outlines = Outlines()
   var rivulets = List<Rivulet>()
   for done, stream in streams {
-    invariant are_true(outlines, clarity) and rivulets.size == done
+    invariant is_up_to_date(outlines, clarity) and rivulets.size == done
 
     rivulets.push(Rivulet {
       id: stream.id,
@@ -89,7 +89,7 @@ fn outline_of(layout: Layout, reach: Reach, is_in_word: Bool, clarity: Clarity) 
 // A sheet has thousands of reaches, but only a few hundred shapes.
 type Outlines = Map<(Channel, Int, Bool), Outline>
 
-spec fn are_true(outlines: Outlines, clarity: Clarity) -> Bool {
+spec fn is_up_to_date(outlines: Outlines, clarity: Clarity) -> Bool {
   every shape, outline in outlines {
     Outline(shape.0, shape.1, swell(shape.2, clarity)) returns _
       and outline == Outline(shape.0, shape.1, swell(shape.2, clarity))
@@ -97,13 +97,13 @@ spec fn are_true(outlines: Outlines, clarity: Clarity) -> Bool {
 }
 
 fn path_of(edit outlines: Outlines, layout: Layout, stream: Stream, clarity: Clarity) -> Text {
-  proved require are_true(outlines, clarity)
-  claim are_true(outlines, clarity)
+  proved require is_up_to_date(outlines, clarity)
+  claim is_up_to_date(outlines, clarity)
   claim result == outlines_of(layout, stream.reaches, stream.is_in_word, clarity)
 
   var path = ""
   for done, reach in stream.reaches {
-    invariant are_true(outlines, clarity)
+    invariant is_up_to_date(outlines, clarity)
 
     square = layout.tiles[reach.tile].square
     shape = (reach.channel, square.width(), stream.is_in_word)

@@ -21,7 +21,9 @@ pub fn Reach.ends_in_word(self, layout: Layout) -> (Bool, Bool) {
 }
 
 pub spec fn Reach.crosses_edge(self, layout: Layout) -> Bool {
-  @tile < layout.tiles.size and @ends_in_word(layout).0 != @ends_in_word(layout).1
+  tile = layout.tiles.get(@tile) else return false
+  (from, to) = (tile.mouth(@channel.from), tile.mouth(@channel.to))
+  from.is_in_word(layout.stencil) != to.is_in_word(layout.stencil)
 }
 
 // A stream is known by the lowest number among its mouths, so one that's left alone keeps its id.
