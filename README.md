@@ -28,30 +28,46 @@ which releases them. Undo (Ctrl+Z or ⌘Z) takes back a change, and the browser 
 
 ## The rules, and how they're checked
 
-These are **proved,** for every call that returns. The claims are in site/src/rules.
+These are **proved,** for every call that returns. That the calls do return, with no panic, is only
+tested. The claims are in site/src, and the longer proofs are in rules/proofs.
 
 | Rule | Where |
 |-|-|
-| The tiles cover the sheet exactly once. | tiling.stet |
-| Tiles that share a stretch of border differ by at most one size step. Those that meet only at a corner aren't neighbors. | tiling.stet |
-| A square is split only if a letter's edge crosses it, or if it would be two steps larger than a neighbor. Only the smallest tiles lie on an edge. | tiling.stet |
-| Channels that share a mouth are in one stream and have one ink. No channel is lost in the tracing, and every stream is connected. | streams.stet, pattern.stet |
-| Every tile of a locked stream is kept, and a new deal leaves the kept tiles as they were. | pattern.stet |
-| Any other tile bears a chosen motif, or twin arcs if no chosen one can turn along an edge. | deal.stet |
+| The tiles cover the sheet exactly once. | rules/tiling.stet |
+| Tiles that share a stretch of border differ by at most one size step. Those that meet only at a corner aren't neighbors. | rules/tiling.stet |
+| A square is split only if a letter's edge crosses it, or if it would be two steps larger than a neighbor. Only the smallest tiles lie on an edge. | rules/tiling.stet |
+| Where two tiles meet, one has a connector just if the other is smaller. Each opening in a tile's border faces one in a neighbor's, or runs off the sheet. | rules/tile.stet |
+| Whatever a tile bears, it has a channel at each of its openings, and none that ends elsewhere on its border. | rules/face.stet |
+| A tile that's dealt bears a chosen motif. Twin arcs stand in only on a letter's edge, when no chosen motif can turn there, or else when every tile is off. | rules/deal.stet, rules/mix.stet |
+| No channel that's dealt leads from inside a letter to outside. | rules/deal.stet |
+| Every channel of every tile is in a stream. Each stream is connected, has all the channels that it meets, and has nothing else. | rules/streams.stet, rules/pattern.stet |
+| The print has one shape in one color for each stream, made of the outlines of its channels. Water that meets is the same color. | drawing/print.stet |
+| Every locked stream comes through a reshuffle or a new mix with the same channels and ink, and so the same shape and color. It stays locked. | design.stet, rules/pattern.stet |
+| A new deal is given the tiles and inks of the locked streams to keep, and no others. | design.stet, rules/pattern.stet |
+| Locking or unlocking a stream changes nothing else in the design. | design.stet |
 
 An edge is judged at the corners of the smallest cells: it crosses a square that has some of those
-points inside a letter and some outside.
+points inside a letter and some outside. An opening is inside if the corner that it follows is.
 
-These are **only tested:**
+The proofs stop in these places, and what lies beyond is **only tested.**
 
-- The shapes of the letters, and where they lie on the sheet.
-- Finding each tile's channels and mouths. Each mouth meets its neighbor's, connectors included.
-- No water crosses a letter's edge, and channels that aren't joined never touch on a tile.
-- A locked stream comes through a reshuffle with the same shape and color.
-- All that the page draws, counts, saves, remembers and undoes. The page tests read the SVG back,
-  and look there for gaps, overlaps, and water that breaks off or changes color.
+- **They start from the stencil,** which says what's inside a letter. Tests compare each character
+  with its picture in letters/specimen.txt, check where the word lies, and read one back from a saved
+  print. If you redraw a letter, the failing test prints its new picture for the specimen.
+- **They cover the changes to a design, but not the controls** that call them, nor how studio.stet
+  feeds one stage into the next. Page tests lock several streams, recolor them and deal again in each
+  way. After every event they check that each lock is on a stream that's shown. When a new word or
+  sheet releases the locks is tested too, as are undo and all that the browser remembers.
+- **They say what may be dealt, but nothing of chance.** Tests show that a reshuffle does change the
+  other streams, and that motifs come in proportion.
+- **They take a channel's outline and an ink's color as given.** Tests check which channels each motif
+  has, that those which aren't joined never touch, and that no two inks of a set are the same.
+- **They end at the print's list of shapes.** Page tests read back the screen and the SVG, and look
+  there for gaps, overlaps, wrong counts, and water that breaks off or changes color. They decode the
+  PNG, and expect the SVG's color at every opening, and bare paper on a grid of corners. They don't
+  look at its other pixels.
 
-Whether a word can be read was judged by eye. Of the PNG, only the name and size are tested.
+Whether a word can be read was judged by eye, and so were the pictures that the tests expect.
 
 ## The code
 
