@@ -1,5 +1,12 @@
+import random
 import test_tabs { BrowserTab, css }
-import ./reading { drawn_at, locked_paths, open_small }
+import ./design { Setting }
+import ./drawing/ribbon { Ribbon }
+import ./reading { drawn_at, locked_paths, open_small, saved }
+import ./rules/mix { Mix }
+import ./rules/pattern { Kept, Pattern }
+import ./rules/streams { Reach }
+import ./rules/tile { Layout }
 
 with test_tabs
 
@@ -18,4 +25,52 @@ test "a click in a stream locks it, even where a shorter one passes close by" {
   tab.pointer_up()
   expect tab.attribute("Lock stream 1", "aria-pressed") == "true"
   expect locked_paths(tab) == [drawn_at(tab, 0).path]
+}
+
+// Some of the reaches on tiles of one size, each with the position of its stream in the print.
+fn sample_reaches(layout: Layout, level: Int, count: Size) -> List<(Int, Reach)> {
+  var found = List<(Int, Reach)>()
+  for i, stream in Pattern(layout, Mix {}, 1, Kept {}).streams {
+    for reach in stream.reaches {
+      if layout.tiles[reach.tile].square.level == level { found.push((i, reach)) }
+    }
+  }
+
+  var rng = random.new(level)
+  rng.sample(found, count)
+}
+
+// `across` is -1 on one bank and 1 on the other, while the word is wholly hidden.
+fn point_across(tab: BrowserTab, layout: Layout, reach: Reach, across: F64) {
+  square = layout.tiles[reach.tile].square
+  point = Ribbon(reach.channel, 0.32).point(0.5, across) * F64(square.width())
+  (x, y) = (F64(square.left()) + point.x, F64(square.top()) + point.y)
+  tab.point_at(css(".print"), x * 200.0, y * 200.0)
+}
+
+test "from bank to bank, on tiles of every size, the pointer is on the stream that's seen there" {
+  set_time_limit(240s)
+  tab = open_large()
+  tab.type("How plainly the word shows", "0")
+  (streams, layout) = (saved(tab), Setting { word: "S" }.layout())
+  for (level, count) in [(0, 24), (1, 8), (2, 4), (3, 4)] {
+    for (i, reach) in sample_reaches(layout, level, count) {
+      // A wide channel has its glint at 0.2.
+      for across in [-0.7, 0.2, 0.7] {
+        point_across(tab, layout, reach, across)
+        expect tab.attribute(css(".pointed"), "d") == streams[i].path
+      }
+    }
+  }
+}
+
+test "just off a bank, with no other water near, the pointer is still on that stream" {
+  set_time_limit(120s)
+  tab = open_large()
+  tab.type("How plainly the word shows", "0")
+  layout = Setting { word: "S" }.layout()
+  for (i, reach) in sample_reaches(layout, 3, 4) {
+    point_across(tab, layout, reach, 1.1)
+    expect tab.attribute(css(".pointed"), "d") == drawn_at(tab, i).path
+  }
 }
