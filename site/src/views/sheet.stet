@@ -25,21 +25,26 @@ pub view CloseUp(shows_seams: Bool) {
         height={studio.picture.height}
         fill="{studio.picture.paper}"
       />
-      <g class="rivulets" on.pointerleave={studio.point_at(none)}>
-        for i, rivulet in studio.picture.rivulets key i {
-          <path
-            role="presentation"
-            d={rivulet.path}
-            fill="{rivulet.color}"
-            on.pointerenter={studio.point_at(rivulet.id)}
-            on.click={studio.toggle_lock(rivulet.id)}
-          />
-        }
-      </g>
+      // The margins lie under all of the water, or one would take clicks from the stream beside it.
+      <g class="margins"><Rivulets/></g>
+      <g class="rivulets"><Rivulets/></g>
       if shows_seams { <Seams/> }
       <Marks padlock_scale={@padlock_scale}/>
     </svg>
   </Zoomable>
+}
+
+view Rivulets() {
+  for i, rivulet in studio.picture.rivulets key i {
+    <path
+      role="presentation"
+      d={rivulet.path}
+      fill="{rivulet.color}"
+      on.pointerenter={studio.point_at(rivulet.id)}
+      on.pointerleave={studio.point_at(none)}
+      on.click={studio.toggle_lock(rivulet.id)}
+    />
+  }
 }
 
 // These are only on the screen, and never in a saved print.
