@@ -20,3 +20,60 @@ test "a print that was undone can still be redone after a double click to zoom i
   tab.click("Redo")
   expect saved(tab) == undone
 }
+
+type Look =
+  | double_click_water
+  | double_click_paper
+  | double_click_padlock
+  | double_tap
+  | wheel_and_drag
+  | zoom_button
+  | other_views
+
+fn look(tab: BrowserTab, how: Look) {
+  match how {
+    :double_click_water => double_click_at(tab, 800.0, 40.0)
+    :double_click_paper => double_click_at(tab, 1600.0, 1600.0)
+    :double_click_padlock => tab.double_click(css(".padlock"))
+    :double_tap => for _ in 0..2 {
+      tab.finger_down(css(".print"), 800.0, 1600.0)
+      tab.finger_up()
+    }
+    :wheel_and_drag => {
+      tab.scroll_by(css(".stage"), 0.0, -300.0)
+      tab.point_at(css(".stage"), 300.0, 300.0)
+      tab.pointer_down()
+      tab.point_at(css(".stage"), 400.0, 350.0)
+      tab.pointer_up()
+    }
+    :zoom_button => tab.double_click("Zoom in")
+    :other_views => for step in ["Across the room", "Tiles", "Up close", "Zoom in"] {
+      tab.click(step)
+    }
+  }
+
+  wait(1s)
+}
+
+test "no way of looking closer changes the design, or what Undo and Redo lead to" {
+  set_time_limit(240s)
+  tab = open_small()
+  unlocked = tab.stored(:local, "design")
+  tab.point_at(css(".print"), 2400.0, 1600.0)
+  tab.pointer_down()
+  tab.pointer_up()
+  wait(1s)
+  expect tab.count(css(".padlock")) == 1
+
+  can_redo = each(true, false)
+  if can_redo {
+    for step in ["Aurora", "Undo"] { tab.click(step) }
+  }
+
+  (design, width) = (tab.stored(:local, "design"), tab.bounding_box(css(".print")).width)
+  look(tab, each(Look.all))
+  expect tab.bounding_box(css(".print")).width > width
+  expect tab.stored(:local, "design") == design and tab.is_enabled("Redo") == can_redo
+  tab.click("Undo")
+  expect tab.stored(:local, "design") == unlocked
+}
