@@ -16,9 +16,9 @@ var current = @stored.value
 
 // This tab's history goes, or Undo would erase what was done in the other.
 fn follow_other_tab() {
-  @current = @stored.value
-  @history.clear()
   end_gesture()
+  @history.clear()
+  @current = @stored.value
 }
 
 // Each stage reads only its own part of the design, so a new palette doesn't deal the tiles again.
@@ -43,23 +43,41 @@ pub var pointed_at: Size? = none
 pub fn point_at(id: Size?) { @pointed_at = id }
 
 // A burst of typing or the drag of a slider is one step to undo, however many changes it makes.
-type Gesture = typing | clarifying | weighing(Motif)
+type Gesture = typing | clarifying | weighing(Motif) | clicking
 
 var history = undo.History<Design>.new(max_steps: 200)
 var gesture: Gesture? = none
 
-pub live can_undo = @history.can_undo()
-pub live can_redo = @history.can_redo()
+// The design before the latest step. It joins the history only when that step is over, so one that
+// comes to nothing leaves Undo and Redo as they were.
+var before: Design? = none
+live is_mid_step = @before is some(before) and before != @current
+
+pub live can_undo = @is_mid_step or @history.can_undo()
+pub live can_redo = not @is_mid_step and @history.can_redo()
 
 fn adopt(next: Design, during: Gesture? = none) {
   if next == @current { return }
-  if during is none or during != @gesture { @history.record(@current) }
+  if during is none or during != @gesture {
+    end_gesture()
+    @before = @current
+  }
+
   @gesture = during
   @current = next
   @stored.set(@current)
 }
 
-pub fn end_gesture() { @gesture = none }
+pub fn end_gesture() {
+  if @before is some(before) and @is_mid_step { @history.record(before) }
+  @before = none
+  @gesture = none
+}
+
+// The design as it was when this gesture began, or as it is if that's not under way.
+fn start_of(gesture: Gesture) -> Design {
+  if @gesture == gesture and @before is some(before) { before } else { @current }
+}
 
 // A press on a slider moves it before the word's field loses the focus, and that drag has to go on.
 pub fn end_typing() {
@@ -116,6 +134,14 @@ pub fn set_clarity(chosen: Clarity) {
 }
 
 pub fn toggle_lock(id: Size) { adopt(@current.with_lock_toggled(id)) }
+
+// `id` is the stream that was clicked, if any.
+pub fn click_print(id: Size?) {
+  end_gesture()
+  if id is some(stream) { adopt(@current.with_lock_toggled(stream), during: :clicking) }
+}
+
+pub fn take_back_click() { adopt(start_of(:clicking), during: :clicking) }
 
 pub fn unlock_all() { adopt(Design { ..@current, locked: [] }) }
 

@@ -40,7 +40,7 @@ fn look(tab: BrowserTab, how: Look) {
       tab.finger_up()
     }
     :wheel_and_drag => {
-      tab.scroll_by(css(".stage"), 0.0, -300.0)
+      tab.scroll_by(css(".print"), 0.0, -300.0)
       tab.point_at(css(".stage"), 300.0, 300.0)
       tab.pointer_down()
       tab.point_at(css(".stage"), 400.0, 350.0)

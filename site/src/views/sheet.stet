@@ -1,4 +1,5 @@
 // The print up close, where a click on a stream locks it.
+import extra/gestures { Taps }
 import extra/zoomable { Zoom, Zoomable }
 import ../drawing/print { Rivulet }
 import ../studio
@@ -11,7 +12,15 @@ pub view CloseUp(shows_seams: Bool) {
   live padlock_scale =
     F64(max(studio.picture.width, studio.picture.height * 3 / 2)) / 1000.0 / @zoom.scale
 
-  <Zoomable label="The print, up close" zoom={edit @zoom} fills={true} wheel_zooms={true}>
+  <Zoomable
+    label="The print, up close"
+    zoom={edit @zoom}
+    fills={true}
+    wheel_zooms={true}
+    role="presentation"
+    data-allow-double-press=""
+    on.click={hear_click(none, event)}
+  >
     <svg
       class="print"
       viewBox="0 0 {studio.picture.width} {studio.picture.height}"
@@ -34,15 +43,32 @@ pub view CloseUp(shows_seams: Bool) {
   </Zoomable>
 }
 
+// A double click or tap is for zooming, so its second half takes back the first. If a padlock has
+// come or gone in between, it's `data-allow-double-press` that lets the second half through.
+fn hear_click(id: Size?, event: PointerEvent) {
+  event.stop_propagation()
+  if is_double(event) { studio.take_back_click() } else { studio.click_print(id) }
+}
+
+var taps = Taps()
+
+// The browser counts a mouse's clicks, but not always a finger's. Two taps may land on different
+// elements, so they're measured from the window.
+fn is_double(event: PointerEvent) -> Bool {
+  if not event.touch { return event.click_count > 1 }
+  @taps.is_double(PointerEvent { ..event, x: event.client_x, y: event.client_y })
+}
+
 view Rivulets() {
   for i, rivulet in studio.picture.rivulets key i {
     <path
       role="presentation"
       d={rivulet.path}
       fill="{rivulet.color}"
+      data-allow-double-press=""
       on.pointerenter={studio.point_at(rivulet.id)}
       on.pointerleave={studio.point_at(none)}
-      on.click={studio.toggle_lock(rivulet.id)}
+      on.click={hear_click(rivulet.id, event)}
     />
   }
 }
@@ -71,7 +97,8 @@ view Padlock(rivulet: Rivulet, scale: F64) {
     class="padlock"
     role="presentation"
     transform="translate({rivulet.marker.x} {rivulet.marker.y}) scale({scale})"
-    on.click={studio.toggle_lock(rivulet.id)}
+    data-allow-double-press=""
+    on.click={hear_click(rivulet.id, event)}
   >
     <circle r="13" stroke="{studio.picture.paper}" stroke-width="2"/>
     <path
