@@ -42,6 +42,18 @@ test "a whole word is one step to undo, and undoing it brings back the locks" {
   expect locked_paths(tab) == [] and tab.is_disabled("Undo")
 }
 
+test "Undo's key brings back the locks that a slip in the word's field released" {
+  set_time_limit(120s)
+  tab = open_small()
+  for step in ["Lock stream 1", "Reshuffle"] { tab.click(step) }
+  (shapes, locks) = (saved(tab), locked_paths(tab))
+  tab.press_in("Hidden word", "r")
+  wait(1s)
+  tab.press("ctrl+z")
+  wait(1s)
+  expect locked_paths(tab) == locks and tab.value("Hidden word") == "S" and saved(tab) == shapes
+}
+
 test "two words are two steps, and a choice that changes nothing is none" {
   tab = open_small()
   enter_word(tab, "Z")
