@@ -1,4 +1,4 @@
-import test_tabs { open_tab, wait }
+import test_tabs { css, open_tab, wait }
 import ./reading { drawn_at, enter_word, locked_paths, open_small, saved }
 
 with test_tabs
@@ -52,6 +52,52 @@ test "Undo's key brings back the locks that a slip in the word's field released"
   tab.press("ctrl+z")
   wait(1s)
   expect locked_paths(tab) == locks and tab.value("Hidden word") == "S" and saved(tab) == shapes
+}
+
+test "Undo's and Redo's keys work at every stop of the Tab key" {
+  set_time_limit(240s)
+  tab = open_small()
+  tab.click("Lock stream 1")
+  tab.click("Lock stream 2")
+  tab.focus("Hidden word")
+  loop {
+    stop = tab.name_of(css(":focus"))
+    tab.press("ctrl+z")
+    expect tab.count(css(".padlock")) == 1
+    tab.press("ctrl+shift+z")
+    expect tab.count(css(".padlock")) == 2
+    if stop == "Fine" { break }
+    tab.press_in(stop, "tab")
+  }
+}
+
+test "Undo's key takes back a word, however far it has got, and Redo's key returns it" {
+  tab = open_small()
+  tab.click("Lock stream 1")
+  design = tab.stored(:local, "design")
+  tab.type("Hidden word", "Z")
+  wait(each(0s, 1s))
+  if each(false, true) { tab.press("enter") }
+  tab.press("ctrl+z")
+  wait(1s)
+  expect tab.stored(:local, "design") == design and tab.value("Hidden word") == "S"
+  tab.press("ctrl+shift+z")
+  expect tab.value("Hidden word") == "Z" and locked_paths(tab) == []
+}
+
+// This is also all that the page hears of the Undo in a browser's own menu.
+test "typing that ends at the word that it began with loses nothing" {
+  set_time_limit(120s)
+  tab = open_small()
+  for step in ["Lock stream 1", "Reshuffle", "Aurora", "Undo"] { tab.click(step) }
+  design = tab.stored(:local, "design")
+  for typed in [each("Sr", ""), "S"] {
+    tab.type("Hidden word", typed)
+    wait(1s)
+  }
+
+  tab.press("enter")
+  expect tab.stored(:local, "design") == design and tab.is_enabled("Redo")
 }
 
 test "two words are two steps, and a choice that changes nothing is none" {
