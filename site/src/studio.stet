@@ -103,9 +103,11 @@ pub fn set_shape(shape: Shape) { change_setting(Setting { ..@setting, shape }) }
 
 pub fn set_grain(grain: Grain) { change_setting(Setting { ..@setting, grain }) }
 
+// Each spelling starts from the design before the typing, so a slip that's mended costs no locks.
 fn change_setting(next: Setting, during: Gesture? = none) {
   locks = @locked.size
-  adopt(@current.with_setting(next), during: during)
+  start = if during is some(gesture) { start_of(gesture) } else { @current }
+  adopt(start.with_setting(next), during: during)
   if @locked.size < locks {
     toasts.show("New tiles released {locks.with_noun("lock", "locks")}. Undo goes back.")
   }

@@ -57,18 +57,18 @@ test "Undo's key brings back the locks that a slip in the word's field released"
 test "Undo's and Redo's keys work at every stop of the Tab key" {
   set_time_limit(240s)
   tab = open_small()
-  tab.click("Lock stream 1")
-  tab.click("Lock stream 2")
+  tab.click("Aurora")
   tab.focus("Hidden word")
-  loop {
-    stop = tab.name_of(css(":focus"))
+  for _ in 0..60 {
     tab.press("ctrl+z")
-    expect tab.count(css(".padlock")) == 1
+    expect tab.attribute("Aurora", "aria-pressed") == "false"
     tab.press("ctrl+shift+z")
-    expect tab.count(css(".padlock")) == 2
-    if stop == "Fine" { break }
-    tab.press_in(stop, "tab")
+    expect tab.attribute("Aurora", "aria-pressed") == "true"
+    if tab.is_focused("Fine") { break }
+    tab.press("tab")
   }
+
+  expect tab.is_focused("Fine")
 }
 
 test "Undo's key takes back a word, however far it has got, and Redo's key returns it" {

@@ -22,6 +22,10 @@ pub fn hear_key(event: KeyEvent) {
   }
 }
 
+pub fn is_undo_or_redo(event: KeyEvent) -> Bool {
+  commands.any(it => it.id is :undo | :redo and it.keys == shortcuts.keys_of(event))
+}
+
 pub view Commands() {
   <button
     class="ghost icon"

@@ -5,6 +5,7 @@ import ../letters/glyph { spell }
 import ../letters/lettering { Grain, Shape }
 import ../rules/inking { ink_count }
 import ../studio
+import ./commands { hear_key, is_undo_or_redo }
 
 pub view WordField() {
   // What's been typed and isn't on the print yet.
@@ -31,6 +32,13 @@ pub view WordField() {
     studio.end_typing()
   }
 
+  // The field's own Undo would bring back a word without its locks, so the page's takes its place.
+  fn pass_on_undo(event: KeyEvent) {
+    if not is_undo_or_redo(event) { return }
+    finish()
+    hear_key(KeyEvent { ..event, in_text_field: false })
+  }
+
   <div class="word">
     <label>
       "Hidden word"
@@ -41,6 +49,7 @@ pub view WordField() {
         aria-describedby="word-hint"
         value={@typed}
         on.input={hear(value)}
+        on.keydown={pass_on_undo(event)}
         on.keydown.enter={finish()}
         on.blur={finish()}
       />
