@@ -74,3 +74,13 @@ test "just off a bank, with no other water near, the pointer is still on that st
     expect tab.attribute(css(".pointed"), "d") == drawn_at(tab, i).path
   }
 }
+
+fn lit_path(tab: BrowserTab) -> Text? {
+  if tab.count(css(".pointed")) == 0 { none } else { tab.attribute(css(".pointed"), "d") }
+}
+
+test "after a reshuffle, the stream that's lit is the one that the focused card would lock" {
+  tab = open_small()
+  tab.press_in("Lock stream 2", "r")
+  expect lit_path(tab) == drawn_at(tab, 1).path
+}
