@@ -1,5 +1,5 @@
 import random
-import test_tabs { BrowserTab, css }
+import test_tabs { BrowserTab, css, role }
 import ./design { Setting }
 import ./drawing/ribbon { Ribbon }
 import ./reading { drawn_at, locked_paths, open_small, saved }
@@ -83,4 +83,30 @@ test "after a reshuffle, the stream that's lit is the one that the focused card 
   tab = open_small()
   tab.press_in("Lock stream 2", "r")
   expect lit_path(tab) == drawn_at(tab, 1).path
+}
+
+test "whatever keys are pressed, what's lit is the focused card's stream, or nothing" {
+  set_time_limit(240s)
+  tab = open_small()
+
+  // This stream's card goes when it's unlocked.
+  tab.fire_event(css(".rivulets path:nth-child(15)"), "click")
+  (rank, seed) = each((3, 1), (10, 2), (15, 3), (15, 4))
+  tab.press_in("Lock stream {rank}", "enter")
+  var rng = random.new(seed)
+  for _ in 0..10 {
+    card = css(".shelf .choice:focus path")
+    expect lit_path(tab) == (if tab.count(card) == 0 { none } else { tab.attribute(card, "d") })
+    keys = ["r", "enter", "tab", "shift+tab", "ctrl+z", "ctrl+shift+z"]
+    tab.press(keys[rng.below(keys.size)])
+  }
+}
+
+test "nothing stays lit if the pointer left the print while that was out of sight" {
+  tab = open_small()
+  tab.point_at(css(".print"), 800.0, 1600.0)
+  expect lit_path(tab) is not none
+  tab.press_in(role(:tab, "Up close"), "end")
+  tab.click("Up close")
+  expect lit_path(tab) is none
 }
