@@ -37,10 +37,12 @@ pub live picture = Print(@layout, @dealt.streams, @palette, @clarity)
 // Every lock is on a stream that's in the print. The page tests check this after each event.
 tested claim every id in @locked { @dealt.streams.any(stream => stream.id == id) }
 
-// The stream that's under the pointer, or whose card has the focus.
-pub var pointed_at: Size? = none
+// The stream that's under the pointer, or whose card has the focus. It's a position in the print,
+// since after a new deal the same path or card stands for whichever stream is there.
+var pointed_position: Int? = none
+pub live pointed_at = if @pointed_position is some(at) { @picture.rivulets.get(at) } else { none }
 
-pub fn point_at(id: Size?) { @pointed_at = id }
+pub fn point_at(position: Int?) { @pointed_position = position }
 
 // A burst of typing or the drag of a slider is one step to undo, however many changes it makes.
 type Gesture = typing | clarifying | weighing(Motif) | clicking

@@ -1,5 +1,6 @@
 // The print, the ways of looking at it, and the buttons that act on it.
 import widgets/tabs
+import ../studio
 import ./commands { Commands }
 import ./room { Room }
 import ./saving { SaveMenu }
@@ -16,6 +17,11 @@ table Vantage | label: Str {
 pub view Bench() {
   var vantage = Vantage.close
 
+  fn look_from(next: Vantage) {
+    @vantage = next
+    studio.point_at(none)
+  }
+
   <section class="bench" aria-label="Print">
     <div class="tools">
       <tabs.Tabs
@@ -23,7 +29,7 @@ pub view Bench() {
         aria-label="View"
         items={Vantage.all}
         selected={@vantage}
-        on.select={@vantage = value}
+        on.select={look_from(value)}
       >
         view label(item) { {item.label} }
       </tabs.Tabs>

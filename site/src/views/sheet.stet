@@ -35,8 +35,10 @@ pub view CloseUp(shows_seams: Bool) {
         fill="{studio.picture.paper}"
       />
       // The margins lie under all of the water, or one would take clicks from the stream beside it.
-      <g class="margins"><Rivulets/></g>
-      <g class="rivulets"><Rivulets/></g>
+      <g on.pointerleave={studio.point_at(none)}>
+        <g class="margins"><Rivulets/></g>
+        <g class="rivulets"><Rivulets/></g>
+      </g>
       if shows_seams { <Seams/> }
       <Marks padlock_scale={@padlock_scale}/>
     </svg>
@@ -66,8 +68,7 @@ view Rivulets() {
       d={rivulet.path}
       fill="{rivulet.color}"
       data-allow-double-press=""
-      on.pointerenter={studio.point_at(rivulet.id)}
-      on.pointerleave={studio.point_at(none)}
+      on.pointerenter={studio.point_at(i)}
       on.click={hear_click(rivulet.id, event)}
     />
   }
@@ -78,7 +79,7 @@ view Marks(padlock_scale: F64) {
   live locked = studio.picture.rivulets.filter(it => studio.locked.has(it.id))
 
   <g class="marks">
-    if studio.picture.rivulets.first_where(it => it.id == studio.pointed_at) is some(rivulet) {
+    if studio.pointed_at is some(rivulet) {
       <path class="pointed" d={rivulet.path}/>
     }
     <g class="locked">

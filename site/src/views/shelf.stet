@@ -9,7 +9,13 @@ pub view Shelf() {
   live total = studio.picture.rivulets.size
   live locks = studio.locked.size
 
-  <div class="shelf" tabindex="-1">
+  // A card that's removed hears nothing more, so the shelf puts out the stream that it lit.
+  <div
+    class="shelf"
+    tabindex="-1"
+    on.focus={studio.point_at(none)}
+    on.pointerleave={studio.point_at(none)}
+  >
     <div class="caption">
       <p id="tally" role="status">
         if @locks == 0 {
@@ -44,9 +50,9 @@ view Card(rivulet: Rivulet, rank: Int) {
       aria-label="Lock stream {rank}"
       aria-pressed={@is_locked}
       on.click={studio.toggle_lock(rivulet.id)}
-      on.pointerenter={studio.point_at(rivulet.id)}
+      on.pointerenter={studio.point_at(rank - 1)}
       on.pointerleave={studio.point_at(none)}
-      on.focus={studio.point_at(rivulet.id)}
+      on.focus={studio.point_at(rank - 1)}
       on.blur={studio.point_at(none)}
     >
       <svg
