@@ -1,5 +1,5 @@
-import test_tabs
-import ./reading { drawn_at, locked_paths, open_small }
+import test_tabs { css }
+import ./reading { drawn_at, enter_word, locked_paths, open_small, saved }
 
 with test_tabs
 
@@ -11,4 +11,29 @@ test "the keyboard can lock a stream that isn't among the ten longest" {
   tab.press("tab")
   tab.press("enter")
   expect locked_paths(tab) == [drawn_at(tab, 10).path]
+}
+
+test "the arrow keys bring up a card for every stream in turn" {
+  set_time_limit(240s)
+  tab = open_small()
+  enter_word(tab, each("S", ""))
+  for streams in saved(tab).chunks(10) {
+    expect tab.count(css(".shelf li")) == streams.size
+    for i, stream in streams {
+      expect tab.attribute(css(".shelf li:nth-child({i + 1}) .choice path"), "d") == stream.path
+    }
+
+    tab.press_in(slider, "right")
+  }
+}
+
+test "the shortest streams still have cards when a new print has fewer, and so do the locked" {
+  set_time_limit(120s)
+  tab = open_small()
+  tab.click("Lock stream 1")
+  tab.press_in(slider, "end")
+  expect tab.is_visible("Lock stream 1") and tab.is_visible("Lock stream 133")
+  enter_word(tab, "")
+  total = tab.count(css(".rivulets path"))
+  expect total < 120 and tab.is_visible("Lock stream {total}")
 }
