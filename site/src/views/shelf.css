@@ -5,6 +5,9 @@
 .caption strong { color: var(--foreground); }
 .caption button { flex: none; }
 
+.pages { display: flex; align-items: center; justify-content: center; gap: 0.6rem; color: var(--muted-foreground); }
+.pages input { width: 12rem; }
+
 ul {
   display: flex;
   justify-content: safe center;

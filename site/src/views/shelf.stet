@@ -1,13 +1,17 @@
-// A row of cards for the longest streams and the locked ones. It's how to lock one by keyboard.
+// A row of cards for a page of the streams, and the locked ones. It's how to lock by keyboard.
 import icons { Icon }
 import ../drawing/print { Rivulet }
 import ../studio
 
-const longest_shown = 10
+const cards_per_page = 10
 
 pub view Shelf() {
+  var chosen_page = 0
+
   live total = studio.picture.rivulets.size
   live locks = studio.locked.size
+  live last_page = (@total - 1) / cards_per_page
+  live page = min(@chosen_page, @last_page)
 
   // A card that's removed hears nothing more, so the shelf puts out the stream that it lit.
   <div
@@ -20,7 +24,7 @@ pub view Shelf() {
       <p id="tally" role="status">
         if @locks == 0 {
           <strong>"{@total.with_noun("stream", "streams")}. "</strong>
-          "Click one to lock it, on the print or among the longest here."
+          "Click one to lock it, on the print or here."
         } else {
           <strong>"{@locks} of {@total.with_noun("stream", "streams")} locked. "</strong>
           "Reshuffle changes the rest."
@@ -30,9 +34,22 @@ pub view Shelf() {
         <button class="link" on.click={studio.unlock_all()}>"Unlock all"</button>
       }
     </div>
+    <div class="pages">
+      <small>"Longest"</small>
+      <input
+        type="range"
+        aria-label="Which streams have cards"
+        aria-valuetext="From stream {@page * cards_per_page + 1}"
+        min="0"
+        max={@last_page}
+        value={@page}
+        on.input={@chosen_page = value}
+      />
+      <small>"Shortest"</small>
+    </div>
     <ul aria-label="Streams">
       for i, rivulet in studio.picture.rivulets key i {
-        if i < longest_shown or studio.locked.has(rivulet.id) {
+        if i / cards_per_page == @page or studio.locked.has(rivulet.id) {
           <Card rivulet={rivulet} rank={i + 1}/>
         }
       }
