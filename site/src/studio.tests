@@ -143,6 +143,19 @@ test "a damaged design gives way to the first one" {
   expect tab.value("Hidden word") == "River"
 }
 
+test "a design that was saved before a letter was redrawn counts only the locks that it shows" {
+  set_time_limit(120s)
+  tab = open_small()
+  for step in ["Lock stream 3", "Lock stream 4", "Lock stream 5", "Reshuffle"] { tab.click(step) }
+  redrawn = (tab.stored(:local, "design") else "").replace(`"word":"S"`, `"word":"5"`)
+  is_heard = each(false, true)
+  tab.store(:local, "design", redrawn, is_heard: is_heard)
+  if not is_heard { tab.reload() }
+  expect tab.value("Hidden word") == "5"
+  padlocks = tab.count(css(".padlock"))
+  expect tab.has_text(css("#tally"), if padlocks == 0 { "Click one" } else { "{padlocks} of" })
+}
+
 test "the page goes on working when the browser's storage is full" {
   tab = open_small()
   tab.set_storage_full(true)
