@@ -3,6 +3,7 @@ import json { Json }
 import ./drawing/palettes { Clarity, Palette }
 import ./letters/glyph { spell }
 import ./letters/lettering { Grain, Shape, set_word }
+import ./rules/deal { spills }
 import ./rules/inking { Stream, ink_count }
 import ./rules/mix { Mix }
 import ./rules/pattern { Kept, Pattern }
@@ -84,4 +85,36 @@ pub fn Design.with_next_ink(self, stream: Stream) -> Design {
 pub fn Design.with_setting(self, setting: Setting) -> Design {
   if setting.has_same_tiles(@setting) { return Design { ..self, setting } }
   Design { ..self, setting, kept: Kept {}, locked: [] }
+}
+
+// A saved design may come from a version of the page whose tiles lay differently.
+pub fn Design.reopened(self) -> Design {
+  if @locked.is_empty() and @kept.faces.size == 0 { return self }
+  @fitted_to(@setting.layout())
+}
+
+fn Design.fitted_to(self, layout: Layout) -> Design {
+  // Every lock is on a stream, and no tile, kept or dealt, carries water across a letter's edge.
+  claim if Pattern(layout, result.mix, result.seed, result.kept) returns shown {
+    (every id in result.locked {
+      any stream in shown.streams { stream.id == id }
+    }) and every tile, face in shown.faces { not spills(layout, tile, face) }
+  }
+
+  // Nothing that fits is lost.
+  claim every tile, face in @kept.faces {
+    spills(layout, tile, face) or result.kept.faces.get(tile) == face
+  }
+
+  claim if Pattern(layout, result.mix, result.seed, result.kept) returns shown {
+    every stream in shown.streams { result.locked.has(stream.id) == @locked.has(stream.id) }
+  }
+
+  claim identical(result, Design {
+    ..self,
+    kept: Kept { ..@kept, faces: result.kept.faces },
+    locked: result.locked,
+  })
+
+  self
 }

@@ -12,13 +12,13 @@ import ./rules/pattern { Pattern }
 
 live stored = storage.slot("design", Design {}, on.outside_change: follow_other_tab())
 
-var current = @stored.value
+var current = @stored.value.reopened()
 
 // This tab's history goes, or Undo would erase what was done in the other.
 fn follow_other_tab() {
   end_gesture()
   @history.clear()
-  @current = @stored.value
+  @current = @stored.value.reopened()
 }
 
 // Each stage reads only its own part of the design, so a new palette doesn't deal the tiles again.

@@ -168,7 +168,7 @@ fn Dealer.cost_of_face(self, layout: Layout, tile: Size, face: Face) -> Int {
   cost
 }
 
-spec fn spills(layout: Layout, tile: Size, face: Face) -> Bool {
+pub spec fn spills(layout: Layout, tile: Size, face: Face) -> Bool {
   tile < layout.tiles.size
     and any reach in reaches_on(layout, tile, face) { reach.crosses_edge(layout) }
 }
