@@ -3,7 +3,7 @@ import json { Json }
 import ./drawing/palettes { Clarity, Palette }
 import ./letters/glyph { spell }
 import ./letters/lettering { Grain, Shape, set_word }
-import ./rules/deal { spills }
+import ./rules/deal { sound_pins, spills }
 import ./rules/inking { Stream, ink_count }
 import ./rules/mix { Mix }
 import ./rules/pattern { Kept, Pattern }
@@ -116,5 +116,8 @@ fn Design.fitted_to(self, layout: Layout) -> Design {
     locked: result.locked,
   })
 
-  self
+  kept = Kept { ..@kept, faces: sound_pins(layout, @kept.faces) }
+  shown = Pattern(layout, @mix, @seed, kept)
+  locked = @locked.filter(id => shown.streams.any(stream => stream.id == id))
+  Design { ..self, kept, locked }
 }

@@ -59,6 +59,25 @@ spec fn is_fair(face: Face, layout: Layout, tile: Size, mix: Mix, pins: Pins) ->
   mix.allows(face.motif, layout.is_on_edge(tile)) and not spills(layout, tile, face)
 }
 
+// The pins that carry no water across a letter's edge.
+pub fn sound_pins(layout: Layout, pins: Pins) -> Pins {
+  claim every tile, face in result { pins.get(tile) == face and not spills(layout, tile, face) }
+  claim every tile, face in pins { spills(layout, tile, face) or result.get(tile) == face }
+
+  var sound = copy pins
+  sound.retain((tile, face) => is_sound(layout, tile, face))
+  sound
+}
+
+fn is_sound(layout: Layout, tile: Size, face: Face) -> Bool {
+  claim result != spills(layout, tile, face)
+
+  tile >= layout.tiles.size or reaches_on(layout, tile, face).all(reach => {
+    (starts_in_word, ends_in_word) = reach.ends_in_word(layout)
+    starts_in_word == ends_in_word
+  })
+}
+
 // What the dealer would rather not do, from worst to least bad.
 const cost_of_spilling = 1000  // Water that crosses a letter's edge blurs the word.
 const cost_of_flooding = 6     // Without this, forks would join the whole sheet into one color.
