@@ -29,6 +29,14 @@ test "case and extra spaces make no difference" {
   expect spell("am see").words.map(word => word.size) == [2, 3]
 }
 
+test "any kind of space parts two words" {
+  expect spell("am{each('\u{a0}', '\u{2009}', '\u{202f}', '\u{3000}')}see") == spell("am see")
+}
+
+test "an invisible character isn't named as left out" {
+  expect spell("am{each('\u{ad}', '\u{200b}', '\u{200e}', '\u{fe0e}')}sel") == spell("amsel")
+}
+
 test "what can't be drawn is left out, and named once" {
   expect spell("a水b 水 @").missing == ['水', '@']
   expect spell("a水b 水 @").words == spell("ab").words
