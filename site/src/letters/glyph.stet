@@ -24,7 +24,7 @@ pub data Spelling { words: List<List<Glyph>>, missing: List<Char> }
 
 pub fn spell(text: Str) -> Spelling {
   var words = List<List<Glyph>>(), missing = List<Char>()
-  for word in unicode.nfc(text).words() {
+  for word in unicode.words(unicode.nfc(text)) {
     var glyphs = List<Glyph>()
     for typed in word.chars {
       if not add_character(edit glyphs, typed) and not missing.has(typed) { missing.push(typed) }
@@ -39,8 +39,8 @@ pub fn spell(text: Str) -> Spelling {
 // One character may be two capitals, as ß is, or a capital with accents. Returns false, and adds
 // nothing, if any part of it can't be drawn.
 fn add_character(edit glyphs: List<Glyph>, typed: Char) -> Bool {
-  // A phone's keyboard puts this invisible character after a heart.
-  if typed == '\u{fe0f}' { return true }
+  // A phone's keyboard puts an invisible character after a heart, and pasted text may have others.
+  if unicode.is_default_ignorable(typed) { return true }
 
   var added = List<Glyph>()
   for piece in unicode.nfd(unicode.upper("{typed}")).chars {
