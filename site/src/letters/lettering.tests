@@ -1,3 +1,4 @@
+import unicode
 import ./glyph { spell }
 
 fn stencil_of(text: Str, shape: Shape, grain: Grain = :medium) -> Stencil {
@@ -63,3 +64,32 @@ test "a longer word or a finer grain gets more cells" {
 }
 
 test "no word leaves the sheet blank" { expect inked(stencil_of("", each(Shape.all))) == [] }
+
+fn touch(ones: [Stroke], others: [Stroke]) -> Bool {
+  ones.any(one => others.any(other => {
+    both_pens = Stroke { ..other, radius: one.radius + other.radius }
+    List.filled_by(9, i => one.from.mix(one.to, F64(i) / 8.0)).any(it => both_pens.covers(it))
+  }))
+}
+
+// The strokes of a character's letter, and then those of each of its accents.
+fn parts_of(character: Str) -> List<List<Stroke>> {
+  strokes = spell(character).words[0][0].strokes
+  var parts = List<List<Stroke>>(), so_far = "", start = 0
+  for piece in unicode.nfd(character).chars {
+    so_far.push_char(piece)
+    end = spell(so_far).words[0][0].strokes.size
+    parts.push(strokes[start..end])
+    start = end
+  }
+
+  parts
+}
+
+test "the tail of an Į hangs from the I" {
+  expect parts_of("į") is [letter, tail] and touch(tail, letter)
+}
+
+test "the two accents of an Ế stand apart" {
+  expect parts_of("ế") is [_, circumflex, acute] and not touch(circumflex, acute)
+}
