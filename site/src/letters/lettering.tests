@@ -93,3 +93,22 @@ test "the tail of an Į hangs from the I" {
 test "the two accents of an Ế stand apart" {
   expect parts_of("ế") is [_, circumflex, acute] and not touch(circumflex, acute)
 }
+
+test "on every character, each accent is clear of the others, and of the letters beside it" {
+  set_time_limit(120s)
+  accented = List.filled_by(0x3000, code => "{Char(code)}").filter(it => {
+    unicode.nfd(it).char_count() > 1 and spell(it).missing.is_empty()
+  })
+
+  expect accented.size > 300
+  for character in accented {
+    accents = parts_of(character)[1..]
+    stem = spell("I").words[0][0].strokes
+    width = spell(character).words[0][0].width
+    var others = moved(stem, vec2(-letter_gap, 0.0)) + moved(stem, vec2(width + letter_gap, 0.0))
+    for accent in accents {
+      expect not touch(accent, others)
+      others.extend(accent)
+    }
+  }
+}
