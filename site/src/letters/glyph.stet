@@ -6,6 +6,8 @@ import ./alphabet { accent_path, letter_path }
 
 const letter_pen = 1.2
 const accent_pen = 0.9
+const accent_gap = 2.0  // From the middle of the pen in one accent to the same in the next.
+const most_overhang = 0.4
 const steps_per_corner = 8
 
 // A straight move of a round pen.
@@ -15,6 +17,10 @@ pub fn Stroke.covers(self, point: Vec2<F64>) -> Bool {
   along = @to - @from
   share = ((point - @from).dot(along) / along.length_squared()).clamp(0.0, 1.0)
   (point - @from.mix(@to, share)).length_squared() <= @radius * @radius
+}
+
+pub fn moved(strokes: [Stroke], shift: Vec2<F64>) -> List<Stroke> {
+  strokes.map(stroke => Stroke { ..stroke, from: stroke.from + shift, to: stroke.to + shift })
 }
 
 pub data Glyph { width: F64, strokes: List<Stroke> }
@@ -51,8 +57,7 @@ fn add_character(edit glyphs: List<Glyph>, typed: Char) -> Bool {
         strokes,
       })
     } else if accent_path(piece) is some(path) and not added.is_empty() {
-      edit letter = added[added.size - 1]
-      letter.strokes.append(follow(path, letter.width / 2.0, accent_pen))
+      added[added.size - 1].add_accent(path)
     } else {
       return false
     }
@@ -61,6 +66,24 @@ fn add_character(edit glyphs: List<Glyph>, typed: Char) -> Bool {
   glyphs.append(added)
   true
 }
+
+// A second accent goes above the first, and a tail moves in to hang from a narrow letter.
+fn Glyph.add_accent(edit self, path: Str) {
+  accent = follow(path, @width / 2.0, accent_pen)
+  (start, top) = (accent[0].from, heights_of(@strokes).min() else panic("a letter has strokes"))
+  bottom = heights_of(accent).max() else panic("an accent has strokes")
+  shift = if start.y > 0.0 {
+    vec2(min(@width + most_overhang - start.x, 0.0), 0.0)
+  } else if top < -letter_pen {
+    vec2(0.0, top - accent_gap - bottom)
+  } else {
+    vec2(0.0, 0.0)
+  }
+
+  @strokes.append(moved(accent, shift))
+}
+
+fn heights_of(strokes: [Stroke]) -> List<F64> { strokes.flat_map(it => [it.from.y, it.to.y]) }
 
 fn follow(path: Str, left: F64, radius: F64) -> List<Stroke> {
   var strokes = List<Stroke>()

@@ -2,7 +2,7 @@
 import json { Json }
 import vectors { Vec2, vec2 }
 import ../rules/stencil { Sheet, Stencil }
-import ./glyph { Glyph, Stroke }
+import ./glyph { Glyph, Stroke, moved }
 
 // A sheet grows by whole steps of this many tiles, so it keeps its proportions.
 pub table Shape | label: Str  | columns: Int | rows: Int {
@@ -128,8 +128,4 @@ fn line_of(words: [List<Glyph>]) -> Block {
   }
 
   Block(strokes)
-}
-
-fn moved(strokes: [Stroke], shift: Vec2<F64>) -> List<Stroke> {
-  strokes.map(stroke => Stroke { ..stroke, from: stroke.from + shift, to: stroke.to + shift })
 }
