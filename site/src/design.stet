@@ -83,6 +83,12 @@ pub fn Design.with_next_ink(self, stream: Stream) -> Design {
 
 // A stream can't outlast the tiles that it's on.
 pub fn Design.with_setting(self, setting: Setting) -> Design {
+  claim identical(result, Design { ..self, setting, kept: result.kept, locked: result.locked })
+
+  // A lock without its tiles would be on some other stream.
+  claim (result.kept == @kept and result.locked == @locked)
+    or (result.kept == Kept {} and result.locked.is_empty())
+
   if setting.has_same_tiles(@setting) { return Design { ..self, setting } }
   Design { ..self, setting, kept: Kept {}, locked: [] }
 }

@@ -1,3 +1,5 @@
+import ./drawing/print { Print }
+
 test "what's kept outlasts a new setting just when the tiles stay the same" {
   first = Setting { word: "a b", shape: :square, grain: :coarse }
   next = each(
@@ -15,4 +17,24 @@ test "what's kept outlasts a new setting just when the tiles stay the same" {
   has_same_tiles = next.layout() == first.layout()
   expect before.with_setting(next)
     == Design { ..(if has_same_tiles { before } else { Design {} }), setting: next }
+}
+
+// Random text would be nearly all left out, so the words are made of these.
+const characters = ["W", "I", "ß", "ﬃ", "ế", "į", "Q", ".", "'", "-", "♥", " ", " ", "水"]
+
+test "any word on any sheet makes a print, with water in the word if it has letters" (
+  picks: List<u8>,
+  shape: Shape,
+  grain: Grain,
+  mix: Mix,
+  seed: Int,
+  clarity: Clarity,
+) {
+  set_time_limit(240s)
+  word =
+    picks[..min(picks.size, longest_word)].map(it => characters[Int(it) % characters.size]).join("")
+  layout = Setting { word, shape, grain }.layout()
+  streams = Pattern(layout, mix, seed, Kept {}).streams
+  expect Print(layout, streams, :night, clarity).rivulets.size == streams.size
+  expect streams.any(stream => stream.is_in_word) != spell(word).words.is_empty()
 }
