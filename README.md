@@ -10,6 +10,20 @@ It's written in Stet, whose pages are experimental. This one has been tried only
     stet test           # runs the tests, some of them in Chromium
     stet release        # writes the site to site/dist
 
+## Questions for the owner
+
+- **Should a lock hold less?** It holds whole tiles, so not quite "everything else" is reshuffled.
+  Locking the first print's ten longest streams holds 27% of its tiles, and 17 other small streams.
+  The rest of a locked tile could be dealt again, where another face has the same locked channels.
+- **Should a long word get a larger sheet, or a warning?** The sheet stops growing, to keep the page
+  quick. So 15 letters with no space are barely legible on a coarse square or portrait.
+- **Should a letter stay when its accent can't be drawn?** It's left out and named, so "Việt" prints
+  as VIT and "Iași" as IAI. It could be drawn bare instead.
+- **Should the browser keep more?** It keeps one design, which all tabs share, and no Undo. It has the
+  choices and a seed, and not the picture, so a change to the lettering or the dealing changes the
+  prints that people have left open. A killed browser can lose the last minute, and a reload loses
+  what's been typed since the last pause. A saved SVG or PNG can't be opened again for editing.
+
 ## Using it
 
 1. **Type a word,** of up to 16 characters. The page draws its own capitals: A to Z with common
@@ -18,13 +32,15 @@ It's written in Stet, whose pages are experimental. This one has been tried only
    yours can turn along a letter's edge, twin arcs stand in there, and the page says so.
 3. **Choose inks and a sheet,** and how hidden the word is. *Up close* zooms, *Tiles* shows the seams
    and connectors, and *Across the room* hangs the print on a wall.
-4. **Click a stream to lock it,** and **Reshuffle** (R) the rest. The cards under the print lock the
-   ten longest by keyboard too, and a locked stream's card can give it another ink.
+4. **Click a stream to lock it,** and **Reshuffle** (R) the rest. The cards under the print lock
+   streams by keyboard too, and their slider goes through them all, ten at a time. A locked stream's
+   card can give it another ink. A double click only zooms.
 5. **Save the print** as an SVG with one shape for each stream, or as a PNG.
 
 A lock holds whole tiles, so other water on those tiles stays put too. Locks outlast a new mix of
 tiles, and take the matching ink of a new palette. A new word, shape or grain lays the tiles afresh,
-which releases them. Undo (Ctrl+Z or ⌘Z) takes back a change, and the browser keeps the design.
+which releases them, unless you type the old word again before you press Enter or leave the field.
+Undo (Ctrl+Z or ⌘Z) takes back a change, even from that field, and the browser keeps the design.
 
 ## The rules, and how they're checked
 
@@ -44,7 +60,9 @@ tested. The claims are in site/src, and the longer proofs are in rules/proofs.
 | The print has one shape in one color for each stream, made of the outlines of its channels. Water that meets is the same color. | drawing/print.stet |
 | Every locked stream comes through a reshuffle or a new mix with the same channels and ink, and so the same shape and color. It stays locked. | design.stet, rules/pattern.stet |
 | A new deal is given the tiles and inks of the locked streams to keep, and no others. | design.stet, rules/pattern.stet |
-| Locking or unlocking a stream changes nothing else in the design. | design.stet |
+| Locking or unlocking one stream changes nothing else in the design. | design.stet |
+| A new word or sheet either keeps all the locks, with their tiles and inks, or releases them all. It changes nothing else. | design.stet |
+| Fitting a saved design to today's tiles leaves every lock on a stream, and no channel across a letter's edge. It drops only the locks and kept tiles that would break that. | design.stet |
 
 An edge is judged at the corners of the smallest cells: it crosses a square that has some of those
 points inside a letter and some outside. An opening is inside if the corner that it follows is.
@@ -54,10 +72,13 @@ The proofs stop in these places, and what lies beyond is **only tested.**
 - **They start from the stencil,** which says what's inside a letter. Tests compare each character
   with its picture in letters/specimen.txt, check where the word lies, and read one back from a saved
   print. If you redraw a letter, the failing test prints its new picture for the specimen.
-- **They cover the changes to a design, but not the controls** that call them, nor how studio.stet
+- **They cover those changes to a design, but not the controls** that call them, nor how studio.stet
   feeds one stage into the next. Page tests lock several streams, recolor them and deal again in each
-  way. After every event they check that each lock is on a stream that's shown. When a new word or
-  sheet releases the locks is tested too, as are undo and all that the browser remembers.
+  way. After every event they check that each lock is on a stream that's shown. They also cover which
+  stream a click finds and which is lit, that zooming changes nothing, Unlock all, the choice of inks,
+  when a new word or sheet releases the locks, undo, and saving and reopening a design.
+- **They don't say that a lock outlasts new lettering.** If a letter of a saved word is redrawn, a lock
+  may be dropped, or stay on a stream that now has another shape.
 - **They say what may be dealt, but nothing of chance.** Tests show that a reshuffle does change the
   other streams, and that motifs come in proportion.
 - **They take a channel's outline and an ink's color as given.** Tests check which channels each motif
@@ -81,9 +102,6 @@ It's all in site/src, and a print passes through it in this order.
 | drawing/ | From streams to SVG paths and colors |
 | views/, app.stet | What's on the screen |
 
-The browser keeps the choices and a seed, and not the picture. So a change to the lettering or the
-dealing changes the prints that people have left open.
-
-The page uses Stet's look, icons, tabs, menus, toasts, tooltips, shortcuts, zoomable and undo. It
-leaves out the dialog, since Undo makes it needless to ask before releasing locks. The sliders each
-have one thumb, so they're the browser's own.
+The page uses Stet's look, icons, tabs, menus, toasts, tooltips, shortcuts, zoomable, gestures and
+undo. It leaves out the dialog, since Undo makes it needless to ask before releasing locks. The
+sliders each have one thumb, so they're the browser's own.

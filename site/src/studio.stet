@@ -44,7 +44,7 @@ pub live pointed_at = if @pointed_position is some(at) { @picture.rivulets.get(a
 
 pub fn point_at(position: Int?) { @pointed_position = position }
 
-// A burst of typing or the drag of a slider is one step to undo, however many changes it makes.
+// A burst of typing, the drag of a slider or a double click is at most one step to undo.
 type Gesture = typing | clarifying | weighing(Motif) | clicking
 
 var history = undo.History<Design>.new(max_steps: 200)
