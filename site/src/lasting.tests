@@ -1,0 +1,60 @@
+// The browser keeps a design's choices and not its picture, so whatever has once printed in full
+// has to go on printing the same. Don't bring these digests up to date to get a test to pass.
+import codec
+import sha256 { sha256 }
+import test_tabs { open_tab }
+import unicode
+import ./letters/glyph { spell }
+import ./reading { enter_word, locked_paths, saved }
+
+fn digest(text: Str) -> Text { codec.hex(sha256(text)[..8]) }
+
+const first_letters = "ABCDEFGHIJKLMNOPQRSTUVWXYZÆŒØŁ0123456789&!?.,:-+'’♥❤"
+
+const first_accents =
+  "\u{300}\u{301}\u{302}\u{303}\u{304}\u{306}\u{307}\u{308}\u{30a}\u{30c}\u{327}\u{328}"
+
+fn is_in_first_alphabet(character: Str) -> Bool {
+  pieces = unicode.nfd(unicode.upper(character)).chars.list()
+  first_letters.contains("{pieces[0]}")
+    and pieces.all(it => first_letters.contains("{it}") or first_accents.contains("{it}"))
+}
+
+test "every character of the first alphabet has the strokes that it always had" {
+  set_time_limit(120s)
+  codes = List.filled_by(0x3000, code => code) + List.filled_by(7, ligature => 0xfb00 + ligature)
+  characters = codes.map(code => "{Char(code)}").filter(is_in_first_alphabet)
+  var numbers = List<F64>()
+  for glyph in characters.flat_map(it => spell(it).words[0]) {
+    numbers.push(glyph.width)
+    for it in glyph.strokes {
+      numbers.extend([it.from.x, it.from.y, it.to.x, it.to.y, it.radius])
+    }
+  }
+
+  expect characters.size == 420
+  expect digest(numbers.map(it => it.to_fixed(6)).join(" ")) == "d295360088e0c3f2"
+}
+
+test "a word in the first alphabet saves the file that it always did" with test_tabs {
+  set_time_limit(120s)
+  (word, shape, expected) = each(
+    ("Anna & Tomás", "Landscape", "4c21fc07e10d274f"),
+    ("Ça Huế, Įdomu", "Portrait", "8d648334a1e718e4"),
+    ("Nguyễn Grüße", "Banner", "3117d708a1db80c4"),
+  )
+
+  tab = open_tab("/")
+  for step in ["Coarse", shape] { tab.click(step) }
+  enter_word(tab, word)
+  _ = saved(tab)
+  expect digest(tab.downloads()[0].text()) == expected
+}
+
+test "a design that was saved in the first alphabet opens with its locks" with test_tabs {
+  set_time_limit(120s)
+  tab = open_tab("/")
+  tab.store(:local, "design", `{"setting":{"word":"Huế","grain":"coarse"},"locked":[7912,11435]}`)
+  tab.reload()
+  expect locked_paths(tab).size == 2 and digest(locked_paths(tab).join("")) == "c51ce6bc684bdac7"
+}
