@@ -1,9 +1,7 @@
 import test_tabs { BrowserTab, css, open_tab, wait }
-import ./reading { drawn_at, enter_word, open_small, openings, saved }
+import ./reading { drawn_at, enter_word, hint, open_small, openings, saved }
 
 with test_tabs
-
-fn hint(tab: BrowserTab) -> Text { tab.texts(css("#word-hint")).join("") }
 
 fn count_filled(tab: BrowserTab, color: Str) -> Int {
   tab.count(css(".rivulets path[fill='{color}ff']"))

@@ -6,6 +6,10 @@ pub fn enter_word(tab: BrowserTab, word: Str) {
   tab.press("enter")
 }
 
+pub const ordinary_hint = "Up to 16 characters. Lines can break at a space."
+
+pub fn hint(tab: BrowserTab) -> Text { tab.texts(css("#word-hint")).join("") }
+
 // One letter makes a small print, which is quicker to read.
 pub fn open_small() -> BrowserTab {
   tab = open_tab("/")
