@@ -45,6 +45,12 @@ pub fn spell(text: Str) -> Spelling {
 // One character may be two capitals, as ß is, or a capital with accents. Returns false, and adds
 // nothing, if any part of it can't be drawn.
 fn add_character(edit glyphs: List<Glyph>, typed: Char) -> Bool {
+  // No letter is lost for the sake of its accent.
+  claim unicode.is_default_ignorable(typed)
+    or glyphs.size
+      == old glyphs.size
+        + unicode.nfd(unicode.upper("{typed}")).char_list().count(it => letter_path(it) is not none)
+
   // A phone's keyboard puts an invisible character after a heart, and pasted text may have others.
   if unicode.is_default_ignorable(typed) { return true }
 

@@ -86,3 +86,68 @@ test "the specimen has every letter and accent in the alphabet" {
     expect shown.contains("{piece}") or (letter_path(piece) is none and accent_path(piece) is none)
   }
 }
+
+test "no combining mark in Unicode costs a letter, and nor does any character that's made with one" {
+  set_time_limit(120s)
+  for code in 0..0x20000 {
+    if code is 0xd800..=0xdfff { continue }
+    character = Char(code)
+    typed = if unicode.mark_category(character) is none { "{character}" } else { "e{character}" }
+    pieces = unicode.nfd(typed).char_list()
+    if pieces.size > 1 and pieces[0] is 'a'..='z' | 'A'..='Z' | 'æ' | 'Æ' | 'ø' | 'Ø' {
+      expect spell(typed).words.map(word => word.size) == [1]
+    }
+  }
+}
+
+// A character as it's meant, apart from how it's typed.
+type Base = e | o | l | sharp_s | heart | star | cyrillic_i
+type Mark = acute | circumflex | cedilla | line_below | double_grave | circle | invisible
+data Meant { base: Base, marks: List<Mark>, is_composed: Bool, ends_word: Bool }
+
+table base_text(base: Base) -> Str {
+  :e          => "e"
+  :o          => "O"
+  :l          => "l"
+  :sharp_s    => "ß"
+  :heart      => "♥"
+  :star       => "★"
+  :cyrillic_i => "и"
+}
+
+table mark_text(mark: Mark) -> Str {
+  :acute        => "\u{301}"
+  :circumflex   => "\u{302}"
+  :cedilla      => "\u{327}"
+  :line_below   => "\u{331}"
+  :double_grave => "\u{30f}"
+  :circle       => "\u{20dd}"
+  :invisible    => "\u{fe0f}"
+}
+
+fn Meant.is_drawn(self) -> Bool { @base is not :star | :cyrillic_i }
+
+fn Meant.keeping(self, is_kept: fn(Mark) -> Bool) -> Text {
+  "{base_text(@base)}{@marks.filter(is_kept).map(mark_text).join("")}"
+}
+
+fn typed_as(text: [Meant], spelled: fn(Meant) -> Text) -> Text {
+  text.map(it => "{spelled(it)}{if it.ends_word { " " } else { "" }}").join("")
+}
+
+fn Meant.typed(self) -> Text {
+  if @is_composed { unicode.nfc(@keeping(_ => true)) } else { @keeping(_ => true) }
+}
+
+test "any text prints as it would with just the letters and accents that can be drawn" (
+  text: List<Meant>,
+) {
+  plain = typed_as(text, it => {
+    if it.is_drawn() { it.keeping(mark => mark is :acute | :circumflex | :cedilla) } else { "" }
+  })
+
+  words = spell(typed_as(text, it => it.typed())).words
+  expect words.sum(word => word.size)
+    == text.count(it => it.is_drawn()) + text.count(it => it.base == :sharp_s)
+  expect words == spell(plain).words
+}
