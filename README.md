@@ -17,8 +17,6 @@ It's written in Stet, whose pages are experimental. This one has been tried only
   The rest of a locked tile could be dealt again, where another face has the same locked channels.
 - **Should a long word get a larger sheet, or a warning?** The sheet stops growing, to keep the page
   quick. So 15 letters with no space are barely legible on a coarse square or portrait.
-- **Should a letter stay when its accent can't be drawn?** It's left out and named, so "Việt" prints
-  as VIT and "Iași" as IAI. It could be drawn bare instead.
 - **Should the browser keep more?** It keeps one design, which all tabs share, and no Undo. It has the
   choices and a seed, and not the picture, so a change to the lettering or the dealing changes the
   prints that people have left open. A killed browser can lose the last minute, and a reload loses
@@ -41,6 +39,16 @@ A lock holds whole tiles, so other water on those tiles stays put too. Locks out
 tiles, and take the matching ink of a new palette. A new word, shape or grain lays the tiles afresh,
 which releases them, unless you type the old word again before you press Enter or leave the field.
 Undo (Ctrl+Z or ⌘Z) takes back a change, even from that field, and the browser keeps the design.
+
+## Letters and the hint
+
+- No letter is lost for the sake of its accent, which is any combining mark, typed as part of the
+  letter or after it. The letter has those accents that the page can draw, and the hint says "An
+  accent is missing from: ḻ."
+- A character that the page can't draw at all is named after "Left out:". Each list names a character
+  once, with its accents, in the order typed. An accent that begins a word is named alone.
+- When several messages apply, the hint gives them all. That includes "Open water", if nothing is left.
+- A word that has once printed in full goes on saving the same print, and keeps its locks.
 
 ## The rules, and how they're checked
 

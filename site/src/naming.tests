@@ -38,3 +38,10 @@ test "a letter keeps the accent that can be drawn, and is named with both" {
   expect print_of(tab, "Café") == print_of(tab, "Cafe\u{331}\u{301}")
   expect hint(tab) == "An accent is missing from: é\u{331}."
 }
+
+test "a word that's all left out leaves open water, and the hint says both" {
+  tab = open_tab("/")
+  enter_word(tab, "★")
+  expect hint(tab)
+    == "Left out: ★. Try Latin letters, digits, & ! ? or ♥. Open water. Type a word to hide in it."
+}

@@ -25,52 +25,70 @@ pub fn moved(strokes: [Stroke], shift: Vec2<F64>) -> List<Stroke> {
 
 pub data Glyph { width: F64, strokes: List<Stroke> }
 
-// `missing` has each character that the alphabet can't draw, once.
-pub data Spelling { words: List<List<Glyph>>, missing: List<Char> }
+// Each list names a character once, with all of its accents, in the order that they were typed.
+pub data Spelling { words: List<List<Glyph>>, left_out: List<Text>, short_of_accents: List<Text> }
 
 pub fn spell(text: Str) -> Spelling {
-  var words = List<List<Glyph>>(), missing = List<Char>()
-  for word in unicode.words(unicode.nfc(text)) {
+  var words = List<List<Glyph>>(), left_out = List<Text>(), short_of_accents = List<Text>()
+  for word in unicode.words(text) {
     var glyphs = List<Glyph>()
-    for typed in word.chars {
-      if not add_character(edit glyphs, typed) and not missing.has(typed) { missing.push(typed) }
+    for typed in characters_of(word) {
+      (capitals, is_whole) = draw(unicode.nfd(unicode.upper(typed)).char_list())
+      edit named = if capitals.is_empty() { left_out } else { short_of_accents }
+      if not is_whole and not named.has(typed) { named.push(typed) }
+      glyphs.append(capitals)
     }
 
     if not glyphs.is_empty() { words.push(glyphs) }
   }
 
-  Spelling { words, missing }
+  Spelling { words, left_out, short_of_accents }
 }
 
-// One character may be two capitals, as ß is, or a capital with accents. Returns false, and adds
-// nothing, if any part of it can't be drawn.
-fn add_character(edit glyphs: List<Glyph>, typed: Char) -> Bool {
-  // No letter is lost for the sake of its accent.
-  claim unicode.is_default_ignorable(typed)
-    or glyphs.size
-      == old glyphs.size
-        + unicode.nfd(unicode.upper("{typed}")).char_list().count(it => letter_path(it) is not none)
-
+// Each character has the accents that follow it. An accent that follows nothing stands alone.
+fn characters_of(word: Str) -> List<Text> {
   // A phone's keyboard puts an invisible character after a heart, and pasted text may have others.
-  if unicode.is_default_ignorable(typed) { return true }
+  visible = word.char_list().filter(it => not unicode.is_default_ignorable(it))
+  text = visible.map(it => "{it}").join("")
+  (strays, rest) = unicode.split_prefix_where(text, is_accent)
+  var characters = strays.char_list().map(it => "{it}")
+  for piece in unicode.nfc(rest).chars {
+    if not is_accent(piece) { characters.push("") }
+    characters[characters.size - 1].push_char(piece)
+  }
 
-  var added = List<Glyph>()
-  for piece in unicode.nfd(unicode.upper("{typed}")).chars {
-    if letter_path(piece) is some(path) {
-      strokes = follow(path, 0.0, letter_pen)
-      added.push(Glyph {
-        width: strokes.map(it => max(it.from.x, it.to.x)).max() else 0.0,
-        strokes,
-      })
-    } else if accent_path(piece) is some(path) and not added.is_empty() {
-      added[added.size - 1].add_accent(path)
+  characters
+}
+
+fn is_accent(piece: Char) -> Bool { unicode.mark_category(piece) is not none }
+
+// One character may be two capitals, as ß is, or a capital with accents. Returns the capitals that
+// can be drawn, and whether they have every piece of it.
+fn draw(pieces: [Char]) -> (List<Glyph>, Bool) {
+  // No letter is lost for the sake of its accent.
+  claim result.0.size == pieces.count(piece => letter_path(piece) is not none)
+
+  var capitals = List<Text>(), is_whole = true
+  for piece in pieces {
+    if letter_path(piece) is not none {
+      capitals.push("{piece}")
+    } else if accent_path(piece) is not none and not capitals.is_empty() {
+      capitals[capitals.size - 1].push_char(piece)
     } else {
-      return false
+      is_whole = false
     }
   }
 
-  glyphs.append(added)
-  true
+  // The accents are put in order again, so that one that's gone leaves no trace.
+  (capitals.map(capital => glyph_of(unicode.nfd(capital).char_list())), is_whole)
+}
+
+// The pieces are a letter and then its accents, all of which are in the alphabet.
+fn glyph_of(pieces: [Char]) -> Glyph {
+  strokes = follow(letter_path(pieces[0]) else panic("not a letter"), 0.0, letter_pen)
+  var glyph = Glyph { width: strokes.map(it => max(it.from.x, it.to.x)).max() else 0.0, strokes }
+  for accent in pieces[1..] { glyph.add_accent(accent_path(accent) else panic("not an accent")) }
+  glyph
 }
 
 // A second accent goes above the first, and a tail moves in to hang from a narrow letter.

@@ -38,9 +38,23 @@ test "an invisible character isn't named as left out" {
 }
 
 test "what can't be drawn is left out, and named once" {
-  expect spell("a水b 水 @").missing == ['水', '@']
+  expect spell("a水b 水 @").left_out == ["水", "@"]
   expect spell("a水b 水 @").words == spell("ab").words
   expect spell("❤\u{fe0f}") == spell("♥")
+}
+
+test "an accent is named with its letter, and alone only if it has none" {
+  spelling = spell("\u{301}\u{331}й \u{302}l\u{331}ṉḻ и\u{306}कि")
+  expect spelling.left_out == ["\u{301}", "\u{331}", "й", "\u{302}", "कि"]
+  expect spelling.short_of_accents == ["ḻ", "ṉ"] and spelling.words == spell("lnl").words
+}
+
+test "an accent is drawn even if Unicode has no one character for it and its letter" {
+  expect is_inked("x\u{301}", 3.4, -3.8) and spell("x\u{301}").short_of_accents == []
+}
+
+test "an accent that's missing leaves no trace among the others" {
+  expect spell("e\u{302}\u{20dd}\u{327}").words == spell("e\u{302}\u{327}").words
 }
 
 test "any text can be spelled" (text: Text) {
@@ -150,4 +164,22 @@ test "any text prints as it would with just the letters and accents that can be 
   expect words.sum(word => word.size)
     == text.count(it => it.is_drawn()) + text.count(it => it.base == :sharp_s)
   expect words == spell(plain).words
+}
+
+test "whatever isn't drawn is named once, with all of its accents, in the order typed" (
+  text: List<Meant>,
+) {
+  var left_out = Set<Text>(), short_of_accents = Set<Text>()
+  for it in text {
+    name = unicode.nfc(it.keeping(mark => mark != :invisible))
+    if not it.is_drawn() {
+      left_out.add(name)
+    } else if it.marks.any(mark => mark is :line_below | :double_grave | :circle) {
+      short_of_accents.add(name)
+    }
+  }
+
+  spelling = spell(typed_as(text, it => it.typed()))
+  expect spelling.left_out == left_out.keys()
+  expect spelling.short_of_accents == short_of_accents.keys()
 }

@@ -97,7 +97,7 @@ test "the two accents of an Ế stand apart" {
 test "on every character, each accent is clear of the others, and of the letters beside it" {
   set_time_limit(120s)
   accented = List.filled_by(0x3000, code => "{Char(code)}").filter(it => {
-    unicode.nfd(it).char_count() > 1 and spell(it).missing.is_empty()
+    unicode.nfd(it).char_count() > 1 and spell(it).left_out + spell(it).short_of_accents == []
   })
 
   expect accented.size > 300

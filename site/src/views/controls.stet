@@ -1,7 +1,7 @@
 // The column of choices beside the print.
 import ../design { longest_word }
 import ../drawing/palettes { Palette }
-import ../letters/glyph { spell }
+import ../letters/glyph { Spelling, spell }
 import ../letters/lettering { Grain, Shape }
 import ../rules/inking { ink_count }
 import ../studio
@@ -12,7 +12,6 @@ pub view WordField() {
   var draft: Text? = none
 
   live typed = @draft else studio.setting.word
-  live spelling = spell(@typed)
 
   // A long word takes a moment to lay out, so the print waits for a pause in the typing.
   action hear(text: Text) {
@@ -54,17 +53,35 @@ pub view WordField() {
         on.blur={finish()}
       />
     </label>
-    <small id="word-hint" role="status" class.warning={not @spelling.missing.is_empty()}>
-      if not @spelling.missing.is_empty() {
-        missing = @spelling.missing.map(it => "{it}").join(" ")
-        "Left out: {missing}. Try Latin letters, digits, & ! ? or ♥."
-      } else if @spelling.words.is_empty() {
-        "Open water. Type a word to hide in it."
-      } else {
-        "Up to {longest_word} characters. Lines can break at a space."
-      }
-    </small>
+    <Hint spelling={spell(@typed)}/>
   </div>
+}
+
+view Hint(spelling: Spelling) {
+  live warnings = warnings_about(spelling)
+
+  <small id="word-hint" role="status" class.warning={not @warnings.is_empty()}>
+    if spelling.words.is_empty() {
+      {(@warnings + ["Open water. Type a word to hide in it."]).join(" ")}
+    } else if @warnings.is_empty() {
+      "Up to {longest_word} characters. Lines can break at a space."
+    } else {
+      {@warnings.join(" ")}
+    }
+  </small>
+}
+
+fn warnings_about(spelling: Spelling) -> List<Text> {
+  var warnings = List<Text>()
+  if not spelling.short_of_accents.is_empty() {
+    warnings.push("An accent is missing from: {spelling.short_of_accents.join(" ")}.")
+  }
+
+  if not spelling.left_out.is_empty() {
+    warnings.push("Left out: {spelling.left_out.join(" ")}. Try Latin letters, digits, & ! ? or ♥.")
+  }
+
+  warnings
 }
 
 pub view InkChoices() {
