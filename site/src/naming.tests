@@ -1,6 +1,7 @@
 // A print is often someone's name, so it has every letter, and the hint owns up to what it lacks.
 import test_tabs { BrowserTab, css, open_tab }
-import ./reading { Drawn, enter_word, hint, locked_paths, saved }
+import ./letters/glyph { spell }
+import ./reading { Drawn, enter_word, hint, locked_paths, ordinary_hint, saved }
 
 with test_tabs
 
@@ -9,6 +10,24 @@ fn print_of(tab: BrowserTab, word: Str) -> (Text?, List<Drawn>) {
   enter_word(tab, word)
   tab.click("Tiles")
   (tab.attribute(css(".seams"), "d"), saved(tab))
+}
+
+test "a Vietnamese, Romanian or Icelandic name prints in full" {
+  set_time_limit(120s)
+  (name, letters) =
+    each(("Việt Nam", 7), ("Đặng Hương Thảo", 13), ("Constanța", 9), ("Iași", 4), ("Guðrún", 6))
+  tab = open_tab("/")
+  enter_word(tab, name)
+  expect hint(tab) == ordinary_hint
+  expect spell(name).words.sum(word => word.size) == letters
+}
+
+test "a name has all its accents, whether they're typed with the letter or after it" {
+  set_time_limit(120s)
+  tab = open_tab("/")
+  whole = print_of(tab, "Việt Nam")
+  expect print_of(tab, "Viêt Nam") != whole and print_of(tab, "Viẹt Nam") != whole
+  expect print_of(tab, "Vie\u{323}\u{302}t Nam") == whole and hint(tab) == ordinary_hint
 }
 
 test "a letter is printed without the accent that can't be drawn, and the hint says so" {
