@@ -112,3 +112,26 @@ test "on every character, each accent is clear of the others, and of the letters
     }
   }
 }
+
+// Vietnamese has each of these vowels in each of these tones.
+const vowels = "aăâeêioôơuưy"
+const tones = ["", "\u{300}", "\u{301}", "\u{303}", "\u{309}", "\u{323}"]
+
+fn vietnamese_and_romanian() -> List<Text> {
+  toned = vowels.char_list().flat_map(vowel => tones.map(tone => unicode.nfc("{vowel}{tone}")))
+  toned + "bcdđfghjklmnpqrstvwxzîșțşţ".char_list().map(it => "{it}")
+}
+
+test "every letter of Vietnamese and Romanian is drawn in full, and like no other" {
+  set_time_limit(120s)
+  letters = vietnamese_and_romanian()
+  var seen = Set<List<(Int, Int)>>()
+  for letter in letters {
+    spelling = spell(letter)
+    expect spelling.left_out == [] and spelling.short_of_accents == []
+    expect spell(unicode.upper(letter)) == spelling and spell(unicode.nfd(letter)) == spelling
+    seen.add(inked(stencil_of(letter, :square, grain: :coarse)))
+  }
+
+  expect seen.size == letters.size and letters.size == 98
+}
