@@ -25,7 +25,8 @@ It's written in Stet, whose pages are experimental. This one has been tried only
 ## Using it
 
 1. **Type a word,** of up to 16 characters. The page draws its own capitals: A to Z with common
-   accents, digits and a few signs. It names anything that it has to leave out.
+   accents, all of Vietnamese and Romanian, digits and a few signs. It names anything that it has to
+   leave out.
 2. **Choose tiles** among six that bear arcs, forks and dead ends, and how many of each. If none of
    yours can turn along a letter's edge, twin arcs stand in there, and the page says so.
 3. **Choose inks and a sheet,** and how hidden the word is. *Up close* zooms, *Tiles* shows the seams
@@ -48,7 +49,11 @@ Undo (Ctrl+Z or ⌘Z) takes back a change, even from that field, and the browser
 - A character that the page can't draw at all is named after "Left out:". Each list names a character
   once, with its accents, in the order typed. An accent that begins a word is named alone.
 - When several messages apply, the hint gives them all. That includes "Open water", if nothing is left.
-- A word that has once printed in full goes on saving the same print, and keeps its locks.
+- Each accent is on its own letter, and a second goes beyond the first. A horn fits only an O or a U.
+  Đ serves for Icelandic Ð too.
+- A word that has once printed in full goes on saving the same print, and keeps its locks. That
+  outranks clear accents: those of a letter such as Ế or Ễ stay close, and may meet on the tiles, as do
+  those of a pair such as ĨĨ.
 
 ## The rules, and how they're checked
 

@@ -20,7 +20,7 @@ test "what's kept outlasts a new setting just when the tiles stay the same" {
 }
 
 // Random text would be nearly all left out, so the words are made of these.
-const characters = ["W", "I", "ß", "ﬃ", "ế", "į", "Q", ".", "'", "-", "♥", " ", " ", "水"]
+const characters = "WIßﬃếįởḻ\u{323}Q.'-♥  水".char_list()
 
 test "any word on any sheet makes a print, with water in the word if it has letters" (
   picks: List<u8>,
@@ -31,8 +31,8 @@ test "any word on any sheet makes a print, with water in the word if it has lett
   clarity: Clarity,
 ) {
   set_time_limit(240s)
-  word =
-    picks[..min(picks.size, longest_word)].map(it => characters[Int(it) % characters.size]).join("")
+  chosen = picks[..min(picks.size, longest_word)]
+  word = chosen.map(it => "{characters[Int(it) % characters.size]}").join("")
   layout = Setting { word, shape, grain }.layout()
   streams = Pattern(layout, mix, seed, Kept {}).streams
   expect Print(layout, streams, :night, clarity).rivulets.size == streams.size

@@ -34,6 +34,7 @@ pub table letter_path(letter: Char) -> Str? {
   'Œ'         => "10.4,0 4,0 ~0,0 0,5 ~0,10 4,10 10.4,10; 6,0 6,10; 6,5 9.8,5"
   'Ø'         => "3.9,0 ~7.8,0 7.8,5 ~7.8,10 3.9,10 ~0,10 0,5 ~0,0 3.9,0; 7.6,-0.4 0.2,10.4"
   'Ł'         => "1.4,0 1.4,10 6,10; 0,6 4,3.6"
+  'Đ' or 'Ð'  => "1.8,0 3.8,0 ~8.2,0 8.2,5 ~8.2,10 3.8,10 1.8,10 1.8,0; 0,5 4,5"
   '0'         => "2.8,0 ~5.6,0 5.6,5 ~5.6,10 2.8,10 ~0,10 0,5 ~0,0 2.8,0"
   '1'         => "0,2 2.8,0 2.8,10"
   '2'         => "0,2.2 ~0,0 2.7,0 ~5.4,0 5.4,2.6 4.8,4.4 0,10 5.6,10"
@@ -57,7 +58,13 @@ pub table letter_path(letter: Char) -> Str? {
   else        => none
 }
 
-// An accent is drawn about the middle of its letter.
+pub const hook = '\u{309}'
+pub const horn = '\u{31b}'
+pub const dot_below = '\u{323}'
+pub const comma_below = '\u{326}'
+
+// An accent is drawn about the middle of its letter, except that the horn grows from its right
+// side.
 pub table accent_path(accent: Char) -> Str? {
   '\u{300}' => "-1.2,-4.4 0.8,-3.2"  // À
   '\u{301}' => "-0.8,-3.2 1.2,-4.4"  // Á
@@ -67,8 +74,12 @@ pub table accent_path(accent: Char) -> Str? {
   '\u{306}' => "-1.8,-4.6 ~-1.8,-3.1 0,-3.1 ~1.8,-3.1 1.8,-4.6"  // Ă
   '\u{307}' => "0,-3.8 0,-3.3"  // Ż
   '\u{308}' => "-1.8,-3.8 -1.8,-3.3; 1.8,-3.8 1.8,-3.3"  // Ä
+  '\u{309}' => "-1.3,-6.5 0,-6.8 ~1.6,-6.8 1.6,-5.5 ~1.6,-4.2 0,-4.2 0,-3.1"  // Ả
   '\u{30a}' => "0,-1.6 ~-1.7,-1.6 -1.7,-3.2 ~-1.7,-4.8 0,-4.8 ~1.7,-4.8 1.7,-3.2 ~1.7,-1.6 0,-1.6"  // Å
   '\u{30c}' => "-1.8,-4.6 0,-3.1 1.8,-4.6"  // Č
+  '\u{31b}' => "-0.2,1.6 ~2.9,1.6 2.9,-1.8"  // Ơ
+  '\u{323}' => "0,13.1 0,13.6"  // Ạ
+  '\u{326}' => "0.4,13.1 0.4,13.9 -0.7,15.4"  // Ș
   '\u{327}' => "0.4,10.4 1.2,12.4 -0.6,13.4"  // Ç
   '\u{328}' => "2.8,10.4 1.6,12.4 3.2,13.2"  // Ę
   else      => none

@@ -2,11 +2,19 @@
 import math { pi }
 import unicode
 import vectors { Vec2, vec2 }
-import ./alphabet { accent_path, letter_path }
+import ./alphabet { accent_path, comma_below, dot_below, hook, horn, letter_path }
 
 const letter_pen = 1.2
 const accent_pen = 0.9
-const accent_gap = 2.0  // From the middle of the pen in one accent to the same in the next.
+
+// From the middle of the pen in one accent to the same in the next.
+const accent_gap = 2.9
+const tight_accent_gap = 2.0
+
+// Once the pen has gone past one of these heights, the next accent on that side has to make way.
+const headline = -3.0
+const footline = 11.0
+
 const most_overhang = 0.4
 const steps_per_corner = 8
 
@@ -23,7 +31,8 @@ pub fn moved(strokes: [Stroke], shift: Vec2<F64>) -> List<Stroke> {
   strokes.map(stroke => Stroke { ..stroke, from: stroke.from + shift, to: stroke.to + shift })
 }
 
-pub data Glyph { width: F64, strokes: List<Stroke> }
+// A loose mark is one that lies under its letter without touching it.
+pub data Glyph { width: F64, strokes: List<Stroke>, has_loose_mark: Bool }
 
 // Each list names a character once, with all of its accents, in the order that they were typed.
 pub data Spelling { words: List<List<Glyph>>, left_out: List<Text>, short_of_accents: List<Text> }
@@ -48,9 +57,8 @@ pub fn spell(text: Str) -> Spelling {
 // Each character has the accents that follow it. An accent that follows nothing stands alone.
 fn characters_of(word: Str) -> List<Text> {
   // A phone's keyboard puts an invisible character after a heart, and pasted text may have others.
-  visible = word.char_list().filter(it => not unicode.is_default_ignorable(it))
-  text = visible.map(it => "{it}").join("")
-  (strays, rest) = unicode.split_prefix_where(text, is_accent)
+  visible = text_of(word.char_list().filter(it => not unicode.is_default_ignorable(it)))
+  (strays, rest) = unicode.split_prefix_where(visible, is_accent)
   var characters = strays.char_list().map(it => "{it}")
   for piece in unicode.nfc(rest).chars {
     if not is_accent(piece) { characters.push("") }
@@ -72,7 +80,7 @@ fn draw(pieces: [Char]) -> (List<Glyph>, Bool) {
   for piece in pieces {
     if letter_path(piece) is not none {
       capitals.push("{piece}")
-    } else if accent_path(piece) is not none and not capitals.is_empty() {
+    } else if capitals.last() is some(capital) and can_take(capital, piece) {
       capitals[capitals.size - 1].push_char(piece)
     } else {
       is_whole = false
@@ -83,31 +91,68 @@ fn draw(pieces: [Char]) -> (List<Glyph>, Bool) {
   (capitals.map(capital => glyph_of(unicode.nfd(capital).char_list())), is_whole)
 }
 
+// A horn is shaped to fit an O or a U, which has room for one.
+fn can_take(capital: Str, accent: Char) -> Bool {
+  if accent != horn { return accent_path(accent) is not none }
+  capital.first_chars(1) is "O" | "U" and not capital.contains("{horn}")
+}
+
 // The pieces are a letter and then its accents, all of which are in the alphabet.
 fn glyph_of(pieces: [Char]) -> Glyph {
-  strokes = follow(letter_path(pieces[0]) else panic("not a letter"), 0.0, letter_pen)
-  var glyph = Glyph { width: strokes.map(it => max(it.from.x, it.to.x)).max() else 0.0, strokes }
-  for accent in pieces[1..] { glyph.add_accent(accent_path(accent) else panic("not an accent")) }
-  glyph
-}
-
-// A second accent goes above the first, and a tail moves in to hang from a narrow letter.
-fn Glyph.add_accent(edit self, path: Str) {
-  accent = follow(path, @width / 2.0, accent_pen)
-  (start, top) = (accent[0].from, heights_of(@strokes).min() else panic("a letter has strokes"))
-  bottom = heights_of(accent).max() else panic("an accent has strokes")
-  shift = if start.y > 0.0 {
-    vec2(min(@width + most_overhang - start.x, 0.0), 0.0)
-  } else if top < -letter_pen {
-    vec2(0.0, top - accent_gap - bottom)
-  } else {
-    vec2(0.0, 0.0)
+  var strokes = follow(letter_path(pieces[0]) else panic("not a letter"), 0.0, letter_pen)
+  width = bounds_of(strokes).1.x
+  for i in 1..pieces.size {
+    path = accent_path(pieces[i]) else panic("not an accent")
+    if pieces[i] == horn {
+      strokes.append(follow(path, width, accent_pen))
+    } else {
+      accent = follow(path, width / 2.0, accent_pen)
+      strokes.append(moved(accent, shift_for(accent, strokes, width, gap_in(pieces[..=i]))))
+    }
   }
 
-  @strokes.append(moved(accent, shift))
+  has_loose_mark = pieces.has(dot_below) or pieces.has(comma_below)
+  if not pieces.has(horn) and not pieces.has(hook) {
+    return Glyph { width, strokes, has_loose_mark }
+  }
+
+  // These two take room in the line, or they'd run into the next letter or its accent.
+  (low, high) = bounds_of(strokes)
+  Glyph { width: high.x - low.x, strokes: moved(strokes, vec2(-low.x, 0.0)), has_loose_mark }
 }
 
-fn heights_of(strokes: [Stroke]) -> List<F64> { strokes.flat_map(it => [it.from.y, it.to.y]) }
+// A second accent goes beyond the first, and a tail moves in to hang from a narrow letter.
+fn shift_for(accent: [Stroke], so_far: [Stroke], letter_width: F64, gap: F64) -> Vec2<F64> {
+  (low, high) = bounds_of(so_far)
+  (accent_low, accent_high) = bounds_of(accent)
+  if accent_low.y < 0.0 {
+    return vec2(0.0, if low.y < headline { low.y - gap - accent_high.y } else { 0.0 })
+  }
+
+  vec2(
+    min(letter_width + most_overhang - accent[0].from.x, 0.0),
+    if high.y > footline { high.y + accent_gap - accent_low.y } else { 0.0 },
+  )
+}
+
+// A single character with no hook, such as Ế, is set tightly because saved prints have it so.
+fn gap_in(pieces: [Char]) -> F64 {
+  is_single = unicode.nfc(text_of(pieces)).char_count() == 1
+  if is_single and not pieces.has(hook) { tight_accent_gap } else { accent_gap }
+}
+
+fn text_of(pieces: [Char]) -> Text { pieces.map(it => "{it}").join("") }
+
+// The corners of the box that the middle of the pen stays in.
+fn bounds_of(strokes: [Stroke]) -> (Vec2<F64>, Vec2<F64>) {
+  var low = strokes[0].from, high = low
+  for stroke in strokes {
+    low = low.min(stroke.from.min(stroke.to))
+    high = high.max(stroke.from.max(stroke.to))
+  }
+
+  (low, high)
+}
 
 fn follow(path: Str, left: F64, radius: F64) -> List<Stroke> {
   var strokes = List<Stroke>()

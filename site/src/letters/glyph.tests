@@ -82,9 +82,9 @@ fn picture_of(text: Str) -> Text {
     }
   }
 
-  sketch(columns.size, 34, (x, y) => {
+  sketch(columns.size, 38, (x, y) => {
     (i, across) = columns[x]
-    glyphs[i].strokes.any(stroke => stroke.covers(vec2(across, F64(y - 10) / 1.5 + 0.31)))
+    glyphs[i].strokes.any(stroke => stroke.covers(vec2(across, F64(y - 12) / 1.5 + 0.31)))
   })
 }
 

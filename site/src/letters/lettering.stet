@@ -26,6 +26,7 @@ Grain is Json
 const letter_gap = 3.7
 const word_gap = 3.0
 const line_gap = 1.8
+const loose_mark_gap = 1.8  // Without this more, a dot under one line could be a dot over the next.
 
 // Below this many cells to one of the alphabet's units, the holes in the letters start to close.
 const legible_scale = 2.2
@@ -110,6 +111,7 @@ fn wrap(words: [List<Glyph>], measure: F64) -> Block {
     line = line_of(words[first..end])
     strokes.append(moved(line.strokes, vec2(-(line.low.x + line.high.x) / 2.0, top - line.low.y)))
     top += line.high.y - line.low.y + line_gap
+    if words[first..end].any(word => word.any(it => it.has_loose_mark)) { top += loose_mark_gap }
     first = end
   }
 

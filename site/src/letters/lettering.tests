@@ -1,4 +1,5 @@
 import unicode
+import ./alphabet { accent_path }
 import ./glyph { spell }
 
 fn stencil_of(text: Str, shape: Shape, grain: Grain = :medium) -> Stencil {
@@ -100,7 +101,7 @@ test "on every character, each accent is clear of the others, and of the letters
     unicode.nfd(it).char_count() > 1 and spell(it).left_out + spell(it).short_of_accents == []
   })
 
-  expect accented.size > 300
+  expect accented.size > 400
   for character in accented {
     accents = parts_of(character)[1..]
     stem = spell("I").words[0][0].strokes
@@ -134,4 +135,74 @@ test "every letter of Vietnamese and Romanian is drawn in full, and like no othe
   }
 
   expect seen.size == letters.size and letters.size == 98
+}
+
+// Whether there's less than `room` of bare paper between them.
+fn come_within(room: F64, ones: [Stroke], others: [Stroke]) -> Bool {
+  touch(ones.map(stroke => Stroke { ..stroke, radius: stroke.radius + room }), others)
+}
+
+// The heights of the middle of the pen, from the highest to the lowest.
+fn heights(strokes: [Stroke]) -> List<F64> { strokes.flat_map(it => [it.from.y, it.to.y]).sorted() }
+
+test "an Ệ has a dot below it and a circumflex above" {
+  [_, dot, circumflex] = parts_of("ệ") else panic("not three parts")
+  expect heights(dot).all(y => y > 12.0) and heights(circumflex).all(y => y < -2.0)
+}
+
+test "Icelandic Ð has the shape of Đ" { expect spell("ðÐ") == spell("đĐ") }
+
+test "a horn grows from its letter, and a dot, a comma or a hook stands just clear of it" {
+  expect parts_of(each("ơ", "ư")) is [letter, horn] and touch(horn, letter)
+  for character in ["ẹ", "ị", "ọ", "ș", "ț", "ả", "ỉ", "ỏ"] {
+    [bare, accent] = parts_of(character) else panic("not two parts")
+    expect not come_within(0.9, accent, bare) and come_within(1.1, accent, bare)
+  }
+}
+
+test "a horn doesn't move the accent that's over its letter" {
+  (tone, letter) = (each(tones[1..]), each("o", "u"))
+  expect parts_of("{letter}\u{31b}{tone}")[2] == parts_of("{letter}{tone}")[1]
+}
+
+test "a horn is named as missing where it doesn't fit" {
+  (typed, drawn) = each(("l\u{31b}", "l"), ("ơ\u{31b}", "ơ"))
+  expect spell(typed).words == spell(drawn).words and spell(typed).short_of_accents == [typed]
+}
+
+test "any two accents on a letter have paper between them, and a hook has plenty" {
+  set_time_limit(240s)
+  accents = List.filled_by(0x70, i => Char(0x300 + i)).filter(it => accent_path(it) is not none)
+  letter = each("I", "O", "U")
+  for first in accents {
+    for second in accents {
+      typed = "{letter}{first}{second}"
+      if not spell(typed).short_of_accents.is_empty() { continue }
+      [_, one, other] = parts_of(typed) else panic("not three parts")
+      is_tight = unicode.nfc(typed).char_count() == 1 and second != '\u{309}'
+      expect not come_within(if is_tight { 0.0 } else { 0.9 }, one, other)
+    }
+  }
+}
+
+// An I is the narrowest letter, so its accents reach furthest toward their neighbors.
+test "no letter of Vietnamese or Romanian runs into an accented I on either side" {
+  set_time_limit(240s)
+  narrow = each("ì", "í", "ĩ", "î", "ỉ", "ị")
+  for letter in vietnamese_and_romanian() {
+    // A pair of these has always printed in full, and so keeps its spacing.
+    if "ìíĩîẽ".contains(letter) and "ìíĩî".contains(narrow) { continue }
+    for pair in ["{letter}{narrow}", "{narrow}{letter}"] {
+      word = spell(pair).words[0]
+      strokes = line_of([word]).strokes
+      expect not touch(strokes[..word[0].strokes.size], strokes[word[0].strokes.size..])
+    }
+  }
+}
+
+test "a dot or a comma is far nearer to its own letter than to the line below" {
+  words = spell("{each("ẹ", "ș")} e").words
+  strokes = wrap(words, 0.0).strokes
+  upper = words[0][0].strokes.size
+  expect not come_within(3.0, strokes[..upper], strokes[upper..])
 }

@@ -163,3 +163,36 @@
        ▀██        ▀▀▀▀▀▀███▀
       ▄████             ████▄
      ▀▀▀▀                 ▀▀▀
+
+# ĐÐƠƯ
+                                                       ██▄                 ▄██
+    ▄██████▄▄          ▄██████▄▄           ▄▄███▄▄    ▄██    ▄██▄      ██▄ ███
+    ██████████▄        ██████████▄       ▄█████████▄▄███▀    ████      ██████
+    ████   ▀████       ████   ▀████     ████▀   ▀████▀▀      ████      ███▀▀
+    ████     ████      ████     ████   ▄███      ▀███        ████      ███
+ ▄█████████  ▀███   ▄█████████  ▀███   ████       ████       ████      ███
+  ▀▀████▀▀▀  ████    ▀▀████▀▀▀  ████   ████       ███▀       ████      ███
+    ████    ▄███▀      ████    ▄███▀    ███▄     ████        ████     ████
+    ████▄▄▄████▀       ████▄▄▄████▀     ▀████▄▄▄████▀         ████▄▄▄████▀
+    █████████▀         █████████▀         ▀███████▀            ▀███████▀▀
+     ▀▀▀▀▀▀             ▀▀▀▀▀▀               ▀▀▀                  ▀▀▀▀
+
+# ẢỈẠȘȚ
+     ▄▄▄█▄▄        ▄▄▄▄▄▄
+     ▀█▀▀███       ██▀▀██▄
+       ▄███▀         ████▀
+       ███           ██▀
+        ▀            ▀▀
+      ▄███          ▄██▄           ▄███           ▄▄███▄▄     ▄████████████
+     ▄█████         ████          ▄█████        ▄█████████▄   ▀████████████
+     ██████▄        ████          ██████▄       ███▀   ▀▀▀         ████
+    ▄███▀███        ████         ▄███▀███       ███▄▄              ████
+    ███▀ ████       ████         ███▀ ████      ▀███████▄          ████
+   ████▄▄▄███▄      ████        ████▄▄▄███▄        ▀▀▀████▄        ████
+  ▄███████████      ████       ▄███████████            ▀███        ████
+  ███▀▀▀▀▀▀████     ████       ███▀▀▀▀▀▀████   ▄███▄▄▄▄████        ████
+ ████      ▀███     ████      ████      ▀███    ▀████████▀         ████
+  ▀▀        ▀▀▀      ▀▀        ▀▀        ▀▀▀       ▀▀▀▀             ▀▀
+                                    ▄█▄             ▄█▄             ▄█▄
+                                    ██▀             ███            ▄███
+                                                   ███            ▄██▀
