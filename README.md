@@ -15,8 +15,6 @@ It's written in Stet, whose pages are experimental. This one has been tried only
 - **Should a lock hold less?** It holds whole tiles, so not quite "everything else" is reshuffled.
   Locking the first print's ten longest streams holds 27% of its tiles, and 17 other small streams.
   The rest of a locked tile could be dealt again, where another face has the same locked channels.
-- **Should a long word get a larger sheet, or a warning?** The sheet stops growing, to keep the page
-  quick. So 15 letters with no space are barely legible on a coarse square or portrait.
 - **Should the browser keep more?** It keeps one design, which all tabs share, and no Undo. It has the
   choices and a seed, and not the picture, so a change to the lettering or the dealing changes the
   prints that people have left open. A killed browser can lose the last minute, and a reload loses
@@ -48,6 +46,9 @@ Undo (Ctrl+Z or ⌘Z) takes back a change, even from that field, and the browser
   accent is missing from: ḻ."
 - A character that the page can't draw at all is named after "Left out:". Each list names a character
   once, with its accents, in the order typed. An accent that begins a word is named alone.
+- The sheet stops growing, to keep the page quick. If a letter's upright stroke is then set less than
+  2.5 of the smallest tiles wide, the hint says that the letters may be hard to read. That follows the
+  print that's shown, stops nothing, and is never in a saved print.
 - When several messages apply, the hint gives them all. That includes "Open water", if nothing is left.
 - Each accent is on its own letter, and a second goes beyond the first. A horn fits only an O or a U.
   Đ serves for Icelandic Ð too.

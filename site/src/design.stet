@@ -2,7 +2,7 @@
 import json { Json }
 import ./drawing/palettes { Clarity, Palette }
 import ./letters/glyph { spell }
-import ./letters/lettering { Grain, Shape, set_word }
+import ./letters/lettering { Grain, Shape, is_hard_to_read, set_word }
 import ./rules/deal { sound_pins, spills }
 import ./rules/inking { Stream, ink_count }
 import ./rules/mix { Mix }
@@ -18,6 +18,8 @@ pub data Setting { word: Word = "River", shape: Shape = :landscape, grain: Grain
 Setting is Json
 
 pub fn Setting.layout(self) -> Layout { Layout(set_word(spell(@word).words, @shape, @grain)) }
+
+pub fn Setting.is_hard_to_read(self) -> Bool { is_hard_to_read(spell(@word).words, @shape, @grain) }
 
 fn Setting.has_same_tiles(self, other: Setting) -> Bool {
   spell(@word).words == spell(other.word).words and @shape == other.shape and @grain == other.grain

@@ -31,6 +31,7 @@ pub live palette = @current.palette
 pub live clarity = @current.clarity
 
 pub live layout = @setting.layout()
+pub live is_hard_to_read = @setting.is_hard_to_read()
 pub live dealt = Pattern(@layout, @mix, @seed, @kept)
 pub live picture = Print(@layout, @dealt.streams, @palette, @clarity)
 

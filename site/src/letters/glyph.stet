@@ -4,7 +4,7 @@ import unicode
 import vectors { Vec2, vec2 }
 import ./alphabet { accent_path, comma_below, dot_below, hook, horn, letter_path }
 
-const letter_pen = 1.2
+pub const letter_pen = 1.2
 const accent_pen = 0.9
 
 // From the middle of the pen in one accent to the same in the next.

@@ -2,7 +2,7 @@
 import json { Json }
 import vectors { Vec2, vec2 }
 import ../rules/stencil { Sheet, Stencil }
-import ./glyph { Glyph, Stroke, moved }
+import ./glyph { Glyph, Stroke, letter_pen, moved }
 
 // A sheet grows by whole steps of this many tiles, so it keeps its proportions.
 pub table Shape | label: Str  | columns: Int | rows: Int {
@@ -34,19 +34,36 @@ const fewest_steps = 4
 const most_steps = 12
 const most_stretch = 1.3
 
+// In cells, each of which is as wide as one of the smallest tiles.
+const thinnest_clear_stem = 2.5
+
 pub fn set_word(words: [List<Glyph>], shape: Shape, grain: Grain) -> Stencil {
+  (block, sheet) = arrange(words, shape, grain)
+  var stencil = Stencil(sheet)
+  scale = block.scale_on(sheet)
+  origin = (extent_of(sheet) - (block.low + block.high).times(scale)) * 0.5
+  for stroke in block.strokes { paint(edit stencil, stroke, origin, scale) }
+  stencil
+}
+
+pub fn is_hard_to_read(words: [List<Glyph>], shape: Shape, grain: Grain) -> Bool {
+  not words.is_empty() and stem_width(words, shape, grain) < thinnest_clear_stem
+}
+
+// How many cells wide an upright stroke is set, before it's rounded to them.
+fn stem_width(words: [List<Glyph>], shape: Shape, grain: Grain) -> F64 {
+  (block, sheet) = arrange(words, shape, grain)
+  2.0 * letter_pen * block.scale_on(sheet).x
+}
+
+fn arrange(words: [List<Glyph>], shape: Shape, grain: Grain) -> (Block, Sheet) {
   block = best_block(words, sheet_of(shape, 1))
   var steps = fewest_steps
   while steps < most_steps and block.scale_on(sheet_of(shape, steps)).x < legible_scale {
     steps += 1
   }
 
-  sheet = sheet_of(shape, (steps * grain.percent).ceil_div(100))
-  var stencil = Stencil(sheet)
-  scale = block.scale_on(sheet)
-  origin = (extent_of(sheet) - (block.low + block.high).times(scale)) * 0.5
-  for stroke in block.strokes { paint(edit stencil, stroke, origin, scale) }
-  stencil
+  (block, sheet_of(shape, (steps * grain.percent).ceil_div(100)))
 }
 
 fn sheet_of(shape: Shape, steps: Int) -> Sheet {

@@ -66,6 +66,33 @@ test "a longer word or a finer grain gets more cells" {
 
 test "no word leaves the sheet blank" { expect inked(stencil_of("", each(Shape.all))) == [] }
 
+test "a word is hard to read if its stems are under two and a half cells wide" {
+  (text, shape, grain, width, is_hard) = each(
+    ("Congratulations", Shape.portrait, Grain.coarse, "2.07", true),
+    ("Congratulations", Shape.portrait, Grain.medium, "2.76", false),
+    ("Congratulations", Shape.portrait, Grain.fine, "3.90", false),
+    ("Congratulations", Shape.landscape, Grain.coarse, "3.10", false),
+    ("Willkommensgrüße", Shape.square, Grain.coarse, "1.82", true),
+    ("Willkommensgrüße", Shape.square, Grain.medium, "2.42", true),
+    ("Willkommensgrüße", Shape.square, Grain.fine, "3.43", false),
+  )
+
+  expect stem_width(spell(text).words, shape, grain).to_fixed(2) == width
+  expect is_hard_to_read(spell(text).words, shape, grain) == is_hard
+}
+
+test "a short word, or none, is never hard to read" {
+  words = spell(each("River", "", "水".repeat(16))).words
+  expect not is_hard_to_read(words, each(Shape.all), each(Grain.all))
+}
+
+test "the stem that's measured is the one on the stencil, to within a cell" {
+  (words, shape, grain) =
+    (spell(each("I", "IIIIIIIIIIIIIIII")).words, each(Shape.all), each(Grain.all))
+  columns = Set.of(inked(set_word(words, shape, grain)).map(point => point.0))
+  expect (F64(columns.size) / F64(words[0].size) - stem_width(words, shape, grain)).abs() <= 1.0
+}
+
 fn touch(ones: [Stroke], others: [Stroke]) -> Bool {
   ones.any(one => others.any(other => {
     both_pens = Stroke { ..other, radius: one.radius + other.radius }

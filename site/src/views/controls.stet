@@ -57,8 +57,9 @@ pub view WordField() {
   </div>
 }
 
+// The spelling is of what's being typed, but it's the print that's shown that may be hard to read.
 view Hint(spelling: Spelling) {
-  live warnings = warnings_about(spelling)
+  live warnings = warnings_about(spelling, studio.is_hard_to_read)
 
   <small id="word-hint" role="status" class.warning={not @warnings.is_empty()}>
     if spelling.words.is_empty() {
@@ -71,7 +72,7 @@ view Hint(spelling: Spelling) {
   </small>
 }
 
-fn warnings_about(spelling: Spelling) -> List<Text> {
+fn warnings_about(spelling: Spelling, is_hard_to_read: Bool) -> List<Text> {
   var warnings = List<Text>()
   if not spelling.short_of_accents.is_empty() {
     warnings.push("An accent is missing from: {spelling.short_of_accents.join(" ")}.")
@@ -79,6 +80,10 @@ fn warnings_about(spelling: Spelling) -> List<Text> {
 
   if not spelling.left_out.is_empty() {
     warnings.push("Left out: {spelling.left_out.join(" ")}. Try Latin letters, digits, & ! ? or ♥.")
+  }
+
+  if is_hard_to_read {
+    warnings.push("These letters may be hard to read. Try a finer grain, a wider sheet or a space.")
   }
 
   warnings

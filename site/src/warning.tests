@@ -1,0 +1,55 @@
+import test_tabs { open_tab, wait }
+import ./reading { enter_word, hint, ordinary_hint, saved }
+
+with test_tabs
+
+const warning = "These letters may be hard to read. Try a finer grain, a wider sheet or a space."
+
+test "the warning follows the shape and the grain, and outlasts Undo and a reload" {
+  set_time_limit(240s)
+  tab = open_tab("/")
+  tab.click("Portrait")
+  enter_word(tab, "Congratulations")
+  expect hint(tab) == ordinary_hint
+  tab.click("Coarse")
+  expect hint(tab) == warning
+  tab.click("Landscape")
+  expect hint(tab) == ordinary_hint
+  tab.click("Undo")
+  expect hint(tab) == warning
+  tab.reload()
+  expect hint(tab) == warning
+}
+
+test "a print can be saved with the warning or without, and the file never has it" {
+  set_time_limit(240s)
+  (grain, expected) = each(("Coarse", warning), ("Medium", warning), ("Fine", ordinary_hint))
+  tab = open_tab("/")
+  for step in ["Square", grain] { tab.click(step) }
+  enter_word(tab, "Willkommensgrüße")
+  expect hint(tab) == expected
+  expect saved(tab).size > 100 and not tab.downloads()[0].text().contains("hard to read")
+}
+
+test "the warning is about the print that's shown, and not a word that's still being typed" {
+  set_time_limit(120s)
+  tab = open_tab("/")
+  for step in ["Square", "Coarse"] { tab.click(step) }
+  tab.type("Hidden word", "Congratulations")
+  expect hint(tab) == ordinary_hint
+  wait(300ms)
+  expect hint(tab) == warning
+  tab.type("Hidden word", "Con")
+  expect hint(tab) == warning
+  wait(300ms)
+  expect hint(tab) == ordinary_hint
+}
+
+test "the hint gives every message that applies" {
+  set_time_limit(120s)
+  tab = open_tab("/")
+  for step in ["Square", "Coarse"] { tab.click(step) }
+  enter_word(tab, "Congratuḻations★")
+  expect hint(tab)
+    == "An accent is missing from: ḻ. Left out: ★. Try Latin letters, digits, & ! ? or ♥. {warning}"
+}
