@@ -1,4 +1,5 @@
-import test_tabs { BrowserTab, css, wait }
+import colors
+import test_tabs { BrowserTab, css, open_tab, wait }
 import ./reading { drawn_at, enter_word, locked_paths, open_small, openings, saved }
 
 with test_tabs
@@ -159,4 +160,19 @@ test "a card shows the whole of its stream" {
     expect openings(stream.path)
       .all(it => x <= it.x * 100 <= x + width and y <= it.y * 100 <= y + height)
   }
+}
+
+test "on Indigo, the locks' outlines are nearer to the paper than to the letters, and aren't saved" {
+  set_time_limit(240s)
+  tab = open_tab("/")
+  tab.click("Indigo")
+  enter_word(tab, "Anna & Tomás")
+  _ = saved(tab)
+  for rank in 1..=3 { tab.click("Lock stream {rank}") }
+  expect locked_paths(tab) == saved(tab)[..3].map(it => it.path)
+  expect tab.downloads()[1].text() == tab.downloads()[0].text()
+
+  // The paper's lightness is 0.96, and that of the word's inks is about 0.4.
+  outline = colors.parse(tab.attribute(css(".locked"), "stroke") else "") else panic("no outline")
+  expect outline.to_oklab().0 > 0.7
 }

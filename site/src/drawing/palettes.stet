@@ -38,6 +38,11 @@ table word_inks(palette: Palette) -> [Str; 5] {
 
 pub fn Palette.paper(self) -> Color { color_of(@paper_hex) }
 
+// What a locked stream is outlined in, on the screen.
+pub fn Palette.lock_color(self) -> Color {
+  color_of(if @paper().green() < 128 { "#ffffff" } else { "#14181d" })
+}
+
 pub fn Palette.color(self, ink: Ink, is_in_word: Bool, clarity: Clarity) -> Color {
   water = color_of(water_inks(self)[ink])
   if not is_in_word { return water }

@@ -16,7 +16,6 @@
 /* The fill hides the stroke wherever two of a stream's pieces meet, which leaves just its banks. */
 .locked {
   paint-order: stroke;
-  stroke: currentColor;
   stroke-width: 44;
   stroke-linejoin: round;
   pointer-events: none;

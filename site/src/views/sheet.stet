@@ -82,7 +82,7 @@ view Marks(padlock_scale: F64) {
     if studio.pointed_at is some(rivulet) {
       <path class="pointed" d={rivulet.path}/>
     }
-    <g class="locked">
+    <g class="locked" stroke="{studio.palette.lock_color()}">
       for rivulet in @locked {
         <path d={rivulet.path} fill="{rivulet.color}"/>
       }
