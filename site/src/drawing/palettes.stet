@@ -7,13 +7,13 @@ import ../rules/inking { Ink }
 // How plainly the word shows, as a percentage. At 0, only the size of the tiles gives it away.
 pub type Clarity = Int where 0 <= it <= 100
 
-pub table Palette | label: Str    | paper_hex: Str {
-  night           | "Night river" | "#0a1a2b"
-  indigo          | "Indigo"      | "#f6f0e1"
-  koi             | "Koi pond"    | "#08231e"
-  estuary         | "Estuary"     | "#f5ead3"
-  aurora          | "Aurora"      | "#140f2b"
-  sumi            | "Sumi ink"    | "#f5f3ee"
+pub table Palette | label: Str    | paper_hex: Str | lock_hex: Str {
+  night           | "Night river" | "#0a1a2b"      | "#b3002d"
+  indigo          | "Indigo"      | "#f6f0e1"      | "#ffbe1a"
+  koi             | "Koi pond"    | "#08231e"      | "#7d10c0"
+  estuary         | "Estuary"     | "#f5ead3"      | "#2fe0ff"
+  aurora          | "Aurora"      | "#140f2b"      | "#b03a00"
+  sumi            | "Sumi ink"    | "#f5f3ee"      | "#ffc71f"
 }
 
 Palette is Json
@@ -38,10 +38,9 @@ table word_inks(palette: Palette) -> [Str; 5] {
 
 pub fn Palette.paper(self) -> Color { color_of(@paper_hex) }
 
-// What a locked stream is outlined in, on the screen.
-pub fn Palette.lock_color(self) -> Color {
-  color_of(if @paper().green() < 128 { "#ffffff" } else { "#14181d" })
-}
+// What a locked stream is outlined in, on the screen. Like a highlighter, it stands out by its hue,
+// and stays near the paper's lightness so that it isn't taken for part of a letter.
+pub fn Palette.lock_color(self) -> Color { color_of(@lock_hex) }
 
 pub fn Palette.color(self, ink: Ink, is_in_word: Bool, clarity: Clarity) -> Color {
   water = color_of(water_inks(self)[ink])

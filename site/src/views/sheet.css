@@ -16,13 +16,12 @@
 /* The fill hides the stroke wherever two of a stream's pieces meet, which leaves just its banks. */
 .locked {
   paint-order: stroke;
-  stroke-width: 44;
+  stroke-width: 76;
   stroke-linejoin: round;
   pointer-events: none;
 }
 
 .pointed { fill: currentColor; fill-opacity: 0.65; pointer-events: none; }
-.padlock circle { fill: currentColor; }
 
 @media (width < 40rem) {
   .padlock > * { scale: 2; }

@@ -101,13 +101,13 @@ view Padlock(rivulet: Rivulet, scale: F64) {
     data-allow-double-press=""
     on.click={hear_click(rivulet.id, event)}
   >
-    <circle r="13" stroke="{studio.picture.paper}" stroke-width="2"/>
-    <path
-      d="M-3.2 -1v-3a3.2 3.2 0 0 1 6.4 0v3"
-      fill="none"
+    <circle
+      r="13"
+      fill="{studio.palette.lock_color()}"
       stroke="{studio.picture.paper}"
-      stroke-width="1.8"
+      stroke-width="2"
     />
-    <rect x="-5.5" y="-1.5" width="11" height="8.5" rx="1.5" fill="{studio.picture.paper}"/>
+    <path d="M-3.2 -1v-3a3.2 3.2 0 0 1 6.4 0v3" fill="none" stroke="currentColor" stroke-width="1.8"/>
+    <rect x="-5.5" y="-1.5" width="11" height="8.5" rx="1.5" fill="currentColor"/>
   </g>
 }
