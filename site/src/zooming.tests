@@ -77,3 +77,20 @@ test "no way of looking closer changes the design, or what Undo and Redo lead to
   tab.click("Undo")
   expect tab.stored(:local, "design") == unlocked
 }
+
+fn are_buttons_clear(tab: BrowserTab) -> Bool {
+  sheet = tab.bounding_box(css(".print"))
+  buttons = tab.bounding_box(css(".zoomable-buttons"))
+  buttons.x >= sheet.x + sheet.width or buttons.y >= sheet.y + sheet.height
+}
+
+test "the zoom buttons lie clear of the whole print in each shape, on a laptop and on a phone" {
+  set_time_limit(120s)
+  tab = open_small()
+  (width, height) = each((1440, 900), (390, 844))
+  tab.resize(width, height)
+  for shape in ["Landscape", "Square", "Portrait", "Banner"] {
+    tab.click(shape)
+    expect are_buttons_clear(tab)
+  }
+}
