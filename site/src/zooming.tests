@@ -94,3 +94,25 @@ test "the zoom buttons lie clear of the whole print in each shape, on a laptop a
     expect are_buttons_clear(tab)
   }
 }
+
+test "in a window of any size, the zoom buttons are in it, and cover neither print nor controls" {
+  set_time_limit(240s)
+  tab = open_small()
+  for step in [each("Landscape", "Square", "Portrait", "Banner"), "Lock stream 1"] {
+    tab.click(step)
+  }
+
+  for (vantage, below) in [("Up close", ".shelf"), ("Tiles", ".census")] {
+    tab.click(vantage)
+
+    // The page changes its layout at a width of 896.
+    for width in [320, 600, 895, 896, 1200, 1920] {
+      for height in [480, 800, 1200] {
+        tab.resize(width, height)
+        buttons = tab.bounding_box(css(".zoomable-buttons"))
+        expect are_buttons_clear(tab) and buttons.x + buttons.width <= F64(width)
+        expect buttons.y + buttons.height <= tab.bounding_box(css(below)).y
+      }
+    }
+  }
+}
