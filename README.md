@@ -35,7 +35,8 @@ It's written in Stet, whose pages are experimental. This one has been tried only
 5. **Save the print** as an SVG with one shape for each stream, or as a PNG.
 
 On the screen, a locked stream is outlined in a highlighter's color that's near the paper's lightness,
-so the word still reads with the locks on. No mark is in a saved print.
+so the word still reads with the locks on. No mark is in a saved print, and the zoom buttons lie clear
+of the print in any window.
 
 A lock holds whole tiles, so other water on those tiles stays put too. Locks outlast a new mix of
 tiles, and take the matching ink of a new palette. A new word, shape or grain lays the tiles afresh,

@@ -48,11 +48,24 @@
 .stage { container-type: size; position: relative; min-height: 0; margin: 0; padding: 0; }
 
 .stage .zoomable-picture { width: fit-content; margin-inline: auto; }
-.stage .zoomable-buttons { border-radius: var(--radius); background: var(--background); box-shadow: 0 1px 4px #0004; }
+
+/* The print may fill the stage, so the zoom buttons stand in a margin outside it. */
+.stage:has(.zoomable-buttons) { margin-inline: 1.5rem; }
+
+.stage .zoomable-buttons {
+  inset: auto auto 0 calc(100% + 0.5rem);
+  flex-direction: column;
+  border-radius: var(--radius);
+  background: var(--background);
+  box-shadow: 0 1px 4px #0004;
+}
 
 @media (width < 56rem) {
   .studio { grid-template: "masthead" "bench" "choices" / minmax(0, 1fr); height: auto; }
-  .bench { grid-template-rows: auto min(90vw, 70dvh) auto; padding-inline: 0.75rem; }
+  .bench { grid-template-rows: auto auto auto; padding-inline: 0.75rem; }
+  .stage { height: min(90vw, 70dvh); }
+  .stage:has(.zoomable-buttons) { margin: 0 0 2.5rem; }
+  .stage .zoomable-buttons { inset: calc(100% + 0.5rem) 0 auto auto; flex-direction: row; }
   .choices { grid-template-columns: repeat(auto-fit, minmax(17rem, 1fr)); padding-top: 1rem; }
   .choices fieldset { align-content: start; }
 }
