@@ -1,5 +1,6 @@
 // A print is often someone's name, so it has every letter, and the hint owns up to what it lacks.
 import test_tabs { BrowserTab, css, open_tab }
+import unicode
 import ./letters/glyph { spell }
 import ./reading { Drawn, enter_word, hint, locked_paths, ordinary_hint, saved }
 
@@ -28,6 +29,13 @@ test "a name has all its accents, whether they're typed with the letter or after
   whole = print_of(tab, "Việt Nam")
   expect print_of(tab, "Viêt Nam") != whole and print_of(tab, "Viẹt Nam") != whole
   expect print_of(tab, "Vie\u{323}\u{302}t Nam") == whole and hint(tab) == ordinary_hint
+}
+
+test "a name of 15 characters fits in the field when its accents are typed after their letters" {
+  set_time_limit(120s)
+  tab = open_tab("/")
+  enter_word(tab, unicode.nfd("Đặng Hương Thảo"))
+  expect tab.name_of(css(".print")) == "Winding streams that hide “Đặng Hương Thảo”"
 }
 
 test "a letter is printed without the accent that can't be drawn, and the hint says so" {
