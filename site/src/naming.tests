@@ -72,3 +72,24 @@ test "a word that's all left out leaves open water, and the hint says both" {
   expect hint(tab)
     == "Left out: ★. Try Latin letters, digits, & ! ? or ♥. Open water. Type a word to hide in it."
 }
+
+test "the field takes 16 characters and no more, however they and their accents get there" {
+  set_time_limit(240s)
+  tab = open_tab("/")
+  for step in ["Square", "Coarse"] { tab.click(step) }
+
+  // Measuring moves the test to Chromium, whose own field keeps the limit.
+  _ = tab.bounding_box("Hidden word")
+  is_pasted = each(false, true)
+  for letter in ["i", "ệ", "e\u{323}\u{302}", "ê\u{323}"] {
+    // What's there already is replaced, and so leaves no extra room.
+    enter_word(tab, "i\u{323}")
+    tab.press("ctrl+a")
+    typed = letter.repeat(18)
+    if is_pasted { tab.paste("Hidden word", typed) } else { tab.type("Hidden word", typed) }
+    tab.press("enter")
+    sixteen = unicode.nfc(letter).repeat(16)
+    expect tab.value("Hidden word") == sixteen
+    expect tab.name_of(css(".print")) == "Winding streams that hide “{sixteen}”"
+  }
+}
