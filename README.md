@@ -54,6 +54,8 @@ Undo (Ctrl+Z or ⌘Z) takes back a change, even from that field, and the browser
   2.5 of the smallest tiles wide, the hint says that the letters may be hard to read. That follows the
   print that's shown, stops nothing, and is never in a saved print.
 - When several messages apply, the hint gives them all. That includes "Open water", if nothing is left.
+- An accent takes none of the 16 characters, provided that Unicode has one character for it and its
+  letter, as it does for all of Vietnamese and Romanian.
 - Each accent is on its own letter, and a second goes beyond the first. A horn fits only an O or a U.
   Đ serves for Icelandic Ð too.
 - A word that has once printed in full goes on saving the same print, and keeps its locks. That

@@ -1,5 +1,6 @@
 // Everything that the designer has chosen. The print follows from it.
 import json { Json }
+import unicode
 import ./drawing/palettes { Clarity, Palette }
 import ./letters/glyph { spell }
 import ./letters/lettering { Grain, Shape, is_hard_to_read, set_word }
@@ -12,6 +13,16 @@ import ./rules/tile { Layout }
 pub const longest_word = 16
 
 pub type Word = Text where it.char_count() <= longest_word
+
+// Text that's too long has its accents joined to their letters, and only then is it cut short.
+pub fn word_of(typed: Str) -> Word {
+  Word.of(typed) else unicode.nfc(typed).first_chars(longest_word)
+}
+
+// How long typed text may be, given that an accent takes no room once it's joined to its letter.
+pub fn room_for(typed: Str) -> Int {
+  longest_word + max(typed.char_count() - unicode.nfc(typed).char_count(), 0)
+}
 
 // The choices that decide where the tiles lie.
 pub data Setting { word: Word = "River", shape: Shape = :landscape, grain: Grain = :medium }

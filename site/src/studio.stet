@@ -2,7 +2,7 @@
 import storage
 import extra/undo
 import widgets/toasts
-import ./design { Design, Setting, Word }
+import ./design { Design, Setting, word_of }
 import ./drawing/palettes { Clarity, Palette }
 import ./drawing/print { Print }
 import ./letters/lettering { Grain, Shape }
@@ -98,8 +98,7 @@ pub fn step_forward() {
 }
 
 pub fn set_word(typed: Str) {
-  word = Word.of(typed) else return
-  change_setting(Setting { ..@setting, word }, during: :typing)
+  change_setting(Setting { ..@setting, word: word_of(typed) }, during: :typing)
 }
 
 pub fn set_shape(shape: Shape) { change_setting(Setting { ..@setting, shape }) }

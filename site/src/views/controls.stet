@@ -1,5 +1,5 @@
 // The column of choices beside the print.
-import ../design { longest_word }
+import ../design { longest_word, room_for }
 import ../drawing/palettes { Palette }
 import ../letters/glyph { Spelling, spell }
 import ../letters/lettering { Grain, Shape }
@@ -10,6 +10,9 @@ import ./commands { hear_key, is_undo_or_redo }
 pub view WordField() {
   // What's been typed and isn't on the print yet.
   var draft: Text? = none
+
+  // What a key or a paste is about to add. The field makes room for its accents before taking it.
+  var arriving = ""
 
   live typed = @draft else studio.setting.word
 
@@ -42,11 +45,13 @@ pub view WordField() {
     <label>
       "Hidden word"
       <input
-        maxlength={longest_word}
+        maxlength={room_for(@typed + @arriving)}
         autocomplete="off"
         spellcheck="false"
         aria-describedby="word-hint"
         value={@typed}
+        on.beforeinput={@arriving = event.text}
+        on.paste={@arriving = event.text}
         on.input={hear(value)}
         on.keydown={pass_on_undo(event)}
         on.keydown.enter={finish()}
