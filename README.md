@@ -10,16 +10,6 @@ It's written in Stet, whose pages are experimental. This one has been tried only
     stet test           # runs the tests, some of them in Chromium
     stet release        # writes the site to site/dist
 
-## Questions for the owner
-
-- **Should a lock hold less?** It holds whole tiles, so not quite "everything else" is reshuffled.
-  Locking the first print's ten longest streams holds 27% of its tiles, and 17 other small streams.
-  The rest of a locked tile could be dealt again, where another face has the same locked channels.
-- **Should the browser keep more?** It keeps one design, which all tabs share, and no Undo. It has the
-  choices and a seed, and not the picture, so a change to the lettering or the dealing changes the
-  prints that people have left open. A killed browser can lose the last minute, and a reload loses
-  what's been typed since the last pause. A saved SVG or PNG can't be opened again for editing.
-
 ## Using it
 
 1. **Type a word,** of up to 16 characters. The page draws its own capitals: A to Z with common
@@ -35,13 +25,19 @@ It's written in Stet, whose pages are experimental. This one has been tried only
 5. **Save the print** as an SVG with one shape for each stream, or as a PNG.
 
 On the screen, a locked stream is outlined in a highlighter's color that's near the paper's lightness,
-so the word still reads with the locks on. No mark is in a saved print, and the zoom buttons lie clear
-of the print in any window.
+so the word still reads with the locks on. No mark is in a saved print, and the zoom buttons lie
+clear of the print.
 
 A lock holds whole tiles, so other water on those tiles stays put too. Locks outlast a new mix of
 tiles, and take the matching ink of a new palette. A new word, shape or grain lays the tiles afresh,
 which releases them, unless you type the old word again before you press Enter or leave the field.
-Undo (Ctrl+Z or ⌘Z) takes back a change, even from that field, and the browser keeps the design.
+A word that's lettered just the same, as "Tamiḻ" and "Tamil" are, keeps them. Undo (Ctrl+Z or ⌘Z)
+takes back a change, even from that field.
+
+The browser keeps one design, which all tabs share, and no Undo. It has the choices and a seed, and
+not the picture, so a saved design whose word has since gained a letter or an accent may lose its
+locks. A killed browser can lose the last minute, and a reload loses what's been typed since the last
+pause. A saved SVG or PNG can't be opened again for editing.
 
 ## Letters and the hint
 
@@ -69,6 +65,7 @@ tested. The claims are in site/src, and the longer proofs are in rules/proofs.
 
 | Rule | Where |
 |-|-|
+| Once a character is split into capitals and accents, each capital that's in the alphabet gets a glyph, whatever the accents are. | letters/glyph.stet |
 | The tiles cover the sheet exactly once. | rules/tiling.stet |
 | Tiles that share a stretch of border differ by at most one size step. Those that meet only at a corner aren't neighbors. | rules/tiling.stet |
 | A square is split only if a letter's edge crosses it, or if it would be two steps larger than a neighbor. Only the smallest tiles lie on an edge. | rules/tiling.stet |
@@ -89,9 +86,12 @@ points inside a letter and some outside. An opening is inside if the corner that
 
 The proofs stop in these places, and what lies beyond is **only tested.**
 
-- **They start from the stencil,** which says what's inside a letter. Tests compare each character
-  with its picture in letters/specimen.txt, check where the word lies, and read one back from a saved
-  print. If you redraw a letter, the failing test prints its new picture for the specimen.
+- **Apart from the first, they start from the stencil,** which says what's inside a letter. Tests
+  compare each character with its picture in letters/specimen.txt, check where the word and its
+  accents lie, and read one back from a saved print. They also cover splitting the text into
+  characters, the field's limit, and all that the hint says. If you add a letter, put it in the
+  specimen, and the failing test prints its picture. lasting.tests has digests of the older letters
+  and of some prints, which mustn't change.
 - **They cover those changes to a design, but not the controls** that call them, nor how studio.stet
   feeds one stage into the next. Page tests lock several streams, recolor them and deal again in each
   way. After every event they check that each lock is on a stream that's shown. They also cover which
@@ -108,7 +108,9 @@ The proofs stop in these places, and what lies beyond is **only tested.**
   PNG, and expect the SVG's color at every opening, and bare paper on a grid of corners. They don't
   look at its other pixels.
 
-Whether a word can be read was judged by eye, and so were the pictures that the tests expect.
+Whether a word can be read, with locks or without, was judged by eye, and so were the pictures that
+the tests expect. Tests compare the locks' colors with the papers and inks, and measure where the zoom
+buttons lie.
 
 ## The code
 
