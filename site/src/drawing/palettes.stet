@@ -7,13 +7,13 @@ import ../rules/inking { Ink }
 // How plainly the word shows, as a percentage. At 0, only the size of the tiles gives it away.
 pub type Clarity = Int where 0 <= it <= 100
 
-pub table Palette | label: Str    | paper_hex: Str | lock_hex: Str {
-  night           | "Night river" | "#0a1a2b"      | "#b3002d"
-  indigo          | "Indigo"      | "#f6f0e1"      | "#ffbe1a"
-  koi             | "Koi pond"    | "#08231e"      | "#7d10c0"
-  estuary         | "Estuary"     | "#f5ead3"      | "#2fe0ff"
-  aurora          | "Aurora"      | "#140f2b"      | "#b03a00"
-  sumi            | "Sumi ink"    | "#f5f3ee"      | "#ffc71f"
+pub table Palette | label: Str    | paper_hex: Str {
+  night           | "Night river" | "#0a1a2b"
+  indigo          | "Indigo"      | "#f6f0e1"
+  koi             | "Koi pond"    | "#08231e"
+  estuary         | "Estuary"     | "#f5ead3"
+  aurora          | "Aurora"      | "#140f2b"
+  sumi            | "Sumi ink"    | "#f5f3ee"
 }
 
 Palette is Json
@@ -36,11 +36,20 @@ table word_inks(palette: Palette) -> [Str; 5] {
   :sumi    => ["#17171a", "#34312e", "#1f2833", "#c42b1c", "#292421"]
 }
 
+table highlighter(palette: Palette) -> Str {
+  :night   => "#b3002d"
+  :indigo  => "#ffbe1a"
+  :koi     => "#7d10c0"
+  :estuary => "#2fe0ff"
+  :aurora  => "#b03a00"
+  :sumi    => "#ffc71f"
+}
+
 pub fn Palette.paper(self) -> Color { color_of(@paper_hex) }
 
 // What a locked stream is outlined in, on the screen. Like a highlighter, it stands out by its hue,
 // and stays near the paper's lightness so that it isn't taken for part of a letter.
-pub fn Palette.lock_color(self) -> Color { color_of(@lock_hex) }
+pub fn Palette.lock_color(self) -> Color { color_of(highlighter(self)) }
 
 pub fn Palette.color(self, ink: Ink, is_in_word: Bool, clarity: Clarity) -> Color {
   water = color_of(water_inks(self)[ink])

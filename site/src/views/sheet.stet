@@ -107,7 +107,12 @@ view Padlock(rivulet: Rivulet, scale: F64) {
       stroke="{studio.picture.paper}"
       stroke-width="2"
     />
-    <path d="M-3.2 -1v-3a3.2 3.2 0 0 1 6.4 0v3" fill="none" stroke="currentColor" stroke-width="1.8"/>
+    <path
+      d="M-3.2 -1v-3a3.2 3.2 0 0 1 6.4 0v3"
+      fill="none"
+      stroke="currentColor"
+      stroke-width="1.8"
+    />
     <rect x="-5.5" y="-1.5" width="11" height="8.5" rx="1.5" fill="currentColor"/>
   </g>
 }
