@@ -22,7 +22,8 @@ It's written in Stet, whose pages are experimental. This one has been tried only
 4. **Click a stream to lock it,** and **Reshuffle** (R) the rest. The cards under the print lock
    streams by keyboard too, and their slider goes through them all, ten at a time. A locked stream's
    card can give it another ink. A double click only zooms.
-5. **Save the print** as an SVG with one shape for each stream, or as a PNG.
+5. **Choose a paper,** with a margin and a bleed, or leave it "As the sheet".
+6. **Save the print** as an SVG or a PDF, with one shape for each stream, or as a PNG.
 
 On the screen, a locked stream is outlined in a highlighter's color that's near the paper's lightness,
 so the word still reads with the locks on. No mark is in a saved print, and the zoom buttons lie
@@ -37,7 +38,32 @@ takes back a change, even from that field.
 The browser keeps one design, which all tabs share, and no Undo. It has the choices and a seed, and
 not the picture, so a saved design whose word has since gained a letter or an accent may lose its
 locks. A killed browser can lose the last minute, and a reload loses what's been typed since the last
-pause. A saved SVG or PNG can't be opened again for editing.
+pause. A saved file can't be opened again for editing.
+
+## Paper and the files
+
+**Colors are RGB** in all three files, with no color profile. A shop that prints in CMYK has to
+convert them.
+
+- The paper is A4, A3, A2, A1, 50 × 70 cm, 18 × 24 in, or your own size, from 100 to 1200 mm each way.
+  A named paper stands upright for Portrait, and otherwise lies wide. Your own size never turns. It
+  starts as 600 × 400, and is remembered while you try others.
+- The margin is bare paper, up to a quarter of the shorter side. A smaller paper lowers it, in the same
+  Undo step. The bleed is how far a file runs past each edge of the paper, up to 10 mm.
+- A length is whole millimeters, in digits alone, and is taken when you press Enter or leave its field.
+  Anything else changes nothing, and the page gives the range.
+- Choosing paper, margin or bleed never changes a tile, a stream, an ink or a lock.
+- The sheet is centered, and just covers the paper inside the margin, or with no margin the bleed too.
+  But a tile that holds part of a letter or an accent stays 5 mm from the margin or the paper's edge.
+  If that makes the sheet smaller, a note under the print says that the water stops short, even if
+  it's only short of the bleed. That note also gives the smallest tiles' width, and warns under 1 mm.
+- The screen shows the paper as it will be cut. A stream that's trimmed away keeps its card, its lock
+  and its shape in the SVG and the PDF. If any of a locked stream shows, its padlock is on that part.
+- The PDF's trim box is at the paper's edge, and its bleed box at the page's. The PNG is 300 dpi, or
+  less if its long side would pass 8,000 pixels, and records its resolution.
+- "As the sheet" is 600 mm long. It has no margin or bleed, and keeps yours in fields that are turned
+  off. It saves exactly the SVG and the PNG that it did before there were papers. So that PNG is 3,600
+  pixels long, and neither it nor the menu gives a dpi.
 
 ## Letters and the hint
 
