@@ -5,7 +5,8 @@ import sha256 { sha256 }
 import test_tabs { open_tab }
 import unicode
 import ./letters/glyph { spell }
-import ./reading { enter_word, locked_paths, saved }
+import ./pixels { chunks_named }
+import ./reading { enter_word, locked_paths, save, saved }
 
 fn digest(text: Str) -> Text { codec.hex(sha256(text)[..8]) }
 
@@ -57,4 +58,19 @@ test "a design that was saved in the first alphabet opens with its locks" with t
   tab.store(:local, "design", `{"setting":{"word":"Huế","grain":"coarse"},"locked":[7912,11435]}`)
   tab.reload()
   expect locked_paths(tab).size == 2 and digest(locked_paths(tab).join("")) == "c51ce6bc684bdac7"
+}
+
+const saved_before_papers = `{"setting":{"word":"River","shape":"landscape","grain":"medium"},"mix":{"weights":[10,2,1,1,0,0]},"seed":1,"palette":"night","clarity":80,"kept":{"faces":[],"inks":[]},"locked":[11423,6924]}`
+
+// A PNG's bytes are up to the browser, so it has no digest here.
+test "a design from before there were papers has its locks, and saves what it did" with test_tabs {
+  set_time_limit(120s)
+  tab = open_tab("/")
+  tab.store(:local, "design", saved_before_papers)
+  tab.reload()
+  expect locked_paths(tab).size == 2 and digest(locked_paths(tab).join("")) == "d80a3b9d46e1fc0a"
+  expect digest(save(tab, "SVG").text()) == "52aa28150db5dbd4"
+
+  png = save(tab, "PNG").body
+  expect png.be32(16) == 3600 and png.be32(20) == 2400 and chunks_named(png, "pHYs").is_empty()
 }

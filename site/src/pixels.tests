@@ -5,17 +5,25 @@ pub data Pixels { width: Int, height: Int, rows: List<u8> }
 
 pub fn decode_png(file: [u8]) -> Pixels {
   if file[24..29] != [8, 6, 0, 0, 0] { panic("not the kind of PNG that a canvas writes") }
-  var packed = List<u8>(), at = 8
-  while at < file.size {
-    size = number_at(file, at)
-    if file[at + 4..].starts_with("IDAT") { packed.extend(file[at + 8..at + 8 + size]) }
-    at += size + 12
-  }
+  var packed = List<u8>()
+  for body in chunks_named(file, "IDAT") { packed.extend(body) }
 
   width = number_at(file, 16)
   var rows = inflate(packed[2..])
   unfilter(edit rows, 4 * width + 1)
   Pixels { width, height: number_at(file, 20), rows }
+}
+
+// What each of the file's chunks of one kind holds.
+pub fn chunks_named(file: [u8], name: Str) -> List<List<u8>> {
+  var bodies = List<List<u8>>(), at = 8
+  while at < file.size {
+    size = number_at(file, at)
+    if file[at + 4..].starts_with(name) { bodies.push(file[at + 8..at + 8 + size]) }
+    at += size + 12
+  }
+
+  bodies
 }
 
 fn number_at(file: [u8], at: Int) -> Int { Int(file.be32(at) else panic("the file is cut short")) }

@@ -1,5 +1,5 @@
 // Helpers for page tests. They read the print back as SVG, with none of the code that drew it.
-import test_tabs { BrowserTab, css, open_tab }
+import test_tabs { BrowserTab, TestFile, becomes_true, css, open_tab }
 
 pub fn enter_word(tab: BrowserTab, word: Str) {
   tab.type("Hidden word", word)
@@ -44,6 +44,15 @@ pub fn saved(tab: BrowserTab) -> List<Drawn> {
     parts = line.split('"').list()
     Drawn { path: parts[3], fill: parts[1] }
   })
+}
+
+// `kind` is how the menu's item begins, such as "PNG".
+pub fn save(tab: BrowserTab, kind: Str) -> TestFile {
+  before = tab.downloads().size
+  tab.click("Save print")
+  tab.click(css("[role=menuitem]", showing: kind))
+  if not becomes_true(60s, () => tab.downloads().size > before) { panic("nothing was saved") }
+  tab.downloads()[before]
 }
 
 // A straight edge of an outline, where water leaves a tile. Its middle is given in half cells.
