@@ -55,6 +55,11 @@ fn widest_margin(format: Format, own_width: OwnSide, own_height: OwnSide) -> Int
 
 pub data Extent { width: Int, height: Int }
 
+// With this much more on every side.
+pub fn Extent.grown(self, border: Int) -> Extent {
+  Extent { width: @width + 2 * border, height: @height + 2 * border }
+}
+
 // In tenths of a millimeter. It's none for "As the sheet", which has no size of its own.
 pub fn Paper.extent(self, is_upright: Bool) -> Extent? {
   claim (result is none) == (@format == :as_sheet)
