@@ -3,6 +3,7 @@ import widgets/tooltips
 import ./views/bench { Bench }
 import ./views/commands { hear_key }
 import ./views/controls { InkChoices, SheetChoices, WordField }
+import ./views/paper { PaperChoices }
 import ./views/tile_choices { TileChoices }
 
 view Page() {
@@ -19,6 +20,7 @@ view Page() {
       <TileChoices/>
       <InkChoices/>
       <SheetChoices/>
+      <PaperChoices/>
     </aside>
     <toasts.ToastList/>
     <tooltips.Tooltips/>

@@ -4,6 +4,7 @@ import unicode
 import ./drawing/palettes { Clarity, Palette }
 import ./letters/glyph { spell }
 import ./letters/lettering { Grain, Shape, is_hard_to_read, set_word }
+import ./paper/paper { Paper }
 import ./rules/deal { sound_pins, spills }
 import ./rules/inking { Stream, ink_count }
 import ./rules/mix { Mix }
@@ -46,6 +47,7 @@ pub data Design {
   // deal, so that locking or unlocking a stream never changes the print.
   kept: Kept = Kept {},
   locked: List<Size> = [],
+  paper: Paper = Paper {},
 }
 
 Design is Json
@@ -104,6 +106,13 @@ pub fn Design.with_setting(self, setting: Setting) -> Design {
 
   if setting.has_same_tiles(@setting) { return Design { ..self, setting } }
   Design { ..self, setting, kept: Kept {}, locked: [] }
+}
+
+pub fn Design.with_paper(self, paper: Paper) -> Design {
+  // The tiles, streams, inks and locks all follow from the rest.
+  claim result.paper == paper and identical(Design { ..result, paper: @paper }, self)
+
+  Design { ..self, paper }
 }
 
 // A saved design may come from a version of the page whose tiles lay differently.

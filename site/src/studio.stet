@@ -4,8 +4,11 @@ import extra/undo
 import widgets/toasts
 import ./design { Design, Setting, word_of }
 import ./drawing/palettes { Clarity, Palette }
+import ./drawing/placement { Placement }
 import ./drawing/print { Print }
 import ./letters/lettering { Grain, Shape }
+import ./paper/fit { Fit }
+import ./paper/paper { Format }
 import ./rules/face { Motif }
 import ./rules/mix { Weight, most_weight }
 import ./rules/pattern { Pattern }
@@ -29,11 +32,14 @@ live kept = @current.kept
 pub live locked = @current.locked
 pub live palette = @current.palette
 pub live clarity = @current.clarity
+pub live paper = @current.paper
 
 pub live layout = @setting.layout()
 pub live is_hard_to_read = @setting.is_hard_to_read()
 pub live dealt = Pattern(@layout, @mix, @seed, @kept)
 pub live picture = Print(@layout, @dealt.streams, @palette, @clarity)
+pub live fit = Fit(@layout, @paper, @setting.shape == :portrait)
+pub live placement = Placement(@fit)
 
 // Every lock is on a stream that's in the print. The page tests check this after each event.
 tested claim every id in @locked { @dealt.streams.any(stream => stream.id == id) }
@@ -136,6 +142,8 @@ pub fn set_palette(chosen: Palette) { adopt(Design { ..@current, palette: chosen
 pub fn set_clarity(chosen: Clarity) {
   adopt(Design { ..@current, clarity: chosen }, during: :clarifying)
 }
+
+pub fn set_format(format: Format) { adopt(@current.with_paper(@paper.with_format(format))) }
 
 pub fn toggle_lock(id: Size) { adopt(@current.with_lock_toggled(id)) }
 

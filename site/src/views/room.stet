@@ -1,5 +1,6 @@
 // The print in a frame on a far wall, to judge whether the word can be read from there.
 import ../studio
+import ./paper { Trimmed }
 
 // The room is 1000 by 660, and the print hangs in this much of its wall.
 const hanging_width = 270.0
@@ -29,19 +30,21 @@ pub view Room() {
 }
 
 view Framed() {
-  live scale =
-    min(hanging_width / F64(studio.picture.width), hanging_height / F64(studio.picture.height))
-  live width = F64(studio.picture.width) * @scale
-  live height = F64(studio.picture.height) * @scale
+  live paper = studio.placement.paper
+  live scale = min(hanging_width / @paper.width, hanging_height / @paper.height)
+  live width = @paper.width * @scale
+  live height = @paper.height * @scale
 
   <g transform="translate({500.0 - @width / 2.0} {270.0 - @height / 2.0})">
     <rect class="frame" x="-18" y="-18" width={@width + 36.0} height={@height + 36.0}/>
     <rect width={@width} height={@height} fill="{studio.picture.paper}"/>
     <g class="distant">
-      <g transform="scale({@scale})">
-        for i, rivulet in studio.picture.rivulets key i {
-          <path d={rivulet.path} fill="{rivulet.color}"/>
-        }
+      <g transform="scale({@scale}) translate({-@paper.x} {-@paper.y})">
+        <Trimmed>
+          for i, rivulet in studio.picture.rivulets key i {
+            <path d={rivulet.path} fill="{rivulet.color}"/>
+          }
+        </Trimmed>
       </g>
     </g>
   </g>

@@ -8,10 +8,10 @@
 
 .print.on-dark { color: #fff; }
 
-.margins, .rivulets, .padlock { cursor: pointer; }
+.fringes, .rivulets, .padlock { cursor: pointer; }
 
 /* A stroke that isn't painted still takes clicks, so one on a glint or just off a bank counts. */
-.margins { visibility: hidden; pointer-events: all; stroke-width: 80; stroke-linejoin: bevel; }
+.fringes { visibility: hidden; pointer-events: all; stroke-width: 80; stroke-linejoin: bevel; }
 
 /* The fill hides the stroke wherever two of a stream's pieces meet, which leaves just its banks. */
 .locked {

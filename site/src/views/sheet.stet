@@ -3,14 +3,16 @@ import extra/gestures { Taps }
 import extra/zoomable { Zoom, Zoomable }
 import ../drawing/print { Rivulet }
 import ../studio
+import ./paper { Trimmed }
 import ./tiles { Seams }
 
 pub view CloseUp(shows_seams: Bool) {
   var zoom = Zoom.new()
 
-  // A padlock is about the same size on the screen whatever the sheet and the zoom.
-  live padlock_scale =
-    F64(max(studio.picture.width, studio.picture.height * 3 / 2)) / 1000.0 / @zoom.scale
+  live paper = studio.placement.paper
+
+  // A padlock is about the same size on the screen whatever the paper and the zoom.
+  live padlock_scale = max(@paper.width, @paper.height * 1.5) / 1000.0 / @zoom.scale
 
   <Zoomable
     label="The print, up close"
@@ -23,24 +25,28 @@ pub view CloseUp(shows_seams: Bool) {
   >
     <svg
       class="print"
-      viewBox="0 0 {studio.picture.width} {studio.picture.height}"
+      viewBox={@paper.view_box()}
       role="img"
       aria-label="Winding streams that hide “{studio.setting.word}”"
-      style.--ratio="{F64(studio.picture.width) / F64(studio.picture.height)}"
+      style.--ratio="{@paper.width / @paper.height}"
       class.on-dark={studio.picture.paper.green() < 128}
     >
       <rect
-        width={studio.picture.width}
-        height={studio.picture.height}
+        x={@paper.x}
+        y={@paper.y}
+        width={@paper.width}
+        height={@paper.height}
         fill="{studio.picture.paper}"
       />
-      // The margins lie under all of the water, or one would take clicks from the stream beside it.
-      <g on.pointerleave={studio.point_at(none)}>
-        <g class="margins"><Rivulets/></g>
-        <g class="rivulets"><Rivulets/></g>
-      </g>
-      if shows_seams { <Seams/> }
-      <Marks padlock_scale={@padlock_scale}/>
+      <Trimmed>
+        // The fringes lie under all the water, or one would take clicks from the stream beside it.
+        <g on.pointerleave={studio.point_at(none)}>
+          <g class="fringes"><Rivulets/></g>
+          <g class="rivulets"><Rivulets/></g>
+        </g>
+        if shows_seams { <Seams/> }
+        <Marks padlock_scale={@padlock_scale}/>
+      </Trimmed>
     </svg>
   </Zoomable>
 }

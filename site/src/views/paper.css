@@ -1,0 +1,3 @@
+.formats { display: flex; flex-wrap: wrap; width: 100%; height: auto; }
+.formats button { flex: 1 0 14%; padding-inline: 0.3rem; font-size: 0.8rem; }
+.formats button:is(:first-child, :nth-child(n + 6)) { flex-basis: 32%; }
