@@ -1,7 +1,7 @@
 // The paper on the screen.
-import test_tabs { BrowserTab, css, open_tab }
+import test_tabs { BrowserTab, css, open_tab, wait }
 import ./measuring { numbers_in, paper_shown, rect_shown, sheet_of }
-import ./reading { locked_paths, open_small }
+import ./reading { enter_length, locked_paths, open_small }
 
 with test_tabs
 
@@ -27,6 +27,7 @@ test "the room has the same paper, trimmed in the same place" {
   set_time_limit(120s)
   tab = open_small()
   tab.click("A3")
+  enter_length(tab, "Margin", "30")
   (paper, window) = (paper_shown(tab), rect_shown(tab, "#window rect"))
   tab.click("Across the room")
   hung = rect_shown(tab, ".frame + rect")
@@ -62,4 +63,31 @@ test "Undo, a reload and another tab follow the paper, and the locks stay" {
   other.click("A3")
   expect is_chosen(tab, "A3") and paper_shown(tab) == paper_shown(other)
   expect locked_paths(tab) == locks and locks.size == 2
+}
+
+fn click_at(tab: BrowserTab, x: F64, y: F64) {
+  tab.point_at(css(".print"), x, y)
+  tab.pointer_down()
+  tab.pointer_up()
+  wait(1s)
+}
+
+test "a click on the margin locks nothing, even where a trimmed stream would have been" {
+  set_time_limit(120s)
+  tab = open_tab("/")
+  tab.click("50 × 70 cm")
+  enter_length(tab, "Margin", "40")
+  expect rect_shown(tab, "#window rect").within(paper_shown(tab), 700.0) == "620 × 420 at 40, 40"
+  design = tab.stored(:local, "design")
+
+  // The sheet's first 190 units are trimmed off, and water crosses its border halfway along a tile.
+  tab.click(each("Up close", "Tiles"))
+  for (x, y) in [(-800.0, 800.0), (60.0, 800.0), (800.0, -30.0)] {
+    click_at(tab, x, y)
+    expect tab.stored(:local, "design") == design and tab.count(css(".pointed")) == 0
+  }
+
+  tab.click("As the sheet")
+  click_at(tab, 60.0, 800.0)
+  expect locked_paths(tab).size == 1
 }

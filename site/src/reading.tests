@@ -6,6 +6,17 @@ pub fn enter_word(tab: BrowserTab, word: Str) {
   tab.press("enter")
 }
 
+pub fn enter_length(tab: BrowserTab, field: Str, typed: Str) {
+  tab.type(field, typed)
+  tab.press("enter")
+}
+
+pub fn choose_own_size(tab: BrowserTab, width: Int, height: Int) {
+  tab.click("Own size")
+  enter_length(tab, "Width", "{width}")
+  enter_length(tab, "Height", "{height}")
+}
+
 pub const ordinary_hint = "Up to 16 characters. Lines can break at a space."
 
 pub fn hint(tab: BrowserTab) -> Text { tab.texts(css("#word-hint")).join("") }

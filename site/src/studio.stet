@@ -1,5 +1,6 @@
 // The page's state: the design, all that's worked out from it, and the ways to change it.
 import storage
+import unicode
 import extra/undo
 import widgets/toasts
 import ./design { Design, Setting, word_of }
@@ -8,7 +9,7 @@ import ./drawing/placement { Placement }
 import ./drawing/print { Print }
 import ./letters/lettering { Grain, Shape }
 import ./paper/fit { Fit }
-import ./paper/paper { Format }
+import ./paper/paper { Format, Measure }
 import ./rules/face { Motif }
 import ./rules/mix { Weight, most_weight }
 import ./rules/pattern { Pattern }
@@ -144,6 +145,14 @@ pub fn set_clarity(chosen: Clarity) {
 }
 
 pub fn set_format(format: Format) { adopt(@current.with_paper(@paper.with_format(format))) }
+
+// Returns false, and changes nothing, unless it's whole millimeters within the range.
+pub fn set_length(measure: Measure, typed: Str) -> Bool {
+  mm = unicode.trim(typed).bytes.parse_digits(10) else return false
+  next = @paper.with_length(measure, mm) else return false
+  adopt(@current.with_paper(next))
+  true
+}
 
 pub fn toggle_lock(id: Size) { adopt(@current.with_lock_toggled(id)) }
 

@@ -1,8 +1,18 @@
 // The paper to print on.
-import ../paper/paper { Format }
+import ../paper/paper { Format, Measure }
 import ../studio
+import ./commands { hear_key, is_undo_or_redo }
 
 pub view PaperChoices() {
+  // The field whose last entry was turned down.
+  var refused: Measure? = none
+
+  task forget_refusal {
+    restart on studio.paper
+
+    @refused = none
+  }
+
   <fieldset>
     <legend>"Paper"</legend>
     <div class="segmented formats" role="group" aria-label="Size">
@@ -12,7 +22,59 @@ pub view PaperChoices() {
         </button>
       }
     </div>
+    <div class="lengths">
+      for measure in Measure.all {
+        if studio.paper.format == :own or measure is :margin | :bleed {
+          <LengthField measure={measure} on.enter={@refused = if value { none } else { measure }}/>
+        }
+      }
+    </div>
+    <small id="paper-hint" role="status" class={if @refused is none { "muted" } else { "warning" }}>
+      if @refused is some(measure) {
+        (least, most) = studio.paper.range(measure)
+        "{measure.label} takes whole millimeters, from {least} to {most}."
+      } else if studio.paper.format == :as_sheet {
+        "600 mm long, with no margin or bleed."
+      } else {
+        "In millimeters. The bleed is cut off after printing."
+      }
+    </small>
   </fieldset>
+}
+
+// A length waits for Enter, or a width of 1000 would lower the margin on its way through 100.
+// `on.enter` hears whether it was taken.
+view LengthField(measure: Measure, on.enter: Bool) {
+  var draft: Text? = none
+
+  fn finish() -> Bool {
+    typed = @draft.take() else return true
+    is_taken = studio.set_length(measure, typed)
+    on.enter(is_taken)
+    is_taken
+  }
+
+  // The page's Undo takes the place of the field's own. It goes no further than a refused entry.
+  fn pass_on_undo(event: KeyEvent) {
+    if not is_undo_or_redo(event) { return }
+    event.prevent_default()
+    if finish() { hear_key(KeyEvent { ..event, in_text_field: false }) }
+  }
+
+  <label>
+    {measure.label}
+    <input
+      inputmode="numeric"
+      autocomplete="off"
+      aria-describedby="paper-hint"
+      disabled={studio.paper.format == :as_sheet}
+      value={@draft else "{studio.paper.length(measure)}"}
+      on.input={@draft = value}
+      on.keydown={pass_on_undo(event)}
+      on.keydown.enter={_ = finish()}
+      on.blur={_ = finish()}
+    />
+  </label>
 }
 
 // Its children are neither seen nor clicked in the margin, or off the paper.
