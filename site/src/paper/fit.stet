@@ -68,6 +68,14 @@ pub fn Fit.new(layout: Layout, chosen: Paper, is_upright: Bool) -> Fit {
   shrunk
 }
 
+// The width of the smallest tiles, to the nearest 0.01 mm.
+pub fn Fit.cell_mm(self) -> Text {
+  hundredths = (20 * @scale.length + @scale.cells) / (2 * @scale.cells)
+  "{hundredths / 100}.{(hundredths % 100).zero_pad(2)}"
+}
+
+pub fn Fit.is_too_fine(self) -> Bool { @scale.is_under(Scale { cells: 1, length: tenths_per_mm }) }
+
 fn covering(sheet: Sheet, paper: Extent, margin: Int, bleed: Int) -> Fit {
   claim identical(result, Fit { sheet, paper, margin, bleed, scale: result.scale })
   claim result.least_overhang() == 0

@@ -2,10 +2,10 @@ import ../design { Setting }
 import ../rules/samples { blotted }
 import ./paper { Bleed, OwnSide }
 
-fn cell_mm(fit: Fit) -> F64 { F64(fit.scale.length) / F64(fit.scale.cells) / 10.0 }
+fn exact_cell_mm(fit: Fit) -> F64 { F64(fit.scale.length) / F64(fit.scale.cells) / 10.0 }
 
 fn sheet_mm(fit: Fit) -> Text {
-  sides = [fit.sheet.width(), fit.sheet.height()].map(cells => F64(cells) * cell_mm(fit))
+  sides = [fit.sheet.width(), fit.sheet.height()].map(cells => F64(cells) * exact_cell_mm(fit))
   sides.map(side => side.to_fixed(2).without_trailing_zeros()).join(" × ")
 }
 
@@ -39,6 +39,18 @@ test "letters may be exactly 5 mm from the edge, and no closer" {
   paper = Paper { format: :own, own_width: 530, own_height: 400, bleed: 0 }
   expect not Fit(layout, paper, false).stops_short
   expect Fit(layout, Paper { ..paper, own_width: 529 }, false).stops_short
+}
+
+test "the smallest tiles are rounded to show, and are too fine under 1 mm before that" {
+  (cells, length, shown, is_too_fine) = each(
+    (80, 4260, "5.33", false),
+    (300, 3000, "1.00", false),
+    (300, 2990, "1.00", true),
+    (300, 210, "0.07", true),
+  )
+
+  fit = Fit { ..Fit(blotted([]), own, false), scale: Scale { cells, length } }
+  expect fit.cell_mm() == shown and fit.is_too_fine() == is_too_fine
 }
 
 // The ticket's rule in millimeters, by trial: shrink the sheet until no letter is too near.
@@ -82,5 +94,5 @@ test "the fit agrees with one found by trial, wherever the letters lie" (
   margin = min(Int(wanted), min(own_width, own_height) / 4)
   fit = Fit(layout, Paper { format: :own, own_width, own_height, margin, bleed }, false)
   slow = slow_cell_mm(layout, F64(own_width), F64(own_height), F64(margin), F64(bleed))
-  expect (cell_mm(fit) - slow).abs() < 1e-9
+  expect (exact_cell_mm(fit) - slow).abs() < 1e-9
 }

@@ -2,6 +2,7 @@
 import widgets/tabs
 import ../studio
 import ./commands { Commands }
+import ./paper { FitNote }
 import ./room { Room }
 import ./saving { SaveMenu }
 import ./sheet { CloseUp }
@@ -41,12 +42,15 @@ pub view Bench() {
     <tabs.Panel id="vantage" class="stage">
       if @vantage == :room { <Room/> } else { <CloseUp shows_seams={@vantage == :tiles}/> }
     </tabs.Panel>
-    match @vantage {
-      :close => <Shelf/>
-      :tiles => <Census/>
-      :room => <p class="advice muted">
-        "Can you read it from here? If not, move the slider under Inks toward Plain."
-      </p>
-    }
+    <div>
+      <FitNote/>
+      match @vantage {
+        :close => <Shelf/>
+        :tiles => <Census/>
+        :room => <p class="advice muted">
+          "Can you read it from here? If not, move the slider under Inks toward Plain."
+        </p>
+      }
+    </div>
   </section>
 }

@@ -1,4 +1,5 @@
 // The paper to print on.
+import ../letters/glyph { spell }
 import ../paper/paper { Format, Measure }
 import ../studio
 import ./commands { hear_key, is_undo_or_redo }
@@ -75,6 +76,23 @@ view LengthField(measure: Measure, on.enter: Bool) {
       on.blur={_ = finish()}
     />
   </label>
+}
+
+// It goes under the print, since a new word or shape can bring a warning too.
+pub view FitNote() {
+  live has_letters = not spell(studio.setting.word).words.is_empty()
+
+  <p id="fit-note" role="status">
+    if @has_letters and not studio.fit.is_as_sheet {
+      <span class="muted">"The smallest tiles are {studio.fit.cell_mm()} mm wide."</span>
+      if studio.fit.is_too_fine() {
+        <span class="warning">" This may be too fine to print. Try larger paper or a coarser grain."</span>
+      }
+    }
+    if studio.fit.stops_short {
+      <span class="warning">" The water stops short, to keep the word whole. Try another shape."</span>
+    }
+  </p>
 }
 
 // Its children are neither seen nor clicked in the margin, or off the paper.
