@@ -8,10 +8,10 @@ import ../rules/streams { Reach }
 import ../rules/tile { Layout }
 import ./outline { Outline, units_per_cell }
 import ./palettes { Clarity, Palette, between }
-import ./ribbon { Point, Ribbon, widest_swell }
+import ./ribbon { Point, widest_swell }
 
-// `bounds` is the box around its tiles, and `marker` is a point in its water.
-pub data Rivulet { key id: Size, path: Text, color: Color, bounds: Bounds, marker: Point }
+// `bounds` is the box around its tiles.
+pub data Rivulet { key id: Size, path: Text, color: Color, bounds: Bounds }
 
 pub data Bounds { low: Point, high: Point }
 
@@ -31,7 +31,6 @@ pub fn Print.new(layout: Layout, streams: [Stream], palette: Palette, clarity: C
       path: path_of(edit outlines, layout, stream, clarity),
       color: palette.color(stream.ink, stream.is_in_word, clarity),
       bounds: bounds_of(layout, stream),
-      marker: marker_of(layout, stream),
     })
   }
 
@@ -131,13 +130,8 @@ fn bounds_of(layout: Layout, stream: Stream) -> Bounds {
   Bounds { low, high }
 }
 
-fn marker_of(layout: Layout, stream: Stream) -> Point {
-  reach = stream.reaches[stream.reaches.size / 2]
-  place(layout, reach, Ribbon(reach.channel, 0.0).middle(0.5))
-}
-
 // Where a point of a reach's tile is on the print.
-fn place(layout: Layout, reach: Reach, point: Point) -> Point {
+pub fn place(layout: Layout, reach: Reach, point: Point) -> Point {
   square = layout.tiles[reach.tile].square
   (vec2(F64(square.column), F64(square.row)) + point) * F64(square.width() * units_per_cell)
 }

@@ -22,7 +22,7 @@ pub fn Ribbon.new(channel: Channel, swell: F64) -> Ribbon {
   }
 }
 
-const quarter_circle_handle = 0.5523
+pub const quarter_circle_handle = 0.5523
 
 // Water narrows where it squeezes past other water.
 fn pinch_of(channel: Channel) -> F64 {

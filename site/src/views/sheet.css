@@ -23,6 +23,16 @@
 
 .pointed { fill: currentColor; fill-opacity: 0.65; pointer-events: none; }
 
+/* A padlock is told where the margin is, and moves just far enough in to be whole. */
+.padlock > * {
+  --size: 1;
+  --reach: calc(14px * var(--size));
+  scale: var(--size);
+  translate:
+    clamp(var(--left) + var(--reach), 0px, var(--right) - var(--reach))
+    clamp(var(--top) + var(--reach), 0px, var(--bottom) - var(--reach));
+}
+
 @media (width < 40rem) {
-  .padlock > * { scale: 2; }
+  .padlock > * { --size: 2; }
 }

@@ -1,6 +1,7 @@
 // The print up close, where a click on a stream locks it.
 import extra/gestures { Taps }
 import extra/zoomable { Zoom, Zoomable }
+import ../drawing/marker { marker_of }
 import ../drawing/print { Rivulet }
 import ../studio
 import ./paper { Trimmed }
@@ -100,10 +101,19 @@ view Marks(padlock_scale: F64) {
 }
 
 view Padlock(rivulet: Rivulet, scale: F64) {
+  live window = studio.placement.window
+  live stream = studio.dealt.streams.first_where(it => it.id == rivulet.id)
+  live marker = marker_of(studio.layout, try @stream, rivulet.path, @window)
+
+  at = @marker else return
   <g
     class="padlock"
     role="presentation"
-    transform="translate({rivulet.marker.x} {rivulet.marker.y}) scale({scale})"
+    transform="translate({at.x} {at.y}) scale({scale})"
+    style.--left="{(@window.x - at.x) / scale}px"
+    style.--right="{(@window.x + @window.width - at.x) / scale}px"
+    style.--top="{(@window.y - at.y) / scale}px"
+    style.--bottom="{(@window.y + @window.height - at.y) / scale}px"
     data-allow-double-press=""
     on.click={hear_click(rivulet.id, event)}
   >
