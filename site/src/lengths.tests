@@ -107,3 +107,12 @@ test "a saved margin that's too wide for its paper is a damaged design" {
   tab.reload()
   expect tab.attribute("As the sheet", "aria-pressed") == "true"
 }
+
+test "the range is in sight when a field at the foot of the window refuses an entry" {
+  tab = open_small()
+  tab.resize(1440, 880)
+  tab.click("A1")
+  enter_length(tab, "Margin", "149")
+  range = tab.bounding_box(css("#paper-hint"))
+  expect range.y + range.height <= 880.0
+}

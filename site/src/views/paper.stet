@@ -23,13 +23,7 @@ pub view PaperChoices() {
         </button>
       }
     </div>
-    <div class="lengths">
-      for measure in Measure.all {
-        if studio.paper.format == :own or measure is :margin | :bleed {
-          <LengthField measure={measure} on.enter={@refused = if value { none } else { measure }}/>
-        }
-      }
-    </div>
+    // It's above the fields, so that it's in sight when they're at the foot of the window.
     <small id="paper-hint" role="status" class={if @refused is none { "muted" } else { "warning" }}>
       if @refused is some(measure) {
         (least, most) = studio.paper.range(measure)
@@ -40,6 +34,13 @@ pub view PaperChoices() {
         "In millimeters. The bleed is cut off after printing."
       }
     </small>
+    <div class="lengths">
+      for measure in Measure.all {
+        if studio.paper.format == :own or measure is :margin | :bleed {
+          <LengthField measure={measure} on.enter={@refused = if value { none } else { measure }}/>
+        }
+      }
+    </div>
   </fieldset>
 }
 
