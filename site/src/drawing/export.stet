@@ -1,26 +1,46 @@
 // The print as a file.
 import markup
 import unicode
+import ../paper/fit { Fit }
+import ../paper/paper { tenths_per_mm }
+import ./placement { Placement }
 import ./print { Print }
 
-const long_side_mm = 600
 pub const long_side_pixels = 3600
 
-pub fn svg_of(picture: Print, title: Str) -> Text {
+pub fn svg_of(picture: Print, fit: Fit, title: Str) -> Text {
   var paths = List<Html>()
   for rivulet in picture.rivulets {
     paths.push("<path fill=\"{rivulet.color}\" d=\"{rivulet.path}\"/>\n")
   }
 
-  (width, height) = scaled_size(picture, long_side_mm)
+  placement = Placement(fit)
+  area = placement.file
+  shapes: Html = if fit.is_as_sheet {
+    """
+      <rect width="{area.width}" height="{area.height}" fill="{picture.paper}"/>
+      {paths}
+      """
+  } else {
+    water = placement.water
+    """
+      <rect x="{area.x}" y="{area.y}" width="{area.width}" height="{area.height}" fill="{picture.paper}"/>
+      <clipPath id="water"><rect x="{water.x}" y="{water.y}" width="{water.width}" height="{water.height}"/></clipPath>
+      <g clip-path="url(#water)">
+      {paths}</g>
+
+      """
+  }
+
   file: Html = """
-    <svg xmlns="http://www.w3.org/2000/svg" width="{width}mm" height="{height}mm" viewBox="0 0 {picture.width} {picture.height}">
+    <svg xmlns="http://www.w3.org/2000/svg" width="{in_mm(fit.file().width)}mm" height="{in_mm(fit.file().height)}mm" viewBox="{area.view_box()}">
     <title>{title}</title>
-    <rect width="{picture.width}" height="{picture.height}" fill="{picture.paper}"/>
-    {paths}</svg>
+    {shapes}</svg>
     """
   file.text()
 }
+
+fn in_mm(length: Int) -> F64 { F64(length) / F64(tenths_per_mm) }
 
 pub fn scaled_size(picture: Print, long_side: Int) -> (Int, Int) {
   longest = max(picture.width, picture.height)

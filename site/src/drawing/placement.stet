@@ -19,10 +19,14 @@ pub data Placement {
   paper: Area,
   // The part of it that's inside the margin.
   window: Area,
+  // The paper and its bleed.
+  file: Area,
+  // What a file's water is trimmed to. With no margin, that's the whole file.
+  water: Area,
 }
 
 pub fn Placement.new(fit: Fit) -> Placement {
-  Placement { paper: centered(fit, fit.paper), window: centered(fit, fit.paper.grown(-fit.margin)) }
+  Placement { paper: centered(fit, fit.paper), window: centered(fit, fit.paper.grown(-fit.margin)), file: centered(fit, fit.file()), water: centered(fit, fit.water()) }
 }
 
 fn centered(fit: Fit, extent: Extent) -> Area {

@@ -68,6 +68,16 @@ pub fn Fit.new(layout: Layout, chosen: Paper, is_upright: Bool) -> Fit {
   shrunk
 }
 
+// Every file covers the paper and its bleed.
+pub fn Fit.file(self) -> Extent { @paper.grown(@bleed) }
+
+// What the water is meant to fill.
+pub fn Fit.water(self) -> Extent { place_for_water(@paper, @margin, @bleed) }
+
+fn place_for_water(paper: Extent, margin: Int, bleed: Int) -> Extent {
+  paper.grown(if margin == 0 { bleed } else { -margin })
+}
+
 // The width of the smallest tiles, to the nearest 0.01 mm.
 pub fn Fit.cell_mm(self) -> Text {
   hundredths = (20 * @scale.length + @scale.cells) / (2 * @scale.cells)
@@ -80,7 +90,7 @@ fn covering(sheet: Sheet, paper: Extent, margin: Int, bleed: Int) -> Fit {
   claim identical(result, Fit { sheet, paper, margin, bleed, scale: result.scale })
   claim result.least_overhang() == 0
 
-  place = paper.grown(if margin == 0 { bleed } else { -margin })
+  place = place_for_water(paper, margin, bleed)
   (across, down) = scales(Extent { width: sheet.width(), height: sheet.height() }, place)
   Fit { sheet, paper, margin, bleed, scale: if across.is_under(down) { down } else { across } }
 }

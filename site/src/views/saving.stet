@@ -21,7 +21,8 @@ pub view SaveMenu() {
 
 fn save_svg() {
   name = name_for(studio.setting.word)
-  Files.download(Files.from_bytes("{name}.svg", "image/svg+xml", svg_of(studio.picture, name)))
+  svg = svg_of(studio.picture, studio.fit, name)
+  Files.download(Files.from_bytes("{name}.svg", "image/svg+xml", svg))
 }
 
 action save_png() {
