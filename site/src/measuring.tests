@@ -26,6 +26,11 @@ pub fn rect_shown(tab: BrowserTab, selector: Str) -> Frame {
   frame_of(names.map(name => tab.attribute(css(selector), name) else "0").join(" "))
 }
 
+// How far inside it a point is, which is negative if that's outside.
+pub fn Frame.depth_of(self, x: F64, y: F64) -> F64 {
+  min(min(x - @x, @x + @width - x), min(y - @y, @y + @height - y))
+}
+
 // Its size and its top left corner, on a `whole` that's `mm` wide.
 pub fn Frame.within(self, whole: Frame, mm: F64) -> Text {
   lengths = [@width, @height, @x - whole.x, @y - whole.y]

@@ -1,7 +1,8 @@
 // The files, on real paper.
 import test_tabs { BrowserTab, css, open_tab }
 import ./measuring { paper_shown, read_svg, rect_shown, sheet_of }
-import ./reading { choose_own_size, enter_length, locked_paths, save, saved }
+import ./pixels { chunks_named, decode_png }
+import ./reading { choose_own_size, enter_length, locked_paths, open_small, openings, save, saved }
 
 with test_tabs
 
@@ -68,4 +69,68 @@ test "18 × 24 in stands upright for Portrait, and with no bleed the SVG is just
   svg = read_svg(save(tab, "SVG").text())
   expect svg.size == "457.2mm × 609.6mm" and svg.view == paper_shown(tab)
   expect svg.measure(sheet_of(112, 168)) == "457.2 × 685.8 at 0, -38.1"
+}
+
+test "the PNG has the pixels that the menu gives, and records its resolution" {
+  set_time_limit(240s)
+  (paper, field, typed, shape, width, height, dpi, per_meter) = each(
+    ("A2", "Bleed", "3", "Landscape", 7087, 5031, 300, 11811),
+    ("50 × 70 cm", "Margin", "40", "Landscape", 8000, 5734, 288, 11331),
+    ("18 × 24 in", "Bleed", "0", "Portrait", 5400, 7200, 300, 11811),
+  )
+
+  tab = open_tab("/")
+  tab.click(paper)
+  enter_length(tab, field, typed)
+  tab.click(shape)
+  png = save(tab, "PNG, {width} × {height} pixels at {dpi} dpi").body
+  expect png.be32(16) == u32(width) and png.be32(20) == u32(height)
+  [recorded] = chunks_named(png, "pHYs") else panic("not one resolution")
+  expect recorded.be32(0) == u32(per_meter)
+    and recorded.be32(4) == u32(per_meter)
+    and recorded[8] == 1
+}
+
+test "the PNG has each stream where the SVG has it, and bare paper where the SVG has no water" {
+  set_time_limit(240s)
+
+  // The water runs into the bleed, is trimmed by a margin, or stops short of the sides.
+  (shape, margin, cells) =
+    each(("Landscape", "0", (96, 64)), ("Square", "8", (64, 64)), ("Portrait", "0", (64, 96)))
+  tab = open_small()
+  choose_own_size(tab, if shape == "Portrait" { 220 } else { 120 }, 100)
+  enter_length(tab, "Margin", margin)
+  for step in [shape, "Lock stream 1"] { tab.click(step) }
+  expect tab.has_text(css("#fit-note"), "stops short") == (shape == "Portrait")
+  streams = saved(tab)
+  svg = read_svg(tab.downloads()[0].text())
+  png = decode_png(save(tab, "PNG").body)
+  pixel = svg.view.width / F64(png.width)
+  sheet = sheet_of(cells.0, cells.1)
+
+  var seen = 0
+  for stream in streams {
+    for mouth in openings(stream.path) {
+      (x, y) = (F64(mouth.x * 100), F64(mouth.y * 100))
+      if min(svg.water.depth_of(x, y), sheet.depth_of(x, y)) < 2.0 * pixel { continue }
+
+      // A canvas may blend a pixel that a seam passes through, so this is the next one downstream.
+      // A seam is at a rounder number than a mouth's place along it.
+      var across = (x - svg.view.x) / pixel, down = (y - svg.view.y) / pixel
+      if (mouth.x & -mouth.x) > (mouth.y & -mouth.y) { across += 1.0 } else { down += 1.0 }
+      expect png.color_at(across.to_int_clamped(0, png.width), down.to_int_clamped(0, png.height))
+        == "{stream.fill}ff"
+      seen += 1
+    }
+  }
+
+  expect seen > 500
+  for down in 0..png.height by 7 {
+    for across in 0..png.width by 7 {
+      (x, y) = (svg.view.x + F64(across) * pixel, svg.view.y + F64(down) * pixel)
+      if min(svg.water.depth_of(x, y), sheet.depth_of(x, y)) < -2.0 * pixel {
+        expect png.color_at(across, down) == "#0a1a2bff"
+      }
+    }
+  }
 }

@@ -6,8 +6,6 @@ import ../paper/paper { tenths_per_mm }
 import ./placement { Placement }
 import ./print { Print }
 
-pub const long_side_pixels = 3600
-
 pub fn svg_of(picture: Print, fit: Fit, title: Str) -> Text {
   var paths = List<Html>()
   for rivulet in picture.rivulets {
@@ -41,11 +39,6 @@ pub fn svg_of(picture: Print, fit: Fit, title: Str) -> Text {
 }
 
 fn in_mm(length: Int) -> F64 { F64(length) / F64(tenths_per_mm) }
-
-pub fn scaled_size(picture: Print, long_side: Int) -> (Int, Int) {
-  longest = max(picture.width, picture.height)
-  (picture.width * long_side / longest, picture.height * long_side / longest)
-}
 
 // Such as "rivulets-ebb-flow". It has only letters, digits and hyphens, so it's safe in XML too.
 pub fn name_for(word: Str) -> Text {

@@ -16,6 +16,7 @@ Format is Json
 
 // Inches come to whole tenths of a millimeter, so a paper's sides are measured in those.
 pub const tenths_per_mm = 10
+pub const tenths_per_inch = 254
 
 // The shorter side and the longer.
 table named_sides(format: Format) -> (Int, Int)? {
