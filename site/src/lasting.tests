@@ -69,6 +69,7 @@ test "a design from before there were papers has its locks, and saves what it di
   tab.store(:local, "design", saved_before_papers)
   tab.reload()
   expect locked_paths(tab).size == 2 and digest(locked_paths(tab).join("")) == "d80a3b9d46e1fc0a"
+  expect tab.attribute("As the sheet", "aria-pressed") == "true"
   expect digest(save(tab, "SVG").text()) == "52aa28150db5dbd4"
 
   png = save(tab, "PNG").body

@@ -1,8 +1,12 @@
 // The files, on real paper.
 import test_tabs { BrowserTab, css, open_tab }
-import ./measuring { paper_shown, read_svg, rect_shown, sheet_of }
+import ./measuring { Frame, paper_shown, read_svg, rect_shown, sheet_of }
+import ./pdf_reading { frame_between, read_pdf }
 import ./pixels { chunks_named, decode_png }
-import ./reading { choose_own_size, enter_length, locked_paths, open_small, openings, save, saved }
+import ./reading {
+  choose_own_size, ends_of, enter_length, enter_word, locked_paths, open_small, openings, save,
+  saved,
+}
 
 with test_tabs
 
@@ -133,4 +137,60 @@ test "the PNG has each stream where the SVG has it, and bare paper where the SVG
       }
     }
   }
+}
+
+test "the PDF's page and bleed box are the file, and its trim box is the paper" {
+  set_time_limit(240s)
+  (paper, page, trim) = each(
+    ("A2", "0.00 0.00 1700.79 1207.56", "8.50 8.50 1692.28 1199.06"),
+    ("18 × 24 in", "0.00 0.00 1296.00 1728.00", "0.00 0.00 1296.00 1728.00"),
+    ("As the sheet", "0.00 0.00 1700.79 1133.86", "0.00 0.00 1700.79 1133.86"),
+  )
+
+  tab = if paper == "18 × 24 in" { open_inch_poster() } else { open_tab("/") }
+  tab.click(paper)
+  file = save(tab, "PDF")
+  pdf = read_pdf(file.text())
+  expect file.name == "rivulets-river.pdf"
+  expect pdf.media_box == page and pdf.bleed_box == page and pdf.trim_box == trim
+
+  // The first shape is the paper.
+  expect pdf.shapes.size == 1 + tab.count(css(".rivulets path"))
+}
+
+test "the PDF has the SVG's paper and streams, in the same colors and places" {
+  set_time_limit(240s)
+  (shape, margin) = each(("Landscape", "0"), ("Square", "20"), ("Banner", "20"))
+  tab = open_small()
+  for step in ["Indigo", shape, "A3", "Lock stream 1"] { tab.click(step) }
+  enter_length(tab, "Margin", margin)
+  streams = saved(tab)
+  svg = read_svg(tab.downloads()[0].text())
+  shapes = read_pdf(save(tab, "PDF").text()).shapes
+  page = Frame { x: 0.0, y: 0.0, width: 426.0, height: 303.0 }
+  expect shapes[0].fill == "#f6f0e1" and shapes[0].clip is none
+  expect frame_between(shapes[0].ends).within(page, 426.0) == "426 × 303 at 0, 0"
+  expect shapes[1..].map(it => it.fill) == streams.map(it => it.fill)
+
+  mm = svg.mm / svg.view.width
+  for i, stream in streams {
+    (filled, ends) = (shapes[i + 1], ends_of(stream.path))
+    expect filled.clip?.within(page, 426.0) == svg.measure(svg.water)
+    expect filled.ends.size == ends.size
+    for j, (x, y) in ends {
+      (across, down) = filled.ends[j]
+      expect (across - (x - svg.view.x) * mm).hypot(down - (y - svg.view.y) * mm) < 0.001
+    }
+  }
+}
+
+test "tiles that may be too fine to print stop no save" {
+  set_time_limit(240s)
+  tab = open_tab("/")
+  enter_word(tab, "Congratulations")
+  for step in ["Fine", "A4"] { tab.click(step) }
+  expect tab.has_text(css("#fit-note"), "too fine")
+  expect read_svg(save(tab, "SVG").text()).size == "303mm × 216mm"
+  expect save(tab, "PDF").text().ends_with("%%EOF\n")
+  expect save(tab, "PNG").body.be32(16) == 3579
 }

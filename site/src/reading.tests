@@ -66,6 +66,28 @@ pub fn save(tab: BrowserTab, kind: Str) -> TestFile {
   tab.downloads()[before]
 }
 
+// Where each of a path's lines and curves ends, and the tip of each half circle.
+pub fn ends_of(path: Str) -> List<(F64, F64)> {
+  var ends = List<(F64, F64)>()
+  for piece in path.split('M').list()[1..] {
+    var start = (0.0, 0.0)
+
+    // A glint follows its banks, from where they began.
+    for outline in piece.replace("z", "").split('m') {
+      var at = start
+      for i, (command, across, down) in commands("M{outline}") {
+        (x, y) = (F64(across), F64(down))
+        if command == 'a' { ends.push((at.0 + (x - y) / 2.0, at.1 + (x + y) / 2.0)) }
+        at = (at.0 + x, at.1 + y)
+        if i == 0 { start = at }
+        ends.push(at)
+      }
+    }
+  }
+
+  ends
+}
+
 // A straight edge of an outline, where water leaves a tile. Its middle is given in half cells.
 pub data Opening { x: Int, y: Int, span: Int }
 

@@ -4,6 +4,7 @@ import icons { Icon }
 import widgets/menus
 import widgets/toasts
 import ../drawing/export { name_for, svg_of }
+import ../drawing/pdf { pdf_of }
 import ../drawing/placement { Placement }
 import ../drawing/print { Print }
 import ../drawing/raster { Resolution }
@@ -19,6 +20,7 @@ pub view SaveMenu() {
     resolution = Resolution(studio.fit)
     (width, height) = resolution.size_of(studio.fit.file())
     <menus.MenuItem on.click={save_svg()}>"SVG, one shape per stream"</menus.MenuItem>
+    <menus.MenuItem on.click={save_pdf()}>"PDF, for the print shop"</menus.MenuItem>
     <menus.MenuItem on.click={save_png()}>
       "PNG, {width} × {height} pixels"
       if not studio.fit.is_as_sheet { " at {resolution.dpi()} dpi" }
@@ -30,6 +32,12 @@ fn save_svg() {
   name = name_for(studio.setting.word)
   svg = svg_of(studio.picture, studio.fit, name)
   Files.download(Files.from_bytes("{name}.svg", "image/svg+xml", svg))
+}
+
+fn save_pdf() {
+  name = name_for(studio.setting.word)
+  pdf = pdf_of(studio.picture, studio.fit)
+  Files.download(Files.from_bytes("{name}.pdf", "application/pdf", pdf))
 }
 
 action save_png() {
