@@ -5,6 +5,8 @@ import sha256 { sha256 }
 import test_tabs { open_tab }
 import unicode
 import ./letters/glyph { spell }
+import ./measuring { paper_shown }
+import ./pdf_reading { read_pdf }
 import ./pixels { chunks_named }
 import ./reading { enter_word, locked_paths, save, saved }
 
@@ -74,4 +76,18 @@ test "a design from before there were papers has its locks, and saves what it di
 
   png = save(tab, "PNG").body
   expect png.be32(16) == 3600 and png.be32(20) == 2400 and chunks_named(png, "pHYs").is_empty()
+}
+
+test "that design has a PDF with no bleed, and takes a paper from another tab" with test_tabs {
+  set_time_limit(120s)
+  tab = open_tab("/")
+  tab.store(:local, "design", saved_before_papers)
+  tab.reload()
+  pdf = read_pdf(save(tab, "PDF").text())
+  expect pdf.media_box == "0.00 0.00 1700.79 1133.86" and pdf.trim_box == pdf.media_box
+
+  open_tab("/").click("A3")
+  expect tab.attribute("A3", "aria-pressed") == "true"
+  expect paper_shown(tab).within(paper_shown(tab), 420.0) == "420 × 297 at 0, 0"
+  expect digest(locked_paths(tab).join("")) == "d80a3b9d46e1fc0a"
 }

@@ -1,5 +1,5 @@
 import test_tabs { BrowserTab, css, wait }
-import ./reading { open_small, saved }
+import ./reading { choose_own_size, open_small, saved }
 
 with test_tabs
 
@@ -114,5 +114,21 @@ test "in a window of any size, the zoom buttons are in it, and cover neither pri
         expect buttons.y + buttons.height <= tab.bounding_box(css(below)).y
       }
     }
+  }
+}
+
+test "paper of any shape fits the stage, and the zoom buttons are clear of it and of its note" {
+  set_time_limit(240s)
+  tab = open_small()
+  (across, down) = each((1200, 100), (100, 1200), (500, 400))
+  choose_own_size(tab, across, down)
+  for (width, height) in [(1440, 900), (896, 480), (390, 844)] {
+    tab.resize(width, height)
+    (stage, paper) = (tab.bounding_box(css(".stage")), tab.bounding_box(css(".print")))
+    expect min(stage.width - paper.width, stage.height - paper.height).abs() < 1.0
+    expect (paper.width * F64(down) - paper.height * F64(across)).abs() < F64(max(across, down))
+    expect are_buttons_clear(tab) and not tab.overflows_horizontally(css("html"))
+    expect not tab.bounding_box(css(".zoomable-buttons"))
+      .overlaps(tab.bounding_box(css("#fit-note")))
   }
 }
