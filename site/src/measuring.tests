@@ -46,7 +46,8 @@ pub data Svg { size: Text, mm: F64, view: Frame, paper: Frame, water: Frame }
 pub fn read_svg(text: Str) -> Svg {
   lines = text.lines()
   [top, _, paper, clip, group, ..] = lines else panic("the file is cut short")
-  if group != "<g clip-path=\"url(#{value_in(clip, "id")})\">" or not text.ends_with("</g>\n</svg>") {
+  if group != "<g clip-path=\"url(#{value_in(clip, "id")})\">"
+      or not text.ends_with("</g>\n</svg>") {
     panic("the streams aren't trimmed")
   }
 

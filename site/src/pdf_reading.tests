@@ -37,7 +37,9 @@ fn follow(file: Str, dictionary: Str, key: Str) -> Text {
   index = file[whole_after(file, "startxref")..].strip_prefix("xref\n0 ") else panic("no table")
   entry = after(index, "\n")[20 * number..].first_bytes(10)
   object = file[(entry.to_int() else panic("not a place"))..]
-  (object.strip_prefix("{number} 0 obj\n") else panic("not where the table says")).cut_text("endobj").0
+  (object.strip_prefix("{number} 0 obj\n") else panic("not where the table says")).cut_text(
+    "endobj"
+  ).0
 }
 
 fn box_of(page: Str, key: Str) -> Text {
@@ -56,12 +58,14 @@ fn shapes_in(drawing: Str, page_height: F64) -> List<Filled> {
     match (word, operands[..]) {
       ("q" | "Q" | "h", []) => {}
       ("cm", [_, _, _, _, _, _]) => matrix = copy operands
-      ("rg", [_, _, _]) =>
-        shape.fill = "#{operands.map(it => (it * 255.0).round().to_int_clamped(0, 255).hex(2)).join("")}"
+      ("rg", [_, _, _]) => shape.fill =
+        "#{operands.map(it => (it * 255.0).round().to_int_clamped(0, 255).hex(2)).join("")}"
       ("m" | "l", [x, y]) | ("c", [_, _, _, _, x, y]) =>
         shape.ends.push(on_page(matrix, page_height, x, y))
-      ("re", [x, y, width, height]) =>
-        shape.ends = [on_page(matrix, page_height, x, y), on_page(matrix, page_height, x + width, y + height)]
+      ("re", [x, y, width, height]) => shape.ends = [
+        on_page(matrix, page_height, x, y),
+        on_page(matrix, page_height, x + width, y + height),
+      ]
       ("W", []) => shape.clip = frame_between(shape.ends)
       ("n", []) => shape.ends.clear()
       ("f", []) => {

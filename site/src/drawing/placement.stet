@@ -26,7 +26,12 @@ pub data Placement {
 }
 
 pub fn Placement.new(fit: Fit) -> Placement {
-  Placement { paper: centered(fit, fit.paper), window: centered(fit, fit.paper.grown(-fit.margin)), file: centered(fit, fit.file()), water: centered(fit, fit.water()) }
+  Placement {
+    paper: centered(fit, fit.paper),
+    window: centered(fit, fit.paper.grown(-fit.margin)),
+    file: centered(fit, fit.file()),
+    water: centered(fit, fit.water()),
+  }
 }
 
 fn centered(fit: Fit, extent: Extent) -> Area {

@@ -107,6 +107,8 @@ fn Fit.making_room_for(self, letters: Extent) -> Fit {
 
   (across, down) = scales(letters, @paper.grown(-@margin - letter_clearance))
   limit = if across.is_under(down) { across } else { down }
+
+  // A scale that's within the lesser limit is within the other too, whichever that is.
   proof scales_are_ordered(@scale, across, down)
   proof scales_are_ordered(@scale, down, across)
   if limit.is_under(@scale) { Fit { ..self, scale: limit, stops_short: true } } else { self }

@@ -87,11 +87,15 @@ pub view FitNote() {
     if @has_letters and not studio.fit.is_as_sheet {
       <span class="muted">"The smallest tiles are {studio.fit.cell_mm()} mm wide."</span>
       if studio.fit.is_too_fine() {
-        <span class="warning">" This may be too fine to print. Try larger paper or a coarser grain."</span>
+        <span class="warning">
+          " This may be too fine to print. Try larger paper or a coarser grain."
+        </span>
       }
     }
     if studio.fit.stops_short {
-      <span class="warning">" The water stops short, to keep the word whole. Try another shape."</span>
+      <span class="warning">
+        " The water stops short, to keep the word whole. Try another shape."
+      </span>
     }
   </p>
 }

@@ -106,6 +106,7 @@ view Padlock(rivulet: Rivulet, scale: F64) {
   live marker = marker_of(studio.layout, try @stream, rivulet.path, @window)
 
   at = @marker else return
+
   <g
     class="padlock"
     role="presentation"

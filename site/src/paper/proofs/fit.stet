@@ -49,8 +49,6 @@ proof fn letters_have_room(fit: Fit, layout: Layout, letters: Extent) {
 
   prove every tile in layout.tiles {
     fit.room_around(tile.square) == fit.room_beside(box_around(fit.sheet, tile.square))
-  } by {
-    room_is_that_of_box(fit, tile.square, letters)
   }
 }
 
