@@ -33,7 +33,7 @@ A lock holds whole tiles, so other water on those tiles stays put too. Locks out
 tiles, and take the matching ink of a new palette. A new word, shape or grain lays the tiles afresh,
 which releases them, unless you type the old word again before you press Enter or leave the field.
 A word that's lettered just the same, as "Tamiḻ" and "Tamil" are, keeps them. Undo (Ctrl+Z or ⌘Z)
-takes back a change, even from that field.
+takes back a change, even from that field or one of the paper's.
 
 The browser keeps one design, which all tabs share, and no Undo. It has the choices and a seed, and
 not the picture, so a saved design whose word has since gained a letter or an accent may lose its
@@ -87,7 +87,8 @@ convert them.
 ## The rules, and how they're checked
 
 These are **proved,** for every call that returns. That the calls do return, with no panic, is only
-tested. The claims are in site/src, and the longer proofs are in rules/proofs.
+tested. The claims are in site/src, and the longer proofs are in rules/proofs and
+paper/proofs.
 
 | Rule | Where |
 |-|-|
@@ -106,13 +107,18 @@ tested. The claims are in site/src, and the longer proofs are in rules/proofs.
 | Locking or unlocking one stream changes nothing else in the design. | design.stet |
 | A new word or sheet either keeps all the locks, with their tiles and inks, or releases them all. It changes nothing else. | design.stet |
 | Fitting a saved design to today's tiles leaves every lock on a stream, and no channel across a letter's edge. It drops only the locks and kept tiles that would break that. | design.stet |
+| A new paper, margin or bleed changes nothing else in the design. | design.stet |
+| A margin is never over a quarter of the paper's shorter side. A new paper lowers it just that far, if it has to, and keeps the other lengths. | paper/paper.stet |
+| The fit trims no tile that holds part of a letter or an accent. On any paper but "As the sheet", it leaves 5 mm between each of those and the margin or the edge. | paper/fit.stet |
+| On such paper, the sheet is just large enough to cover it inside the margin, or with no margin the bleed too. Or else it's marked as stopping short, and some letter's tile has exactly those 5 mm. | paper/fit.stet |
 
 An edge is judged at the corners of the smallest cells: it crosses a square that has some of those
-points inside a letter and some outside. An opening is inside if the corner that it follows is.
+points inside a letter and some outside. An opening is inside if the corner that it follows is. A tile
+holds part of a letter if any of its points is inside one.
 
 The proofs stop in these places, and what lies beyond is **only tested.**
 
-- **Apart from the first, they start from the stencil,** which says what's inside a letter. Tests
+- **Those about tiles and water start from the stencil,** which says what's inside a letter. Tests
   compare each character with its picture in letters/specimen.txt, check where the word and its
   accents lie, and read one back from a saved print. They also cover splitting the text into
   characters, the field's limit, and all that the hint says. If you add a letter, put it in the
@@ -133,10 +139,15 @@ The proofs stop in these places, and what lies beyond is **only tested.**
   there for gaps, overlaps, wrong counts, and water that breaks off or changes color. They decode the
   PNG, and expect the SVG's color at every opening, and bare paper on a grid of corners. They don't
   look at its other pixels.
+- **They end at the sheet's scale on the paper, and take it to be centered.** Drawing it there is only
+  tested. Page tests measure the paper, the margin and the sheet in the three views and the SVG, and
+  compare the PNG with that. They read the PDF back, and expect its boxes, the SVG's colors, and each
+  line and curve to end where the SVG's does. Tests also cover the papers' sizes, the fields and their
+  ranges, the note under the print, the padlocks, and the PNG's pixels and resolution.
 
 Whether a word can be read, with locks or without, was judged by eye, and so were the pictures that
 the tests expect. Tests compare the locks' colors with the papers and inks, and measure where the zoom
-buttons lie.
+buttons lie. A PDF was looked at in Chromium's viewer, and hasn't been through a shop's preflight.
 
 ## The code
 
@@ -147,9 +158,11 @@ It's all in site/src, and a print passes through it in this order.
 | design.stet, studio.stet | The designer's choices, and the page's state |
 | letters/ | From the word to a stencil |
 | rules/ | From the stencil to tiles, their faces, streams and inks |
-| drawing/ | From streams to SVG paths and colors |
+| paper/ | The papers, and how the sheet fits on one |
+| drawing/ | From streams to SVG paths and colors, their place on the paper, and the files |
 | views/, app.stet | What's on the screen |
 
 The page uses Stet's look, icons, tabs, menus, toasts, tooltips, shortcuts, zoomable, gestures and
 undo. It leaves out the dialog, since Undo makes it needless to ask before releasing locks. The
-sliders each have one thumb, so they're the browser's own.
+sliders each have one thumb, so they're the browser's own. Stet's PDF and PNG packages aren't in the
+copy that this was built with, so drawing/ writes the PDF and the PNG's resolution itself.
