@@ -22,8 +22,9 @@ It's written in Stet, whose pages are experimental. This one has been tried only
 4. **Click a stream to lock it,** and **Reshuffle** (R) the rest. The cards under the print lock
    streams by keyboard too, and their slider goes through them all, ten at a time. A locked stream's
    card can give it another ink. A double click only zooms.
-5. **Choose a paper,** with a margin and a bleed, or leave it "As the sheet".
-6. **Save the print** as an SVG or a PDF, with one shape for each stream, or as a PNG.
+5. **Turn a tile** to mend one spot. In *Tiles*, switch on "Turn tiles", and click or tap it.
+6. **Choose a paper,** with a margin and a bleed, or leave it "As the sheet".
+7. **Save the print** as an SVG or a PDF, with one shape for each stream, or as a PNG.
 
 On the screen, a locked stream is outlined in a highlighter's color that's near the paper's lightness,
 so the word still reads with the locks on. No mark is in a saved print, and the zoom buttons lie
@@ -39,6 +40,25 @@ The browser keeps one design, which all tabs share, and no Undo. It has the choi
 not the picture, so a saved design whose word has since gained a letter or an accent may lose its
 locks. A killed browser can lose the last minute, and a reload loses what's been typed since the last
 pause. A saved file can't be opened again for editing.
+
+## Turning a tile
+
+- "Turn tiles" is off when the page opens, and only acts in *Tiles*. While it's on, the tile under the
+  pointer is outlined, and a click or tap turns it, even on a padlock. A double click only zooms, and a
+  click on the margin, or on bare paper outside the tiles, does nothing.
+- A turn takes the motif a quarter clockwise, and the connectors stay on their sides. It changes no
+  other tile, and a stream with no water on that tile keeps its shape and ink.
+- Three kinds of tile don't turn, and the line under the switch says why: Springs, which would look no
+  different; a tile whose water would then cross a letter's edge; and one that a locked stream is on.
+- A stream takes the ink that most of its water was dealt, or was last given from a card. So when two
+  join, the lesser takes the other's ink, and when they part it has its own again. The two parts of a
+  dealt stream both keep its ink.
+- The order of the turns makes no difference. Four turns of one tile bring back the print exactly,
+  even with other tiles turned and turned back in between.
+- Each turn is one Undo step. Turns outlast a reload, a new palette and a new paper, and show in every
+  view, tab and file. A reshuffle or a new mix deals a turned tile again, unless a locked stream is on
+  it. A new word, shape or grain drops the turns whenever it would release the locks.
+- A design with no turns saves the files that it did before tiles could be turned.
 
 ## Paper and the files
 
