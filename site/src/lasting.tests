@@ -91,3 +91,18 @@ test "that design has a PDF with no bleed, and takes a paper from another tab" w
   expect paper_shown(tab).within(paper_shown(tab), 420.0) == "420 × 297 at 0, 0"
   expect digest(locked_paths(tab).join("")) == "d80a3b9d46e1fc0a"
 }
+
+const saved_before_turns = `{"setting":{"word":"S","shape":"landscape","grain":"medium"},"mix":{"weights":[10,2,1,1,0,0]},"seed":7,"palette":"koi","clarity":80,"kept":{"faces":[],"inks":[]},"locked":[],"paper":{"format":"a3","own_width":600,"own_height":400,"margin":20,"bleed":3}}`
+
+test "a design with no turns saves what it did before there were any" with test_tabs {
+  set_time_limit(120s)
+  tab = open_tab("/")
+  tab.store(:local, "design", saved_before_turns)
+  tab.reload()
+  for step in ["Lock stream 2", "Narrows", "Lock stream 3", "Change the color of stream 3"] {
+    tab.click(step)
+  }
+
+  expect ["SVG", "PDF"].map(kind => digest(save(tab, kind).text()))
+    == ["13d0011ea0bca043", "138b2fe9db003a13"]
+}
