@@ -24,6 +24,9 @@ Connector is Json
 pub data Face { motif: Motif, turns: Side, connectors: [Connector; 4] }
 Face is Json
 
+// The motif goes clockwise. The connectors belong to the sides, so they stay.
+pub fn Face.turned(self, quarters: Side) -> Face { Face { ..self, turns: (@turns + quarters) % 4 } }
+
 // A bend goes to the next side and a run to the opposite one. A pool is a dead end. Only connectors
 // have the other two: a hairpin comes back to the same side, and a cap is a very short dead end.
 pub type Course = bend | run | pool | hairpin | cap

@@ -42,7 +42,8 @@ pub fn ink_streams(layout: Layout, streams: Streams, chosen: Map<Size, Ink>) -> 
     every j, other in result { i == j or one.id != other.id }
   }
 
-  inks = contrasting_inks(layout, streams)
+  are_all_chosen = streams.all((id, _) => chosen.has(id))
+  inks = if are_all_chosen { Map<Size, Ink>() } else { contrasting_inks(layout, streams) }
   inked = streams.map((id, reaches) => Stream {
     id,
     reaches,
@@ -80,4 +81,32 @@ fn contrasting_inks(layout: Layout, streams: Streams) -> Map<Size, Ink> {
   }
 
   inks
+}
+
+// The ink of the water at each mouth, by its number. Turns join and part the streams, but the
+// mouths stay where they are.
+pub type Dyes = Map<Size, Ink>
+
+pub fn dye(edit dyes: Dyes, reaches: [Reach], ink: Ink) {
+  for reach in reaches {
+    dyes[reach.from] = ink
+    dyes[reach.to] = ink
+  }
+}
+
+// The ink that runs the greatest length of this water, so that taking it changes the least.
+pub fn prevailing_ink(layout: Layout, reaches: [Reach], dyes: Dyes) -> Ink {
+  var inks = List<Ink>()
+  for reach in reaches {
+    for mouth in [reach.from, reach.to] {
+      if not inks.has(dyes[mouth]) { inks.push(dyes[mouth]) }
+    }
+  }
+
+  if inks is [only] { return only }
+  inks.max_by(ink => (length_in(layout, reaches, dyes, ink), ink)) else panic("there's no water")
+}
+
+fn length_in(layout: Layout, reaches: [Reach], dyes: Dyes, ink: Ink) -> Int {
+  length_of(layout, reaches.filter(reach => dyes[reach.from] == ink or dyes[reach.to] == ink))
 }

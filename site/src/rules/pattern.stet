@@ -1,14 +1,15 @@
-// One deal of the tiles, traced and inked, and what's kept of it for the next deal.
+// One deal of the tiles, traced and inked, what's done to it by hand, and what's kept of it for the
+// next deal.
 import json { Json }
 import ./deal { Pins, deal, is_fair_deal }
 import ./face { Face, ends_at }
-import ./inking { Ink, Stream, ink_streams }
+import ./inking { Dyes, Ink, Stream, dye, ink_streams, prevailing_ink }
 import ./mix { Mix }
 import ./streams {
   Reach, is_connected, is_lowest_mouth, is_sealed, is_stream, is_whole, opens_at, reaches_on,
   streams_of, water_on,
 }
-import ./tile { Layout }
+import ./tile { Layout, Side }
 
 part proofs/pattern
 
@@ -71,6 +72,43 @@ pub spec fn Pattern.is_traced_on(self, layout: Layout) -> Bool {
     and every stream in @streams {
       is_stream(stream.id, stream.reaches, water) and stream.is_measured_on(layout)
     }
+}
+
+// What's been done by hand since the deal: how far each tile is turned, and the inks that were
+// given to streams after that. It has no order, so the same turns always make the same print.
+pub data Handwork { turns: Map<Size, Side> = Map(), dyes: Dyes = Map() }
+Handwork is Json
+
+pub fn Handwork.is_empty(self) -> Bool { @turns.is_empty() and @dyes.is_empty() }
+
+pub fn Handwork.quarters_of(self, tile: Size) -> Side { @turns.get(tile) else 0 }
+
+pub fn Handwork.with_turn(self, tile: Size) -> Handwork {
+  var next = self
+  quarters = (@quarters_of(tile) + 1) % 4
+  if quarters == 0 { next.turns.swap_remove(tile) } else { next.turns[tile] = quarters }
+  next
+}
+
+// A stream's ink follows from its own mouths alone, so a turn can't recolor one that's elsewhere.
+pub fn Pattern.reworked(self, layout: Layout, handwork: Handwork) -> Pattern {
+  if handwork.is_empty() { return self }
+  faces = List.filled_by(@faces.size, tile => @faces[tile].turned(handwork.quarters_of(tile)))
+  traced = streams_of(layout, faces)
+  dyes = @dyes_under(handwork.dyes)
+  var inks = Map<Size, Ink>()
+  for id, reaches in traced { inks[id] = prevailing_ink(layout, reaches, dyes) }
+
+  Pattern { faces, streams: ink_streams(layout, traced, inks) }
+}
+
+// Each mouth has the ink that it was given by hand, or else its stream's.
+fn Pattern.dyes_under(self, given: Dyes) -> Dyes {
+  var dyes = Dyes()
+  for stream in @streams { dye(edit dyes, stream.reaches, stream.ink) }
+  for mouth, ink in given { dyes[mouth] = ink }
+
+  dyes
 }
 
 pub fn Pattern.keep(self, locked: [Size]) -> Kept {
