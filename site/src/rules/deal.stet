@@ -69,7 +69,7 @@ pub fn sound_pins(layout: Layout, pins: Pins) -> Pins {
   sound
 }
 
-fn is_sound(layout: Layout, tile: Size, face: Face) -> Bool {
+pub fn is_sound(layout: Layout, tile: Size, face: Face) -> Bool {
   claim result != spills(layout, tile, face)
 
   tile >= layout.tiles.size or reaches_on(layout, tile, face).all(reach => {

@@ -16,6 +16,8 @@ pub data Stream {
   ink: Ink,
 }
 
+pub fn Stream.is_on(self, tile: Size) -> Bool { @reaches.any(reach => reach.tile == tile) }
+
 // Its length and its set of inks depend on its own reaches alone.
 pub spec fn Stream.is_measured_on(self, layout: Layout) -> Bool {
   first = @reaches.first() else return false

@@ -39,8 +39,6 @@ test "every mouth on the sheet has water of just one stream" (blots: List<(u8, u
   }
 }
 
-fn is_on(stream: Stream, tile: Size) -> Bool { stream.reaches.any(reach => reach.tile == tile) }
-
 // The turns are all among a few tiles, so that they join and part each other's streams.
 fn tile_near(layout: Layout, start: u8, pick: u8) -> Size {
   Size((Int(start) + Int(pick) % 8) % layout.tiles.size)
@@ -62,8 +60,8 @@ test "each of any turns leaves every other tile, and every stream that isn't on 
     after = dealt.reworked(layout, handwork)
     expect after.faces[tile].turns == (before.faces[tile].turns + 1) % 4
     for other, face in before.faces { expect other == tile or after.faces[other] == face }
-    expect after.streams.filter(it => not is_on(it, tile))
-      == before.streams.filter(it => not is_on(it, tile))
+    expect after.streams.filter(it => not it.is_on(tile))
+      == before.streams.filter(it => not it.is_on(tile))
     before = after
   }
 }
@@ -84,9 +82,8 @@ test "when two streams join the longer keeps its ink, and when one parts both ha
   dealt = Pattern(layout, Mix {}, each(1..4), Kept {})
   var joins = 0, partings = 0
   for tile in 0..layout.tiles.size {
-    before = dealt.streams.filter(it => is_on(it, tile))
-    after =
-      dealt.reworked(layout, Handwork {}.with_turn(tile)).streams.filter(it => is_on(it, tile))
+    before = dealt.streams.filter(it => it.is_on(tile))
+    after = dealt.reworked(layout, Handwork {}.with_turn(tile)).streams.filter(it => it.is_on(tile))
     if before is [whole] {
       expect after.all(it => it.ink == whole.ink)
       partings += after.size - 1
