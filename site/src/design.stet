@@ -5,11 +5,13 @@ import ./drawing/palettes { Clarity, Palette }
 import ./letters/glyph { spell }
 import ./letters/lettering { Grain, Shape, is_hard_to_read, set_word }
 import ./paper/paper { Paper }
-import ./rules/deal { sound_pins, spills }
-import ./rules/inking { Stream, ink_count }
+import ./rules/deal { is_sound, sound_pins, spills }
+import ./rules/inking { Stream, dye, ink_count }
 import ./rules/mix { Mix }
-import ./rules/pattern { Kept, Pattern }
+import ./rules/pattern { Handwork, Kept, Pattern }
+import ./rules/streams { opens_at }
 import ./rules/tile { Layout }
+import ./rules/turning { refusal_to_turn }
 
 pub const longest_word = 16
 
@@ -48,9 +50,15 @@ pub data Design {
   kept: Kept = Kept {},
   locked: List<Size> = [],
   paper: Paper = Paper {},
+  handwork: Handwork = Handwork {},
 }
 
 Design is Json
+
+// The page works this out in two stages, so that a turn doesn't deal the tiles again.
+fn Design.pattern(self, layout: Layout) -> Pattern {
+  Pattern(layout, @mix, @seed, @kept).reworked(layout, @handwork)
+}
 
 pub fn Design.with_lock_toggled(self, id: Size) -> Design {
   claim result.locked.has(id) != @locked.has(id)
@@ -67,45 +75,63 @@ pub fn Design.with_lock_toggled(self, id: Size) -> Design {
 // `shown` is the pattern that this design has made.
 pub fn Design.dealt_again(self, shown: Pattern, mix: Mix, seed: Int) -> Design {
   claim shown.keeps_just(@locked, result.kept)
-  claim identical(result, Design { ..self, mix, seed, kept: result.kept })
+  claim identical(result, Design { ..self, mix, seed, kept: result.kept, handwork: Handwork {} })
 
-  Design { ..self, mix, seed, kept: shown.keep(@locked) }
+  Design { ..self, mix, seed, kept: shown.keep(@locked), handwork: Handwork {} }
 }
 
 // Whatever the new mix and seed, each locked stream is still there as it was, and still locked.
 pub proof fn locks_outlast_a_deal(design: Design, layout: Layout, mix: Mix, seed: Int) {
-  claim if Pattern(layout, design.mix, design.seed, design.kept) returns shown
+  claim if design.pattern(layout) returns shown
       and design.dealt_again(shown, mix, seed) returns next
-      and Pattern(layout, next.mix, next.seed, next.kept) returns dealt {
+      and next.pattern(layout) returns dealt {
     every stream in shown.streams {
       if design.locked.has(stream.id) { dealt.streams.has(stream) and next.locked.has(stream.id) }
     }
   }
 }
 
+// `shown` is the pattern that this design has made.
+pub fn Design.with_turn(self, layout: Layout, shown: Pattern, tile: Size) -> Design {
+  if refusal_to_turn(layout, shown, @locked, tile) is some(refusal) { fail refusal }
+  Design { ..self, handwork: @handwork.with_turn(tile) }
+}
+
+// After a turn, the stream may be no stream of the deal's, so the ink goes to its mouths.
 pub fn Design.with_next_ink(self, stream: Stream) -> Design {
-  claim result.kept.inks.get(stream.id) is some(ink) and ink != stream.ink
-  claim every id: Size {
-    id == stream.id or result.kept.inks.get(id) == @kept.inks.get(id)
+  claim if @handwork.is_empty() {
+    result.kept.inks.get(stream.id) is some(ink)
+      and ink != stream.ink
+      and (every id: Size {
+        id == stream.id or result.kept.inks.get(id) == @kept.inks.get(id)
+      })
+      and identical(result, Design { ..self, kept: Kept { ..@kept, inks: result.kept.inks } })
   }
 
-  claim identical(result, Design { ..self, kept: Kept { ..@kept, inks: result.kept.inks } })
-
   var next = self
-  next.kept.inks[stream.id] = (stream.ink + 1) % ink_count
+  ink = (stream.ink + 1) % ink_count
+  if @handwork.is_empty() {
+    next.kept.inks[stream.id] = ink
+  } else {
+    dye(edit next.handwork.dyes, stream.reaches, ink)
+  }
+
   next
 }
 
-// A stream can't outlast the tiles that it's on.
+// Neither a stream nor a turn can outlast the tiles that it's on.
 pub fn Design.with_setting(self, setting: Setting) -> Design {
-  claim identical(result, Design { ..self, setting, kept: result.kept, locked: result.locked })
-
   // A lock without its tiles would be on some other stream.
-  claim (result.kept == @kept and result.locked == @locked)
-    or (result.kept == Kept {} and result.locked.is_empty())
+  claim identical(result, Design { ..self, setting }) or identical(result, Design {
+    ..self,
+    setting,
+    kept: Kept {},
+    locked: [],
+    handwork: Handwork {},
+  })
 
   if setting.has_same_tiles(@setting) { return Design { ..self, setting } }
-  Design { ..self, setting, kept: Kept {}, locked: [] }
+  Design { ..self, setting, kept: Kept {}, locked: [], handwork: Handwork {} }
 }
 
 pub fn Design.with_paper(self, paper: Paper) -> Design {
@@ -117,13 +143,14 @@ pub fn Design.with_paper(self, paper: Paper) -> Design {
 
 // A saved design may come from a version of the page whose tiles lay differently.
 pub fn Design.reopened(self) -> Design {
-  if @locked.is_empty() and @kept.faces.size == 0 { return self }
+  if @locked.is_empty() and @kept.faces.size == 0 and @handwork.is_empty() { return self }
   @fitted_to(@setting.layout())
 }
 
 fn Design.fitted_to(self, layout: Layout) -> Design {
-  // Every lock is on a stream, and no tile, kept or dealt, carries water across a letter's edge.
-  claim if Pattern(layout, result.mix, result.seed, result.kept) returns shown {
+  // Every lock is on a stream, and no tile, kept, dealt or turned, carries water across a letter's
+  // edge.
+  claim if result.pattern(layout) returns shown {
     (every id in result.locked {
       any stream in shown.streams { stream.id == id }
     }) and every tile, face in shown.faces { not spills(layout, tile, face) }
@@ -134,7 +161,14 @@ fn Design.fitted_to(self, layout: Layout) -> Design {
     spills(layout, tile, face) or result.kept.faces.get(tile) == face
   }
 
-  claim if Pattern(layout, result.mix, result.seed, result.kept) returns shown {
+  claim if Pattern(layout, result.mix, result.seed, result.kept) returns dealt {
+    every tile, face in dealt.faces {
+      quarters = @handwork.quarters_of(tile)
+      spills(layout, tile, face.turned(quarters)) or result.handwork.quarters_of(tile) == quarters
+    }
+  }
+
+  claim if result.pattern(layout) returns shown {
     every stream in shown.streams { result.locked.has(stream.id) == @locked.has(stream.id) }
   }
 
@@ -142,10 +176,17 @@ fn Design.fitted_to(self, layout: Layout) -> Design {
     ..self,
     kept: Kept { ..@kept, faces: result.kept.faces },
     locked: result.locked,
+    handwork: Handwork { ..@handwork, turns: result.handwork.turns },
   })
 
   kept = Kept { ..@kept, faces: sound_pins(layout, @kept.faces) }
-  shown = Pattern(layout, @mix, @seed, kept)
+  dealt = Pattern(layout, @mix, @seed, kept)
+  var handwork = copy @handwork
+  handwork.turns.retain((tile, quarters) => {
+    tile < dealt.faces.size and is_sound(layout, tile, dealt.faces[tile].turned(quarters))
+  })
+
+  shown = dealt.reworked(layout, handwork)
   locked = @locked.filter(id => shown.streams.any(stream => stream.id == id))
-  Design { ..self, kept, locked }
+  Design { ..self, kept, locked, handwork }
 }

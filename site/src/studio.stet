@@ -30,6 +30,7 @@ pub live setting = @current.setting
 pub live mix = @current.mix
 live seed = @current.seed
 live kept = @current.kept
+live handwork = @current.handwork
 pub live locked = @current.locked
 pub live palette = @current.palette
 pub live clarity = @current.clarity
@@ -37,13 +38,14 @@ pub live paper = @current.paper
 
 pub live layout = @setting.layout()
 pub live is_hard_to_read = @setting.is_hard_to_read()
-pub live dealt = Pattern(@layout, @mix, @seed, @kept)
-pub live picture = Print(@layout, @dealt.streams, @palette, @clarity)
+live dealt = Pattern(@layout, @mix, @seed, @kept)
+pub live shown = @dealt.reworked(@layout, @handwork)
+pub live picture = Print(@layout, @shown.streams, @palette, @clarity)
 pub live fit = Fit(@layout, @paper, @setting.shape == :portrait)
 pub live placement = Placement(@fit)
 
 // Every lock is on a stream that's in the print. The page tests check this after each event.
-tested claim every id in @locked { @dealt.streams.any(stream => stream.id == id) }
+tested claim every id in @locked { @shown.streams.any(stream => stream.id == id) }
 
 // The stream that's under the pointer, or whose card has the focus. It's a position in the print,
 // since after a new deal the same path or card stands for whichever stream is there.
@@ -124,18 +126,18 @@ fn change_setting(next: Setting, during: Gesture? = none) {
 
 pub fn set_weight(motif: Motif, weight: Weight) {
   adopt(
-    @current.dealt_again(@dealt, @mix.with_weight(motif, weight), @seed),
+    @current.dealt_again(@shown, @mix.with_weight(motif, weight), @seed),
     during: :weighing(motif),
   )
 }
 
 pub fn toggle_motif(motif: Motif) {
   weight = if @mix.weight(motif) > 0 { 0 } else { most_weight / 2 }
-  adopt(@current.dealt_again(@dealt, @mix.with_weight(motif, weight), @seed))
+  adopt(@current.dealt_again(@shown, @mix.with_weight(motif, weight), @seed))
 }
 
 pub fn reshuffle() {
-  adopt(@current.dealt_again(@dealt, @mix, Random.below(1_000_000_000)))
+  adopt(@current.dealt_again(@shown, @mix, Random.below(1_000_000_000)))
 }
 
 pub fn set_palette(chosen: Palette) { adopt(Design { ..@current, palette: chosen }) }
@@ -167,6 +169,6 @@ pub fn take_back_click() { adopt(start_of(:clicking), during: :clicking) }
 pub fn unlock_all() { adopt(Design { ..@current, locked: [] }) }
 
 pub fn give_next_ink(id: Size) {
-  stream = @dealt.streams.first_where(it => it.id == id) else return
+  stream = @shown.streams.first_where(it => it.id == id) else return
   adopt(@current.with_next_ink(stream))
 }

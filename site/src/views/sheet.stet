@@ -102,7 +102,7 @@ view Marks(padlock_scale: F64) {
 
 view Padlock(rivulet: Rivulet, scale: F64) {
   live window = studio.placement.window
-  live stream = studio.dealt.streams.first_where(it => it.id == rivulet.id)
+  live stream = studio.shown.streams.first_where(it => it.id == rivulet.id)
   live marker = marker_of(studio.layout, try @stream, rivulet.path, @window)
 
   at = @marker else return
