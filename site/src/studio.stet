@@ -13,6 +13,7 @@ import ./paper/paper { Format, Measure }
 import ./rules/face { Motif }
 import ./rules/mix { Weight, most_weight }
 import ./rules/pattern { Pattern }
+import ./rules/turning { Refusal }
 
 live stored = storage.slot("design", Design {}, on.outside_change: follow_other_tab())
 
@@ -162,6 +163,14 @@ pub fn toggle_lock(id: Size) { adopt(@current.with_lock_toggled(id)) }
 pub fn click_print(id: Size?) {
   end_gesture()
   if id is some(stream) { adopt(@current.with_lock_toggled(stream), during: :clicking) }
+}
+
+// `tile` is the one that was clicked, if any. Returns why it wasn't turned.
+pub fn click_tile(tile: Size?) -> Refusal? {
+  end_gesture()
+  next = @current.with_turn(@layout, @shown, try tile) catch refusal { return refusal }
+  adopt(next, during: :clicking)
+  none
 }
 
 pub fn take_back_click() { adopt(start_of(:clicking), during: :clicking) }

@@ -8,6 +8,7 @@ import ./saving { SaveMenu }
 import ./sheet { CloseUp }
 import ./shelf { Shelf }
 import ./tiles { Census }
+import ./turning { TurnSwitch }
 
 table Vantage | label: Str {
   close       | "Up close"
@@ -17,6 +18,7 @@ table Vantage | label: Str {
 
 pub view Bench() {
   var vantage = Vantage.close
+  var is_turning = false
 
   fn look_from(next: Vantage) {
     @vantage = next
@@ -40,13 +42,20 @@ pub view Bench() {
       </div>
     </div>
     <tabs.Panel id="vantage" class="stage">
-      if @vantage == :room { <Room/> } else { <CloseUp shows_seams={@vantage == :tiles}/> }
+      if @vantage == :room {
+        <Room/>
+      } else {
+        <CloseUp shows_seams={@vantage == :tiles} turns_tiles={@vantage == :tiles and @is_turning}/>
+      }
     </tabs.Panel>
     <div>
       <FitNote/>
       match @vantage {
         :close => <Shelf/>
-        :tiles => <Census/>
+        :tiles => {
+          <TurnSwitch is_on={edit @is_turning}/>
+          <Census/>
+        }
         :room => <p class="advice muted">
           "Can you read it from here? If not, move the slider under Inks toward Plain."
         </p>

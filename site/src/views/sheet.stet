@@ -1,13 +1,14 @@
-// The print up close, where a click on a stream locks it.
-import extra/gestures { Taps }
+// The print up close, where a click locks a stream or turns a tile.
 import extra/zoomable { Zoom, Zoomable }
 import ../drawing/marker { marker_of }
 import ../drawing/print { Rivulet }
 import ../studio
+import ./clicks { is_double }
 import ./paper { Trimmed }
 import ./tiles { Seams }
+import ./turning { Turner }
 
-pub view CloseUp(shows_seams: Bool) {
+pub view CloseUp(shows_seams: Bool, turns_tiles: Bool) {
   var zoom = Zoom.new()
 
   live paper = studio.placement.paper
@@ -47,6 +48,7 @@ pub view CloseUp(shows_seams: Bool) {
         </g>
         if shows_seams { <Seams/> }
         <Marks padlock_scale={@padlock_scale}/>
+        if turns_tiles { <Turner pixel={@padlock_scale}/> }
       </Trimmed>
     </svg>
   </Zoomable>
@@ -57,15 +59,6 @@ pub view CloseUp(shows_seams: Bool) {
 fn hear_click(id: Size?, event: PointerEvent) {
   event.stop_propagation()
   if is_double(event) { studio.take_back_click() } else { studio.click_print(id) }
-}
-
-var taps = Taps()
-
-// The browser counts a mouse's clicks, but not always a finger's. Two taps may land on different
-// elements, so they're measured from the window.
-fn is_double(event: PointerEvent) -> Bool {
-  if not event.touch { return event.click_count > 1 }
-  @taps.is_double(PointerEvent { ..event, x: event.client_x, y: event.client_y })
 }
 
 view Rivulets() {

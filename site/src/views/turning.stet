@@ -1,0 +1,98 @@
+// Turning one tile by hand.
+import vectors { vec2 }
+import ../drawing/outline { units_per_cell }
+import ../drawing/ribbon { Point }
+import ../rules/turning { Refusal, tile_at }
+import ../studio
+import ./clicks { is_double }
+
+// Why the last click turned nothing.
+var refusal: Refusal? = none
+
+table reason_for(refusal: Refusal) -> Str {
+  :looks_the_same => "That tile would look no different if it were turned."
+  :crosses_edge   => "That tile can't turn, or its water would cross a letter's edge."
+  :holds_a_lock   => "That tile can't turn while a locked stream is on it."
+}
+
+pub view TurnSwitch(edit is_on: Bool) {
+  task forget_refusal {
+    restart on @is_on, studio.shown, studio.locked
+
+    @refusal = none
+  }
+
+  <div class="turning">
+    <label><input type="checkbox" role="switch" checked={edit @is_on}/>"Turn tiles"</label>
+    <p id="turn-hint" role="status" class={if @refusal is none { "muted" } else { "warning" }}>
+      if @refusal is some(refusal) {
+        {reason_for(refusal)}
+      } else {
+        "{studio.shown.streams.size.with_noun("stream", "streams")}. "
+        if @is_on { "Click a tile to turn it clockwise." } else { "Click one to lock it." }
+      }
+    </p>
+  </div>
+}
+
+// It lies over the water and the padlocks, and takes their clicks. `pixel` is about how many of the
+// print's units make one on the screen.
+pub view Turner(pixel: F64) {
+  // A click goes by this, since its own place is rounded to a pixel, and may be on the next tile.
+  var last_place: Point? = none
+
+  // A finger has left by the time that its tap is heard.
+  var is_pointer_over = false
+
+  live window = studio.placement.window
+  live tile = tile_under(try @last_place)
+
+  fn follow(event: PointerEvent) {
+    (across, down) = (event.x / event.width, event.y / event.height)
+    place = vec2(@window.x + across * @window.width, @window.y + down * @window.height)
+
+    // A browser may pass on a tap that was only near.
+    @last_place = if @window.nearest_to(place) == place { place } else { none }
+  }
+
+  fn hear_click(event: PointerEvent) {
+    event.stop_propagation()
+    @refusal = none
+    if is_double(event) { studio.take_back_click() } else { @refusal = studio.click_tile(@tile) }
+  }
+
+  <g
+    class="turner"
+    role="presentation"
+    data-allow-double-press=""
+    on.pointerenter={@is_pointer_over = true}
+    on.pointerleave={@is_pointer_over = false}
+    on.click={hear_click(event)}
+  >
+    <rect
+      x={@window.x}
+      y={@window.y}
+      width={@window.width}
+      height={@window.height}
+      on.pointerenter={follow(event)}
+      on.pointermove={follow(event)}
+    />
+    // If a zoom takes the outline from under a resting pointer, that enters the rect above.
+    if @is_pointer_over and @tile is some(tile) {
+      square = studio.layout.tiles[tile].square
+      <rect
+        class="outlined"
+        x={square.left() * units_per_cell}
+        y={square.top() * units_per_cell}
+        width={square.width() * units_per_cell}
+        height={square.width() * units_per_cell}
+        stroke-width={2.5 * pixel}
+      />
+    }
+  </g>
+}
+
+fn tile_under(place: Point) -> Size? {
+  cell = place / F64(units_per_cell)
+  tile_at(studio.layout, try cell.x.floor().to_int(), try cell.y.floor().to_int())
+}
