@@ -1,7 +1,10 @@
-// What a turn does to the print.
-import test_tabs { css }
+// What a turn does to the print, and how long it lasts.
+import test_tabs { becomes_true, css, open_tab, wait }
 import ./handling { Spot, open_to_turn, pieces_of, turn, turn_hint }
-import ./reading { Drawn, count_breaks, save, saved }
+import ./measuring { read_svg }
+import ./pdf_reading { read_pdf }
+import ./pixels { decode_png }
+import ./reading { Drawn, count_breaks, drawn, enter_word, locked_paths, save, saved }
 
 with test_tabs
 
@@ -75,4 +78,116 @@ test "a turned tile still meets the smaller ones beside it" {
   expect Set.of(top_left.channels(after).filter(it => it.has('-')))
     == Set.of(["bottom-right", "left-top"])
   expect count_breaks(after, 120, 80) == 0
+}
+
+test "a turn outlasts a palette, a paper and a reload, and shows in each view and tab" {
+  set_time_limit(240s)
+  tab = open_to_turn("")
+  other = open_tab("/")
+  turn(tab, top_left)
+  for step in ["Indigo", "A3"] { tab.click(step) }
+  streams = saved(tab)
+  expect streams.size == 29 and top_left.channels(streams) == ["bottom-right", "left-top"]
+
+  tab.reload()
+  expect drawn(tab) == streams and drawn(other) == streams and drawn(open_tab("/")) == streams
+  tab.click("Across the room")
+  for i, stream in streams {
+    expect tab.attribute(css(".distant path:nth-child({i + 1})"), "d") == stream.path
+  }
+
+  tab.click("Tiles")
+  expect not tab.is_checked("Turn tiles") and drawn(tab) == streams
+  for step in ["Reshuffle", "Undo"] { tab.click(step) }
+  expect saved(tab) == streams
+  for step in ["Square", "Landscape"] { tab.click(step) }
+  expect saved(tab).size == 28
+}
+
+test "all three files have the turned tile, and none has the outline" {
+  set_time_limit(240s)
+  tab = open_to_turn("")
+  turn(tab, top_left)
+  for step in ["Indigo", "A3"] { tab.click(step) }
+  streams = saved(tab)
+  expect read_pdf(save(tab, "PDF").text()).shapes[1..].map(it => it.fill)
+    == streams.map(it => it.fill)
+
+  // The first place is on the new arc from right to bottom, and the second was on an old one.
+  view = read_svg(tab.downloads()[0].text()).view
+  png = decode_png(save(tab, "PNG").body)
+  colors = [(1100.0, 1100.0), (500.0, 1100.0)].map(place => {
+    scale = F64(png.width) / view.width
+    (x, y) = ((place.0 - view.x) * scale, (place.1 - view.y) * scale)
+    png.color_at(x.to_int_clamped(0, png.width), y.to_int_clamped(0, png.height))
+  })
+
+  arc = streams.first_where(it => top_left.channels([it]).has("bottom-right")) else panic("no arc")
+  expect streams.size == 29 and colors == ["{arc.fill}ff", "#f6f0e1ff"]
+
+  // The pointer rests on a tile, while the keys choose each file from the menu.
+  for i, kind in ["SVG", "PDF", "PNG"] {
+    tab.point_at(css(".print"), 2400.0, 2400.0)
+    tab.press_in("Save print", "enter")
+    tab.press_in(css("[role=menuitem]", showing: kind), "enter")
+    expect becomes_true(60s, () => tab.downloads().size == 4 + i)
+    expect tab.count(css(".outlined")) == 1 and tab.downloads()[3 + i] == tab.downloads()[i]
+  }
+}
+
+test "a new mix, word or grain leaves nothing of a turn" {
+  set_time_limit(120s)
+  tab = open_to_turn("")
+  fresh = saved(tab)
+  turn(tab, top_left)
+  change = each("Springs", "Fine", "Hidden word")
+  if change == "Hidden word" {
+    for word in ["I", ""] { enter_word(tab, word) }
+  } else {
+    for step in [change, if change == "Fine" { "Medium" } else { change }] { tab.click(step) }
+  }
+
+  expect saved(tab) == fresh
+}
+
+test "a slip in the word that's mended costs no turns, and Undo's key takes one back" {
+  set_time_limit(120s)
+  tab = open_to_turn("")
+  turn(tab, top_left)
+  for typed in ["I", ""] {
+    tab.type("Hidden word", typed)
+    wait(1s)
+  }
+
+  tab.press("enter")
+  expect saved(tab).size == 29
+  tab.press_in("Turn tiles", "ctrl+z")
+  expect saved(tab).size == 28
+}
+
+test "a stream that a turn made can be locked, recolored alone, and kept through a reshuffle" {
+  set_time_limit(120s)
+  tab = open_to_turn("")
+  turn(tab, Spot { column: 9, row: 1 })
+  before = saved(tab)
+  for step in ["Up close", "Lock stream 1", "Change the color of stream 1"] { tab.click(step) }
+  after = saved(tab)
+  expect after[0].path == before[0].path and after[0].fill != before[0].fill
+  expect after[1..] == before[1..]
+
+  tab.reload()
+  expect saved(tab) == after
+  tab.click("Reshuffle")
+  expect saved(tab).has(after[0]) and saved(tab) != after and locked_paths(tab) == [after[0].path]
+}
+
+test "two tabs that take turns each build on the other's" {
+  set_time_limit(120s)
+  one = open_to_turn("")
+  fresh = saved(one)
+  other = open_to_turn("")
+  for tab in [one, other, one] { turn(tab, top_left) }
+  expect saved(one).size == 29 and saved(other) == saved(one) and other.is_disabled("Undo")
+  turn(other, top_left)
+  expect saved(one) == fresh
 }
