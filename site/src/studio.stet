@@ -17,7 +17,7 @@ import ./rules/turning { Refusal }
 
 live stored = storage.slot("design", Design {}, on.outside_change: follow_other_tab())
 
-var current = @stored.value.reopened()
+pub var current = @stored.value.reopened()
 
 // This tab's history goes, or Undo would erase what was done in the other.
 fn follow_other_tab() {

@@ -17,7 +17,7 @@ table reason_for(refusal: Refusal) -> Str {
 
 pub view TurnSwitch(edit is_on: Bool) {
   task forget_refusal {
-    restart on @is_on, studio.shown, studio.locked
+    restart on @is_on, studio.current
 
     @refusal = none
   }
