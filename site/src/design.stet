@@ -6,9 +6,10 @@ import ./letters/glyph { spell }
 import ./letters/lettering { Grain, Shape, is_hard_to_read, set_word }
 import ./paper/paper { Paper }
 import ./rules/deal { is_sound, sound_pins, spills }
+import ./rules/face { Face }
 import ./rules/inking { Stream, dye, ink_count }
 import ./rules/mix { Mix }
-import ./rules/pattern { Handwork, Kept, Pattern }
+import ./rules/pattern { Handwork, Kept, Pattern, turns_stay_local }
 import ./rules/streams { opens_at }
 import ./rules/tile { Layout }
 import ./rules/turning { refusal_to_turn }
@@ -93,8 +94,42 @@ pub proof fn locks_outlast_a_deal(design: Design, layout: Layout, mix: Mix, seed
 
 // `shown` is the pattern that this design has made.
 pub fn Design.with_turn(self, layout: Layout, shown: Pattern, tile: Size) -> Design {
+  claim fails == (refusal_to_turn(layout, shown, @locked, tile) is not none)
+  claim if succeeds {
+    identical(result, Design { ..self, handwork: @handwork.with_turn(tile) })
+  }
+
   if refusal_to_turn(layout, shown, @locked, tile) is some(refusal) { fail refusal }
   Design { ..self, handwork: @handwork.with_turn(tile) }
+}
+
+// That tile's motif goes a quarter clockwise, without blurring the word, and no other tile changes.
+pub proof fn a_turn_changes_one_tile(design: Design, layout: Layout, tile: Size) {
+  claim if design.pattern(layout) returns before
+      and design.with_turn(layout, before, tile) returns next
+      and next.pattern(layout) returns after {
+    after.faces.size == before.faces.size
+      and not spills(layout, tile, after.faces[tile])
+      and every other, face in before.faces {
+        quarters = if other == tile { 1 } else { 0 }
+        after.faces[other] == Face { ..face, turns: (face.turns + quarters) % 4 }
+      }
+  }
+}
+
+// A stream that has no water on that tile, or is locked, has the same channels and ink.
+pub proof fn other_streams_outlast_a_turn(design: Design, layout: Layout, tile: Size) {
+  claim if design.pattern(layout) returns before
+      and design.with_turn(layout, before, tile) returns next
+      and next.pattern(layout) returns after {
+    every stream in before.streams {
+      if not stream.is_on(tile) or design.locked.has(stream.id) { after.streams.has(stream) }
+    }
+  }
+
+  if Pattern(layout, design.mix, design.seed, design.kept) returns dealt {
+    turns_stay_local(layout, dealt, design.handwork, design.handwork.with_turn(tile))
+  }
 }
 
 // After a turn, the stream may be no stream of the deal's, so the ink goes to its mouths.
@@ -106,6 +141,21 @@ pub fn Design.with_next_ink(self, stream: Stream) -> Design {
         id == stream.id or result.kept.inks.get(id) == @kept.inks.get(id)
       })
       and identical(result, Design { ..self, kept: Kept { ..@kept, inks: result.kept.inks } })
+  }
+
+  claim if not @handwork.is_empty() {
+    (every mouth: Size {
+      result.handwork.dyes.get(mouth)
+        == (if opens_at(stream.reaches, mouth) {
+          (stream.ink + 1) % ink_count
+        } else {
+          @handwork.dyes.get(mouth)
+        })
+    })
+      and identical(result, Design {
+        ..self,
+        handwork: Handwork { ..@handwork, dyes: result.handwork.dyes },
+      })
   }
 
   var next = self

@@ -1,5 +1,5 @@
 // Gives each stream one ink.
-import ./streams { Reach, Streams }
+import ./streams { Reach, Streams, opens_at }
 import ./tile { Layout }
 
 pub const ink_count = 5
@@ -90,6 +90,10 @@ fn contrasting_inks(layout: Layout, streams: Streams) -> Map<Size, Ink> {
 pub type Dyes = Map<Size, Ink>
 
 pub fn dye(edit dyes: Dyes, reaches: [Reach], ink: Ink) {
+  claim every mouth: Size {
+    dyes.get(mouth) == (if opens_at(reaches, mouth) { ink } else { (old dyes).get(mouth) })
+  }
+
   for reach in reaches {
     dyes[reach.from] = ink
     dyes[reach.to] = ink
@@ -98,15 +102,28 @@ pub fn dye(edit dyes: Dyes, reaches: [Reach], ink: Ink) {
 
 // The ink that runs the greatest length of this water, so that taking it changes the least.
 pub fn prevailing_ink(layout: Layout, reaches: [Reach], dyes: Dyes) -> Ink {
-  var inks = List<Ink>()
-  for reach in reaches {
-    for mouth in [reach.from, reach.to] {
-      if not inks.has(dyes[mouth]) { inks.push(dyes[mouth]) }
+  claim has_ink(reaches, dyes, result)
+  claim every other: Ink {
+    if other != result and has_ink(reaches, dyes, other) {
+      length_in(layout, reaches, dyes, other) <= length_in(layout, reaches, dyes, result)
     }
+  }
+
+  var inks = List<Ink>()
+  for done, reach in reaches {
+    invariant every ink: Ink { inks.has(ink) == has_ink(reaches[..done], dyes, ink) }
+
+    (one, other) = (dyes[reach.from], dyes[reach.to])
+    if not inks.has(one) { inks.push(one) }
+    if not inks.has(other) { inks.push(other) }
   }
 
   if inks is [only] { return only }
   inks.max_by(ink => (length_in(layout, reaches, dyes, ink), ink)) else panic("there's no water")
+}
+
+spec fn has_ink(reaches: [Reach], dyes: Dyes, ink: Ink) -> Bool {
+  any reach in reaches { dyes.get(reach.from) == ink or dyes.get(reach.to) == ink }
 }
 
 fn length_in(layout: Layout, reaches: [Reach], dyes: Dyes, ink: Ink) -> Int {

@@ -84,6 +84,11 @@ pub fn Handwork.is_empty(self) -> Bool { @turns.is_empty() and @dyes.is_empty() 
 pub fn Handwork.quarters_of(self, tile: Size) -> Side { @turns.get(tile) else 0 }
 
 pub fn Handwork.with_turn(self, tile: Size) -> Handwork {
+  claim identical(result.dyes, @dyes)
+  claim every other: Size {
+    result.quarters_of(other) == (@quarters_of(other) + (if other == tile { 1 } else { 0 })) % 4
+  }
+
   var next = self
   quarters = (@quarters_of(tile) + 1) % 4
   if quarters == 0 { next.turns.swap_remove(tile) } else { next.turns[tile] = quarters }
@@ -92,21 +97,73 @@ pub fn Handwork.with_turn(self, tile: Size) -> Handwork {
 
 // A stream's ink follows from its own mouths alone, so a turn can't recolor one that's elsewhere.
 pub fn Pattern.reworked(self, layout: Layout, handwork: Handwork) -> Pattern {
+  claim result.faces.size == @faces.size
+  claim every tile, face in @faces {
+    result.faces[tile] == face.turned(handwork.quarters_of(tile))
+  }
+
+  claim if handwork.is_empty() {
+    identical(result, self)
+  } else {
+    result.is_traced_on(layout)
+      and @dyes_under(handwork.dyes) returns _
+      and every stream in result.streams {
+        is_prevailing(stream.ink, layout, stream.reaches, @dyes_under(handwork.dyes))
+      }
+  }
+
   if handwork.is_empty() { return self }
   faces = List.filled_by(@faces.size, tile => @faces[tile].turned(handwork.quarters_of(tile)))
   traced = streams_of(layout, faces)
   dyes = @dyes_under(handwork.dyes)
   var inks = Map<Size, Ink>()
-  for id, reaches in traced { inks[id] = prevailing_ink(layout, reaches, dyes) }
+  for id, reaches in traced {
+    invariant every done, water in traced {
+      _rest.has(done) or (inks.get(done) is some(ink) and is_prevailing(ink, layout, water, dyes))
+    }
+
+    inks[id] = prevailing_ink(layout, reaches, dyes)
+  }
 
   Pattern { faces, streams: ink_streams(layout, traced, inks) }
 }
 
+pub spec fn is_prevailing(ink: Ink, layout: Layout, reaches: [Reach], dyes: Dyes) -> Bool {
+  prevailing_ink(layout, reaches, dyes) returns _ and prevailing_ink(layout, reaches, dyes) == ink
+}
+
 // Each mouth has the ink that it was given by hand, or else its stream's.
 fn Pattern.dyes_under(self, given: Dyes) -> Dyes {
+  claim every stream in @streams {
+    every mouth: Size {
+      if opens_at(stream.reaches, mouth) { result.get(mouth) == (given.get(mouth) else stream.ink) }
+    }
+  }
+
   var dyes = Dyes()
-  for stream in @streams { dye(edit dyes, stream.reaches, stream.ink) }
-  for mouth, ink in given { dyes[mouth] = ink }
+  for done, stream in @streams {
+    invariant every earlier in @streams[..done] {
+      every mouth: Size {
+        if opens_at(earlier.reaches, mouth) { dyes.get(mouth) == earlier.ink }
+      }
+    }
+
+    dye(edit dyes, stream.reaches, stream.ink)
+  }
+
+  spec dealt = dyes
+  for mouth, ink in given {
+    invariant every other: Size {
+      dyes.get(other)
+        == (if given.has(other) and not _rest.has(other) {
+          given.get(other)
+        } else {
+          dealt.get(other)
+        })
+    }
+
+    dyes[mouth] = ink
+  }
 
   dyes
 }
@@ -151,7 +208,7 @@ spec fn Pattern.keeps_no_more(self, locked: [Size], kept: Kept) -> Bool {
   }
 }
 
-spec fn Pattern.has_locked_water(self, tile: Size, locked: [Size]) -> Bool {
+pub spec fn Pattern.has_locked_water(self, tile: Size, locked: [Size]) -> Bool {
   any stream in @streams {
     locked.has(stream.id) and any reach in stream.reaches { reach.tile == tile }
   }
@@ -178,4 +235,40 @@ pub proof fn lock_holds(
   } by {
     kept_stream_returns(layout, before, after, stream)
   }
+}
+
+// A stream whose own tiles are turned just as far is the same stream, in the same ink.
+pub proof fn turns_stay_local(layout: Layout, dealt: Pattern, one: Handwork, other: Handwork) {
+  require dealt.is_traced_on(layout) and identical(one.dyes, other.dyes)
+  claim if dealt.reworked(layout, one) returns before
+      and dealt.reworked(layout, other) returns after {
+    every stream in before.streams {
+      if are_alike_on(stream, one, other) { after.streams.has(stream) }
+    }
+  }
+
+  if dealt.reworked(layout, one) returns before and dealt.reworked(layout, other) returns after {
+    prove every stream in before.streams {
+      if are_alike_on(stream, one, other) { after.streams.has(stream) }
+    } by {
+      kept_stream_returns(layout, before, after, stream)
+    }
+  }
+}
+
+pub spec fn are_alike_on(stream: Stream, one: Handwork, other: Handwork) -> Bool {
+  every reach in stream.reaches { one.quarters_of(reach.tile) == other.quarters_of(reach.tile) }
+}
+
+// Four turns of one tile bring back every face, and every stream with its ink.
+pub proof fn four_turns_come_round(layout: Layout, dealt: Pattern, handwork: Handwork, tile: Size) {
+  require dealt.is_traced_on(layout)
+
+  spec around = handwork.with_turn(tile).with_turn(tile).with_turn(tile).with_turn(tile)
+  claim if dealt.reworked(layout, handwork) returns before
+      and dealt.reworked(layout, around) returns after {
+    after.faces == before.faces and every stream in before.streams { after.streams.has(stream) }
+  }
+
+  turns_stay_local(layout, dealt, handwork, around)
 }

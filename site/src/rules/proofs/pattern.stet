@@ -1,6 +1,6 @@
 part of pattern
 
-// The proof of lock_holds. None of this runs.
+// The proofs of lock_holds and turns_stay_local. None of this runs.
 
 proof fn kept_stream_returns(layout: Layout, before: Pattern, after: Pattern, stream: Stream) {
   require before.is_traced_on(layout) and after.is_traced_on(layout) and before.streams.has(stream)
@@ -8,7 +8,10 @@ proof fn kept_stream_returns(layout: Layout, before: Pattern, after: Pattern, st
     before.faces.get(reach.tile) == after.faces.get(reach.tile)
   }
 
-  require every other in after.streams { other.id != stream.id or other.ink == stream.ink }
+  require every other in after.streams {
+    if other.id == stream.id and other.reaches == stream.reaches { other.ink == stream.ink }
+  }
+
   claim after.streams.has(stream)
 
   count = layout.tiles.size
