@@ -50,11 +50,11 @@ pause. A saved file can't be opened again for editing.
   other tile, and a stream with no water on that tile keeps its shape and ink.
 - Three kinds of tile don't turn, and the line under the switch says why: Springs, which would look no
   different; a tile whose water would then cross a letter's edge; and one that a locked stream is on.
-- A stream takes the ink that most of its water was dealt, or was last given from a card. So when two
-  join, the lesser takes the other's ink, and when they part it has its own again. The two parts of a
-  dealt stream both keep its ink.
-- The order of the turns makes no difference. Four turns of one tile bring back the print exactly,
-  even with other tiles turned and turned back in between.
+- A new stream takes the ink that runs most of its length. So when two join, the shorter takes the
+  longer's ink, and when one parts, both halves keep it.
+- A stream that comes back has the ink that it had. So four turns of one tile bring back the print
+  exactly, even with other tiles turned and turned back in between. But once you give a stream an ink
+  from its card, the earlier ones that began in its water count as new.
 - Each turn is one Undo step. Turns outlast a reload, a new palette and a new paper, and show in every
   view, tab and file. A reshuffle or a new mix deals a turned tile again, unless a locked stream is on
   it. A new word, shape or grain drops the turns whenever it would release the locks.

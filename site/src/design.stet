@@ -7,10 +7,10 @@ import ./letters/lettering { Grain, Shape, is_hard_to_read, set_word }
 import ./paper/paper { Paper }
 import ./rules/deal { is_sound, sound_pins, spills }
 import ./rules/face { Face }
-import ./rules/inking { Stream, dye, ink_count }
+import ./rules/handwork { Handwork }
+import ./rules/inking { Stream, ink_count }
 import ./rules/mix { Mix }
-import ./rules/pattern { Handwork, Kept, Pattern, turns_stay_local }
-import ./rules/streams { opens_at }
+import ./rules/pattern { Kept, Pattern, turns_stay_local }
 import ./rules/tile { Layout }
 import ./rules/turning { refusal_to_turn }
 
@@ -96,11 +96,11 @@ pub proof fn locks_outlast_a_deal(design: Design, layout: Layout, mix: Mix, seed
 pub fn Design.with_turn(self, layout: Layout, shown: Pattern, tile: Size) -> Design {
   claim fails == (refusal_to_turn(layout, shown, @locked, tile) is not none)
   claim if succeeds {
-    identical(result, Design { ..self, handwork: @handwork.with_turn(tile) })
+    identical(result, Design { ..self, handwork: @handwork.with_turn(layout, shown, tile) })
   }
 
   if refusal_to_turn(layout, shown, @locked, tile) is some(refusal) { fail refusal }
-  Design { ..self, handwork: @handwork.with_turn(tile) }
+  Design { ..self, handwork: @handwork.with_turn(layout, shown, tile) }
 }
 
 // That tile's motif goes a quarter clockwise, without blurring the word, and no other tile changes.
@@ -127,12 +127,13 @@ pub proof fn other_streams_outlast_a_turn(design: Design, layout: Layout, tile: 
     }
   }
 
-  if Pattern(layout, design.mix, design.seed, design.kept) returns dealt {
-    turns_stay_local(layout, dealt, design.handwork, design.handwork.with_turn(tile))
+  if Pattern(layout, design.mix, design.seed, design.kept) returns dealt
+      and design.with_turn(layout, design.pattern(layout), tile) returns next {
+    turns_stay_local(layout, dealt, design.handwork, next.handwork)
   }
 }
 
-// After a turn, the stream may be no stream of the deal's, so the ink goes to its mouths.
+// After a turn, an id may stand for another stream in the deal, so the handwork keeps the ink.
 pub fn Design.with_next_ink(self, stream: Stream) -> Design {
   claim if @handwork.is_empty() {
     result.kept.inks.get(stream.id) is some(ink)
@@ -144,18 +145,10 @@ pub fn Design.with_next_ink(self, stream: Stream) -> Design {
   }
 
   claim if not @handwork.is_empty() {
-    (every mouth: Size {
-      result.handwork.dyes.get(mouth)
-        == (if opens_at(stream.reaches, mouth) {
-          (stream.ink + 1) % ink_count
-        } else {
-          @handwork.dyes.get(mouth)
-        })
+    identical(result, Design {
+      ..self,
+      handwork: @handwork.with_ink(stream, (stream.ink + 1) % ink_count),
     })
-      and identical(result, Design {
-        ..self,
-        handwork: Handwork { ..@handwork, dyes: result.handwork.dyes },
-      })
   }
 
   var next = self
@@ -163,7 +156,7 @@ pub fn Design.with_next_ink(self, stream: Stream) -> Design {
   if @handwork.is_empty() {
     next.kept.inks[stream.id] = ink
   } else {
-    dye(edit next.handwork.dyes, stream.reaches, ink)
+    next.handwork = @handwork.with_ink(stream, ink)
   }
 
   next

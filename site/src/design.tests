@@ -17,7 +17,7 @@ test "what's kept outlasts a new setting just when the tiles stay the same" {
   shown = Pattern(first.layout(), Mix {}, 1, Kept {})
   var before =
     Design { setting: first, locked: [shown.streams[0].id] }.dealt_again(shown, Mix {}, 1)
-  before.handwork = Handwork {}.with_turn(0)
+  before.handwork = Handwork {}.with_turn(first.layout(), shown, 0)
   has_same_tiles = next.layout() == first.layout()
   expect before.with_setting(next)
     == Design { ..(if has_same_tiles { before } else { Design {} }), setting: next }
@@ -73,7 +73,7 @@ test "through any turns, inks, locks and deals, each changes only what it's mean
           around = around.with_turn(layout, around.pattern(layout), tile)
         }
 
-        expect around == design
+        expect around.pattern(layout) == before
         design = turned
         expected.retain(it => locked.has(it) or not it.is_on(tile))
       }
@@ -100,7 +100,12 @@ test "through any turns, inks, locks and deals, each changes only what it's mean
 test "a stream that was given an ink keeps it through a turn, and has it after four" {
   layout = Setting { word: "" }.layout()
   var design = Design {}
-  if each(false, true) { design = design.with_turn(layout, design.pattern(layout), 0) }
+
+  // She may have turned another tile first, or tried this one all the way round.
+  for tile in each<List<Size>>([], [0], [21, 21, 21, 21]) {
+    design = design.with_turn(layout, design.pattern(layout), tile)
+  }
+
   design = design.with_next_ink(design.pattern(layout).streams[0])
   before = design.pattern(layout)
   for _ in 0..4 {
@@ -115,12 +120,15 @@ test "a saved turn is dropped if it's now off the sheet, or would cross a letter
   setting = Setting { word: "S", grain: :coarse }
   layout = setting.layout()
   dealt = Design { setting }.pattern(layout)
-  var handwork = Handwork {}.with_turn(layout.tiles.size), sound = Handwork {}
+  var handwork = Handwork {}, sound = Handwork {}
+  handwork.turns[layout.tiles.size] = 1
   for tile, face in dealt.faces {
-    handwork = handwork.with_turn(tile)
-    if is_sound(layout, tile, face.turned(1)) { sound = sound.with_turn(tile) }
+    handwork.turns[tile] = 1
+    if is_sound(layout, tile, face.turned(1)) { sound.turns[tile] = 1 }
   }
 
   expect 0 < sound.turns.size < layout.tiles.size
-  expect Design { setting, handwork }.reopened() == Design { setting, handwork: sound }
+  reopened = Design { setting, handwork }.reopened()
+  expect reopened == Design { setting, handwork: sound }
+  expect reopened.pattern(layout).faces != dealt.faces
 }

@@ -1,15 +1,15 @@
-// One deal of the tiles, traced and inked, what's done to it by hand, and what's kept of it for the
-// next deal.
+// One deal of the tiles, traced and inked, and what's kept of it for the next deal.
 import json { Json }
 import ./deal { Pins, deal, is_fair_deal }
 import ./face { Face, ends_at }
-import ./inking { Dyes, Ink, Stream, dye, ink_streams, prevailing_ink }
+import ./handwork { Handwork, Mark, mark_of }
+import ./inking { Dyes, Ink, Stream, dye, ink_streams }
 import ./mix { Mix }
 import ./streams {
   Reach, is_connected, is_lowest_mouth, is_sealed, is_stream, is_whole, opens_at, reaches_on,
   streams_of, water_on,
 }
-import ./tile { Layout, Side }
+import ./tile { Layout }
 
 part proofs/pattern
 
@@ -74,28 +74,8 @@ pub spec fn Pattern.is_traced_on(self, layout: Layout) -> Bool {
     }
 }
 
-// What's been done by hand since the deal: how far each tile is turned, and the inks that were
-// given to streams after that. It has no order, so the same turns always make the same print.
-pub data Handwork { turns: Map<Size, Side> = Map(), dyes: Dyes = Map() }
-Handwork is Json
-
-pub fn Handwork.is_empty(self) -> Bool { @turns.is_empty() and @dyes.is_empty() }
-
-pub fn Handwork.quarters_of(self, tile: Size) -> Side { @turns.get(tile) else 0 }
-
-pub fn Handwork.with_turn(self, tile: Size) -> Handwork {
-  claim identical(result.dyes, @dyes)
-  claim every other: Size {
-    result.quarters_of(other) == (@quarters_of(other) + (if other == tile { 1 } else { 0 })) % 4
-  }
-
-  var next = self
-  quarters = (@quarters_of(tile) + 1) % 4
-  if quarters == 0 { next.turns.swap_remove(tile) } else { next.turns[tile] = quarters }
-  next
-}
-
-// A stream's ink follows from its own mouths alone, so a turn can't recolor one that's elsewhere.
+// This deal, with its tiles turned. A stream that no turn has touched has the ink that it was
+// dealt.
 pub fn Pattern.reworked(self, layout: Layout, handwork: Handwork) -> Pattern {
   claim result.faces.size == @faces.size
   claim every tile, face in @faces {
@@ -105,67 +85,56 @@ pub fn Pattern.reworked(self, layout: Layout, handwork: Handwork) -> Pattern {
   claim if handwork.is_empty() {
     identical(result, self)
   } else {
-    result.is_traced_on(layout)
-      and @dyes_under(handwork.dyes) returns _
-      and every stream in result.streams {
-        is_prevailing(stream.ink, layout, stream.reaches, @dyes_under(handwork.dyes))
-      }
+    result.is_traced_on(layout) and @dyes() returns _ and result.is_inked_by(handwork, @dyes())
   }
 
   if handwork.is_empty() { return self }
   faces = List.filled_by(@faces.size, tile => @faces[tile].turned(handwork.quarters_of(tile)))
   traced = streams_of(layout, faces)
-  dyes = @dyes_under(handwork.dyes)
+  dealt = @dyes()
   var inks = Map<Size, Ink>()
   for id, reaches in traced {
     invariant every done, water in traced {
-      _rest.has(done) or (inks.get(done) is some(ink) and is_prevailing(ink, layout, water, dyes))
+      _rest.has(done)
+        or (inks.get(done) is some(ink) and is_ink_of(ink, done, water, handwork, dealt))
     }
 
-    inks[id] = prevailing_ink(layout, reaches, dyes)
+    inks[id] = handwork.inks.get(Mark(id, reaches)) else dealt[reaches[0].from]
   }
 
   Pattern { faces, streams: ink_streams(layout, traced, inks) }
 }
 
-pub spec fn is_prevailing(ink: Ink, layout: Layout, reaches: [Reach], dyes: Dyes) -> Bool {
-  prevailing_ink(layout, reaches, dyes) returns _ and prevailing_ink(layout, reaches, dyes) == ink
+pub spec fn Pattern.is_inked_by(self, handwork: Handwork, dealt: Dyes) -> Bool {
+  every stream in @streams {
+    is_ink_of(stream.ink, stream.id, stream.reaches, handwork, dealt)
+  }
 }
 
-// Each mouth has the ink that it was given by hand, or else its stream's.
-fn Pattern.dyes_under(self, given: Dyes) -> Dyes {
-  claim every stream in @streams {
-    every mouth: Size {
-      if opens_at(stream.reaches, mouth) { result.get(mouth) == (given.get(mouth) else stream.ink) }
-    }
-  }
+spec fn is_ink_of(ink: Ink, id: Size, reaches: [Reach], handwork: Handwork, dealt: Dyes) -> Bool {
+  if handwork.inks.get(Mark(id, reaches)) is some(remembered) { return ink == remembered }
+  reaches.first() is some(first) and dealt.get(first.from) == ink
+}
+
+pub fn Pattern.dyes(self) -> Dyes {
+  claim are_dyed(@streams, result)
 
   var dyes = Dyes()
   for done, stream in @streams {
-    invariant every earlier in @streams[..done] {
-      every mouth: Size {
-        if opens_at(earlier.reaches, mouth) { dyes.get(mouth) == earlier.ink }
-      }
-    }
+    invariant are_dyed(@streams[..done], dyes)
 
     dye(edit dyes, stream.reaches, stream.ink)
   }
 
-  spec dealt = dyes
-  for mouth, ink in given {
-    invariant every other: Size {
-      dyes.get(other)
-        == (if given.has(other) and not _rest.has(other) {
-          given.get(other)
-        } else {
-          dealt.get(other)
-        })
-    }
-
-    dyes[mouth] = ink
-  }
-
   dyes
+}
+
+spec fn are_dyed(streams: [Stream], dyes: Dyes) -> Bool {
+  every stream in streams {
+    every mouth: Size {
+      if opens_at(stream.reaches, mouth) { dyes.get(mouth) == stream.ink }
+    }
+  }
 }
 
 pub fn Pattern.keep(self, locked: [Size]) -> Kept {
@@ -237,9 +206,9 @@ pub proof fn lock_holds(
   }
 }
 
-// A stream whose own tiles are turned just as far is the same stream, in the same ink.
+// A stream is the same under other handwork, if that turns its tiles as far and leaves its ink.
 pub proof fn turns_stay_local(layout: Layout, dealt: Pattern, one: Handwork, other: Handwork) {
-  require dealt.is_traced_on(layout) and identical(one.dyes, other.dyes)
+  require dealt.is_traced_on(layout)
   claim if dealt.reworked(layout, one) returns before
       and dealt.reworked(layout, other) returns after {
     every stream in before.streams {
@@ -257,18 +226,39 @@ pub proof fn turns_stay_local(layout: Layout, dealt: Pattern, one: Handwork, oth
 }
 
 pub spec fn are_alike_on(stream: Stream, one: Handwork, other: Handwork) -> Bool {
-  every reach in stream.reaches { one.quarters_of(reach.tile) == other.quarters_of(reach.tile) }
+  ink = other.inks.get(mark_of(stream))
+  (ink == stream.ink or ink == one.inks.get(mark_of(stream))) and every reach in stream.reaches {
+    one.quarters_of(reach.tile) == other.quarters_of(reach.tile)
+  }
 }
 
-// Four turns of one tile bring back every face, and every stream with its ink.
-pub proof fn four_turns_come_round(layout: Layout, dealt: Pattern, handwork: Handwork, tile: Size) {
+// Four turns of one tile bring back every face, and every stream with its ink. Each step is the
+// handwork so far, and the pattern that it makes.
+pub proof fn four_turns_come_round(
+  layout: Layout,
+  dealt: Pattern,
+  tile: Size,
+  steps: [(Handwork, Pattern); 5],
+) {
   require dealt.is_traced_on(layout)
-
-  spec around = handwork.with_turn(tile).with_turn(tile).with_turn(tile).with_turn(tile)
-  claim if dealt.reworked(layout, handwork) returns before
-      and dealt.reworked(layout, around) returns after {
-    after.faces == before.faces and every stream in before.streams { after.streams.has(stream) }
+  require every i in 0..5 {
+    dealt.reworked(layout, steps[i].0) returns _
+      and identical(steps[i].1, dealt.reworked(layout, steps[i].0))
   }
 
-  turns_stay_local(layout, dealt, handwork, around)
+  require every i in 0..4 {
+    steps[i].0.with_turn(layout, steps[i].1, tile) returns _
+      and identical(steps[i + 1].0, steps[i].0.with_turn(layout, steps[i].1, tile))
+  }
+
+  claim steps[4].1.faces == steps[0].1.faces
+  claim every stream in steps[0].1.streams { steps[4].1.streams.has(stream) }
+
+  // Those on the tile are remembered from the first turn on, and the rest outlast each of the four.
+  spec first = steps[0].1.streams
+  a_turn_remembers(layout, dealt, tile, steps[0].0, steps[1].0, first)
+  a_turn_remembers(layout, dealt, tile, steps[1].0, steps[2].0, first)
+  a_turn_remembers(layout, dealt, tile, steps[2].0, steps[3].0, first)
+  a_turn_remembers(layout, dealt, tile, steps[3].0, steps[4].0, first)
+  turns_stay_local(layout, dealt, steps[0].0, steps[4].0)
 }

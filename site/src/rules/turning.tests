@@ -1,6 +1,7 @@
 import ./face { Face }
+import ./handwork { Handwork }
 import ./mix { Mix }
-import ./pattern { Handwork, Kept }
+import ./pattern { Kept }
 import ./samples { blotted }
 import ./square { Square }
 import ./tile { Tile }
@@ -31,7 +32,7 @@ test "a turn is refused just when it would do nothing, blur a letter or move a l
   ids = locked.map(stream => Size(stream.id))
   for pick in picks {
     tile = Size(Int(pick) % layout.tiles.size)
-    turned = dealt.reworked(layout, Handwork {}.with_turn(tile))
+    turned = dealt.reworked(layout, Handwork {}.with_turn(layout, dealt, tile))
     blurs = turned.streams.any(stream => {
       stream.reaches.any(it => it.ends_in_word(layout) != (stream.is_in_word, stream.is_in_word))
     })

@@ -1,6 +1,6 @@
 part of pattern
 
-// The proofs of lock_holds and turns_stay_local. None of this runs.
+// The proofs of lock_holds and of the rules for turns. None of this runs.
 
 proof fn kept_stream_returns(layout: Layout, before: Pattern, after: Pattern, stream: Stream) {
   require before.is_traced_on(layout) and after.is_traced_on(layout) and before.streams.has(stream)
@@ -166,4 +166,37 @@ proof fn stream_takes_in(
 
   prove is_sealed(mouths_of(one), water)
   prove every reach in other { mouths_of(one).has(reach.from) }
+}
+
+// Each of the streams is either off the tile and in the pattern, or on it and remembered.
+spec fn are_safe(streams: [Stream], tile: Size, handwork: Handwork, shown: Pattern) -> Bool {
+  every stream in streams {
+    if stream.is_on(tile) {
+      handwork.inks.get(mark_of(stream)) == stream.ink
+    } else {
+      shown.streams.has(stream)
+    }
+  }
+}
+
+proof fn a_turn_remembers(
+  layout: Layout,
+  dealt: Pattern,
+  tile: Size,
+  one: Handwork,
+  next: Handwork,
+  streams: [Stream],
+) {
+  require dealt.is_traced_on(layout)
+  require dealt.reworked(layout, one) returns _ and dealt.reworked(layout, next) returns _
+
+  spec before = dealt.reworked(layout, one)
+
+  require one.with_turn(layout, before, tile) returns _
+    and identical(next, one.with_turn(layout, before, tile))
+  require identical(streams, before.streams) or are_safe(streams, tile, one, before)
+
+  claim are_safe(streams, tile, next, dealt.reworked(layout, next))
+
+  turns_stay_local(layout, dealt, one, next)
 }
