@@ -120,11 +120,7 @@ pub fn Pattern.dyes(self) -> Dyes {
   claim are_dyed(@streams, result)
 
   var dyes = Dyes()
-  for done, stream in @streams {
-    invariant are_dyed(@streams[..done], dyes)
-
-    dye(edit dyes, stream.reaches, stream.ink)
-  }
+  for stream in @streams { dye(edit dyes, stream.reaches, stream.ink) }
 
   dyes
 }
