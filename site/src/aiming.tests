@@ -160,19 +160,28 @@ test "when the keys zoom under a resting pointer, the outline goes to the tile t
   })
 }
 
-test "on a phone, each tap turns the tile that it's on, and a drag turns none" {
-  set_time_limit(120s)
+fn open_on_phone() -> BrowserTab {
   tab = open_blank_tab()
   tab.add_touch_screen()
   tab.resize(390, 844)
   tab.visit("/")
   enter_word(tab, "")
   for step in ["Tiles", "Turn tiles"] { tab.tap(step) }
+  tab
+}
+
+fn tap_at(tab: BrowserTab, x: F64, y: F64) {
+  tab.finger_down(css(".print"), x, y)
+  tab.finger_up()
+  wait(1s)
+}
+
+test "on a phone, each tap turns the tile that it's on, and a drag turns none" {
+  set_time_limit(120s)
+  tab = open_on_phone()
   for spot in [Spot { column: 0, row: 0 }, Spot { column: 9, row: 1 }] {
     before = saved(tab)
-    tab.finger_down(css(".print"), F64(spot.column * 1600 + 800), F64(spot.row * 1600 + 800))
-    tab.finger_up()
-    wait(1s)
+    tap_at(tab, F64(spot.column * 1600 + 800), F64(spot.row * 1600 + 800))
     expect outlined(tab) is none
     after = saved(tab)
     expect spot.channels(after) != spot.channels(before)
@@ -186,6 +195,23 @@ test "on a phone, each tap turns the tile that it's on, and a drag turns none" {
   tab.finger_up()
   wait(1s)
   expect design_of(tab) == design
+}
+
+test "a tap on the margin's inner edge turns neither a trimmed tile nor the one tapped before" {
+  set_time_limit(120s)
+  tab = open_on_phone()
+  tab.tap("A2")
+  enter_length(tab, "Margin", "40")
+  (unturned, window) = (design_of(tab), rect_shown(tab, "#window rect"))
+  tap_at(tab, 8800.0, 5600.0)
+  design = design_of(tab)
+  expect design != unturned
+
+  // A pixel is about 60 units here.
+  for gap in [70.0, 200.0, 600.0] {
+    tap_at(tab, 8800.0, window.y - gap)
+    expect design_of(tab) == design
+  }
 }
 
 test "with the switch off, or up close, a click on a stream locks it and turns nothing" {
