@@ -125,8 +125,12 @@ paper/proofs.
 | Every locked stream comes through a reshuffle or a new mix with the same channels and ink, and so the same shape and color. It stays locked. | design.stet, rules/pattern.stet |
 | A new deal is given the tiles and inks of the locked streams to keep, and no others. | design.stet, rules/pattern.stet |
 | Locking or unlocking one stream changes nothing else in the design. | design.stet |
-| A new word or sheet either keeps all the locks, with their tiles and inks, or releases them all. It changes nothing else. | design.stet |
-| Fitting a saved design to today's tiles leaves every lock on a stream, and no channel across a letter's edge. It drops only the locks and kept tiles that would break that. | design.stet |
+| A turn takes one tile's motif a quarter clockwise, and changes no other tile. Every stream that has no water on that tile, or is locked, keeps its channels and ink. | design.stet, rules/pattern.stet |
+| A turn is refused just if the tile is Springs, would lead water across a letter's edge, or has a locked stream on it. | design.stet, rules/turning.stet |
+| Four turns of one tile in a row bring back every tile, and every stream with its ink. | rules/pattern.stet |
+| A reshuffle or a new mix keeps nothing of a turn, but for the tiles and inks of locked streams. | design.stet |
+| A new word or sheet either keeps all the locks and turns, with their tiles and inks, or drops them all. It changes nothing else. | design.stet |
+| Fitting a saved design to today's tiles leaves every lock on a stream, and no channel across a letter's edge. It drops only the locks, kept tiles and turns that would break that, and turns that are off the sheet. | design.stet |
 | A new paper, margin or bleed changes nothing else in the design. | design.stet |
 | A margin is never over a quarter of the paper's shorter side. A new paper lowers it just that far, if it has to, and keeps the other lengths. | paper/paper.stet |
 | The fit trims no tile that holds part of a letter or an accent. On any paper but "As the sheet", it leaves 5 mm between each of those and the margin or the edge. | paper/fit.stet |
@@ -149,6 +153,13 @@ The proofs stop in these places, and what lies beyond is **only tested.**
   way. After every event they check that each lock is on a stream that's shown. They also cover which
   stream a click finds and which is lit, that zooming changes nothing, Unlock all, the choice of inks,
   when a new word or sheet releases the locks, undo, and saving and reopening a design.
+- **They don't say which ink a new stream takes,** only that the function which picks one finds the
+  ink that runs furthest. Tests join and part streams, recolor them between turns, and turn several
+  tiles back in any order. They also show that only Springs look the same when turned, that a tile
+  which turns once goes all the way round, and that four turns save the same SVG byte for byte. Page
+  tests cover the switch, the outline, which tile a click or tap finds, the reasons given, and that a
+  turn is drawn clockwise, and shows in each view, tab and file. Its speed was measured by hand, at
+  some 60% of a reshuffle's time.
 - **They don't say that a lock outlasts new lettering.** If a letter of a saved word is redrawn, a lock
   may be dropped, or stay on a stream that now has another shape.
 - **They say what may be dealt, but nothing of chance.** Tests show that a reshuffle does change the
@@ -177,12 +188,13 @@ It's all in site/src, and a print passes through it in this order.
 |-|-|
 | design.stet, studio.stet | The designer's choices, and the page's state |
 | letters/ | From the word to a stencil |
-| rules/ | From the stencil to tiles, their faces, streams and inks |
+| rules/ | From the stencil to tiles, their faces, streams and inks, and the turns made by hand |
 | paper/ | The papers, and how the sheet fits on one |
 | drawing/ | From streams to SVG paths and colors, their place on the paper, and the files |
 | views/, app.stet | What's on the screen |
 
 The page uses Stet's look, icons, tabs, menus, toasts, tooltips, shortcuts, zoomable, gestures and
 undo. It leaves out the dialog, since Undo makes it needless to ask before releasing locks. The
-sliders each have one thumb, so they're the browser's own. Stet's PDF and PNG packages aren't in the
-copy that this was built with, so drawing/ writes the PDF and the PNG's resolution itself.
+switch is the browser's own, and so are the sliders, which each have one thumb. Stet's PDF and PNG
+packages aren't in the copy that this was built with, so drawing/ writes the PDF and the PNG's
+resolution itself.
