@@ -1,0 +1,70 @@
+# Reviews
+
+## 2027-01-08, after "Turn one tile by hand"
+
+I drove the built page in headless Chromium 156, with scripted mouse, keys and touch. The script gave
+each click the count that a system would, so none of this was tried with a real mouse. Each case
+starts from a fresh page, in a window of 1440 by 900.
+
+### Bugs
+
+**1. A double click in the Save menu erases the last turn or lock, and nothing brings it back.**
+
+- Input: in *Tiles*, switch on "Turn tiles", and turn the top left tile of "River". There are 375
+  streams. Wait as long as you like, open "Save print", and double-click "SVG".
+- Right: the file is saved, and the design stays as it is. Saving isn't an edit, and README.md says
+  that each turn is one Undo step and shows in every file.
+- Seen: the file has 375 streams, but the page goes back to 374 without a word. Undo and Redo are both
+  off. The next file that she saves lacks the turn, and so does the page after a reload.
+- It's the same with "PDF" and "PNG", at 1280 by 720 and 1920 by 1080, and for a lock that was made by
+  a click on the print. A double click on the print lost the last turn too, when the mouse slid 5
+  pixels during its first press.
+
+**2. Typing over a word that has "ß" loses the first letter of the new word.**
+
+- Input: type "Grüße" and press Enter. Select the word, by Ctrl+A, a double click or tabbing into the
+  field, and type "Anna".
+- Right: the print says ANNA, as it does after "Grüsse". The page draws ß, and the owner asked that
+  anything typed but not printed be named in the hint.
+- Seen: the field and the print say NNA, with the ordinary hint. Pasting "Anna" over the word leaves
+  the field empty. "Straße", "Fluß" and "Große Liebe" lose a letter in the same way.
+- A bare field that's styled in capitals does this too in this Chromium, so other browsers may not.
+
+**3. Two quick clicks can both zoom and turn tiles, or do neither.**
+
+- Input: clear the word, and switch on "Turn tiles". Click the middle of a tile twice, 150 ms apart,
+  with the mouse moving 6 to 20 pixels in between, so that the browser counts two single clicks.
+- Right: a zoom and no turn, since "a double click only zooms". Or else two turns and no zoom.
+- Seen: the print zooms to twice its size, and the tile is turned twice as well.
+- The other way round: click twice on one spot, 400 ms apart, which the browser counts as a double
+  click under a usual setting of 500 ms. The tile turns and turns back, nothing zooms, and the page
+  says nothing. A third click at that pace does nothing either.
+
+### For the owner to decide
+
+- **Should a turn bring back an ink that she has replaced?** Clear the word, and turn the eighth tile
+  of the top row four times. Lock the longest stream, change its color, unlock it, and turn that tile
+  again. The whole stream goes from her #27899c back to #1f6187, which neither stream on that tile
+  had. README.md allows this, by where a stream "began", but she can't see that, and the ticket asks
+  that inks change "as little as is practical".
+- **Should the page say when it drops turns?** The R key, a new shape, or a tile's slider moved one
+  step and back drops every turn with no message, though released locks get one. Only Undo brings them
+  back, and a reload empties that.
+- **Should a zoom in one tab empty another tab's Undo?** A double click on a stream in a second tab
+  leaves the design as it was, but turns off Undo in the first. Undo also stops at 200 steps. README.md
+  gives neither rule.
+- **Should the hint say when a pasted word is cut?** "Wolfeschlegelsteinhausen" becomes
+  "Wolfeschlegelste", and the hint gives only its usual "Up to 16 characters".
+- **Is the Ễ of "Nguyễn" clear enough?** In "Nguyễn Tiến" its two accents all but meet, and look
+  rather like an X. README.md says that they stay so for the sake of older prints.
+
+### Tried, with no bug found
+
+- Some 3,900 random steps, with about 950 turns among locks, new inks, mixes, papers, words, Undo and
+  reloads. A separate tracer found each stream connected and unbroken. Locked streams and those off a
+  turned tile stayed as they were, four turns came round, and the saved SVG matched the screen.
+- Odd text: lone and stacked accents, emoji, Hebrew, markup, control characters and invisible spaces.
+  Widths, margins and bleeds at and past their limits, and paper of 100 by 1200 mm.
+- Very large prints, of up to 32,302 streams on 1200 by 1200 mm. No step or file took 3 seconds.
+- Drags, double taps on a slowed phone, Back after a change in another tab, full storage, and a saved
+  design that was cut short or named tiles and streams that aren't there.
