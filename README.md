@@ -106,63 +106,68 @@ convert them.
 
 ## The rules, and how they're checked
 
-These are **proved,** for every call that returns. That the calls do return, with no panic, is only
-tested. The claims are in site/src, and the longer proofs are in rules/proofs and
-paper/proofs.
+The rules in this table are **proved,** provided that the code finishes without a panic, which is only
+tested. The claims are in site/src, and the longer proofs are in rules/proofs and paper/proofs.
+
+A *channel* is one piece of water on a tile, and an *opening* is where it meets the tile's border. To
+*deal* a tile is to pick its motif and which way it faces. The *design* is all that you've chosen.
 
 | Rule | Where |
 |-|-|
-| Once a character is split into capitals and accents, each capital that's in the alphabet gets a glyph, whatever the accents are. | letters/glyph.stet |
+| Once a character is split into capitals and accents, no capital that the page can draw is dropped, whatever the accents are. | letters/glyph.stet |
 | The tiles cover the sheet exactly once. | rules/tiling.stet |
 | Tiles that share a stretch of border differ by at most one size step. Those that meet only at a corner aren't neighbors. | rules/tiling.stet |
 | A square is split only if a letter's edge crosses it, or if it would be two steps larger than a neighbor. Only the smallest tiles lie on an edge. | rules/tiling.stet |
-| Where two tiles meet, one has a connector just if the other is smaller. Each opening in a tile's border faces one in a neighbor's, or runs off the sheet. | rules/tile.stet |
+| Where two tiles meet, one has a connector exactly when the other is smaller. Each opening in a tile's border faces one in a neighbor's, or runs off the sheet. | rules/tile.stet |
 | Whatever a tile bears, it has a channel at each of its openings, and none that ends elsewhere on its border. | rules/face.stet |
-| A tile that's dealt bears a chosen motif. Twin arcs stand in only on a letter's edge, when no chosen motif can turn there, or else when every tile is off. | rules/deal.stet, rules/mix.stet |
+| A tile is dealt a chosen motif, unless a lock keeps it as it was. Twin arcs stand in only when every motif is off, or on a letter's edge that no chosen motif can follow. | rules/deal.stet, rules/mix.stet |
 | No channel that's dealt leads from inside a letter to outside. | rules/deal.stet |
 | Every channel of every tile is in a stream. Each stream is connected, has all the channels that it meets, and has nothing else. | rules/streams.stet, rules/pattern.stet |
 | The print has one shape in one color for each stream, made of the outlines of its channels. Water that meets is the same color. | drawing/print.stet |
 | Every locked stream comes through a reshuffle or a new mix with the same channels and ink, and so the same shape and color. It stays locked. | design.stet, rules/pattern.stet |
-| A new deal is given the tiles and inks of the locked streams to keep, and no others. | design.stet, rules/pattern.stet |
+| A reshuffle or a new mix keeps only the tiles and inks of locked streams. Every other tile is dealt again, even a turned one. | design.stet, rules/pattern.stet |
 | Locking or unlocking one stream changes nothing else in the design. | design.stet |
-| A turn takes one tile's motif a quarter clockwise, and changes no other tile. Every stream that has no water on that tile, or is locked, keeps its channels and ink. | design.stet, rules/pattern.stet |
-| A turn is refused just if the tile is Springs, would lead water across a letter's edge, or has a locked stream on it. | design.stet, rules/turning.stet |
+| A turn changes which way one tile faces, by one step of four, and changes no other tile. Every stream that has no water on that tile, or is locked, keeps its channels and ink. | design.stet, rules/pattern.stet |
+| A turn is refused exactly when the tile is Springs, would lead water across a letter's edge, or has a locked stream on it. | design.stet, rules/turning.stet |
 | Four turns of one tile in a row bring back every tile, and every stream with its ink. | rules/pattern.stet |
-| A reshuffle or a new mix keeps nothing of a turn, but for the tiles and inks of locked streams. | design.stet |
 | A new word or sheet either keeps all the locks and turns, with their tiles and inks, or drops them all. It changes nothing else. | design.stet |
-| Fitting a saved design to today's tiles leaves every lock on a stream, and no channel across a letter's edge. It drops only the locks, kept tiles and turns that would break that, and turns that are off the sheet. | design.stet |
+| Once a saved design is fitted to today's tiles, every lock is on a stream, and no channel crosses a letter's edge. Only the locks, kept tiles and turns that don't fit are dropped. | design.stet |
 | A new paper, margin or bleed changes nothing else in the design. | design.stet |
 | A margin is never over a quarter of the paper's shorter side. A new paper lowers it just that far, if it has to, and keeps the other lengths. | paper/paper.stet |
-| The fit trims no tile that holds part of a letter or an accent. On any paper but "As the sheet", it leaves 5 mm between each of those and the margin or the edge. | paper/fit.stet |
-| On such paper, the sheet is just large enough to cover it inside the margin, or with no margin the bleed too. Or else it's marked as stopping short, and some letter's tile has exactly those 5 mm. | paper/fit.stet |
+| No tile that holds part of a letter or an accent is trimmed. On any paper but "As the sheet", each is at least 5 mm from the margin or the edge. | paper/fit.stet |
+| On such paper, the sheet just covers what's inside the margin, or with no margin the bleed too. It stops short only to keep those 5 mm, and is then as large as they allow. | paper/fit.stet |
 
-An edge is judged at the corners of the smallest cells: it crosses a square that has some of those
-points inside a letter and some outside. An opening is inside if the corner that it follows is. A tile
-holds part of a letter if any of its points is inside one.
+Letters are measured only at the corners of a grid of the smallest tiles. An edge crosses a square
+that has some of those points inside a letter and some outside. A tile holds part of a letter if any
+of its points is inside one, and an opening counts as inside or outside by one point beside it.
 
 The proofs stop in these places, and what lies beyond is **only tested.**
 
-- **Those about tiles and water start from the stencil,** which says what's inside a letter. Tests
+- **They don't say that the word is drawn right,** but take as given what's inside a letter. Tests
   compare each character with its picture in letters/specimen.txt, check where the word and its
   accents lie, and read one back from a saved print. They also cover splitting the text into
   characters, the field's limit, and all that the hint says. If you add a letter, put it in the
   specimen, and the failing test prints its picture. lasting.tests has digests of the older letters
   and of some prints, which mustn't change.
-- **They cover those changes to a design, but not the controls** that call them, nor how studio.stet
-  feeds one stage into the next. Page tests lock several streams, recolor them and deal again in each
-  way. After every event they check that each lock is on a stream that's shown. They also cover which
-  stream a click finds and which is lit, that zooming changes nothing, Unlock all, the choice of inks,
-  when a new word or sheet releases the locks, undo, and saving and reopening a design.
-- **They don't say which ink a new stream takes,** only that the function which picks one finds the
-  ink that runs furthest. Tests join and part streams, recolor them between turns, and turn several
-  tiles back in any order. They also show that only Springs look the same when turned, that a tile
-  which turns once goes all the way round, and that four turns save the same SVG byte for byte. Page
-  tests cover the switch, the outline, which tile a click or tap finds, the reasons given, and that a
-  turn is drawn clockwise, and shows in each view, tab and file. Its speed was measured by hand, at
-  some 60% of a reshuffle's time.
+- **They cover the changes in the table, but not the clicks and keys that make them,** nor how
+  studio.stet feeds one stage into the next. So nothing proves that a lock or a turn stays until you
+  take it away, or that the field keeps what you type. REVIEWS.md has cases where they don't, and where
+  a zoom turns a tile. Page tests lock several streams, recolor them and deal again in each way. After
+  every event they check that each lock is on a stream that's shown. They also cover which stream a
+  click finds and which is lit, zooming, Unlock all, the choice of inks, when a new word or sheet
+  releases the locks, undo, and saving and reopening a design.
+- **They don't say that a turn is drawn a quarter clockwise,** or that a tile which turns once can go
+  all the way round. Tests show both, and also that only Springs look the same when turned, and that
+  four turns save the same SVG byte for byte. Page tests cover the switch, the outline, which tile a
+  click or tap finds, the reasons given, and that a turn shows in each view, tab and file. Its speed
+  was measured by hand, at some 60% of a reshuffle's time.
+- **They don't say which ink a new stream takes,** or that an ink from a card outlasts a turn on that
+  stream. One function is proved to pick the ink that runs furthest, but by its own unproved measure of
+  length. Tests join and part streams, recolor them between turns, and turn several tiles back in any
+  order.
 - **They don't say that a lock outlasts new lettering.** If a letter of a saved word is redrawn, a lock
   may be dropped, or stay on a stream that now has another shape.
-- **They say what may be dealt, but nothing of chance.** Tests show that a reshuffle does change the
+- **They say what may be dealt, but not how often.** Tests show that a reshuffle does change the
   other streams, and that motifs come in proportion.
 - **They take a channel's outline and an ink's color as given.** Tests check which channels each motif
   has, that those which aren't joined never touch, and that no two inks of a set are the same.
