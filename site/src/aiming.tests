@@ -2,11 +2,9 @@
 import test_tabs { BrowserTab, becomes_true, css, open_blank_tab, role, wait }
 import ./handling { Spot, click_at, open_to_turn, turn, turn_hint }
 import ./measuring { Frame, numbers_in, rect_shown }
-import ./reading { choose_own_size, enter_length, enter_word, locked_paths, saved }
+import ./reading { choose_own_size, design_of, enter_length, enter_word, locked_paths, saved, zoom_of }
 
 with test_tabs
-
-fn design_of(tab: BrowserTab) -> Text? { tab.stored(:local, "design") }
 
 fn outlined(tab: BrowserTab) -> Frame? {
   if tab.count(css(".outlined")) == 0 { none } else { rect_shown(tab, ".outlined") }
@@ -107,8 +105,6 @@ test "a click on bare paper does nothing, even just past the end of a stream" {
     expect design_of(tab) == design and outlined(tab) is none
   }
 }
-
-fn zoom_of(tab: BrowserTab) -> F64 { tab.bounding_box(css(".print")).width }
 
 test "a double click or tap only zooms, and then a click turns the tile that's outlined" {
   set_time_limit(120s)

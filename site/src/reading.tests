@@ -28,6 +28,12 @@ pub fn open_small() -> BrowserTab {
   tab
 }
 
+pub fn design_of(tab: BrowserTab) -> Text? { tab.stored(:local, "design") }
+
+pub fn zoom_of(tab: BrowserTab) -> F64 { tab.bounding_box(css(".print")).width }
+
+pub fn stream_count(tab: BrowserTab) -> Int { tab.count(css(".rivulets path")) }
+
 pub data Drawn { path: Text, fill: Text }
 
 pub fn drawn(tab: BrowserTab) -> List<Drawn> {

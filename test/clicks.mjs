@@ -1,0 +1,45 @@
+#!/usr/bin/env node
+// A page test's presses all have a count of 1, unless they're at the same instant. These have the
+// counts that a system would give them.
+import assert from "node:assert/strict"
+import { test } from "node:test"
+import { open } from "./support/chromium.mjs"
+
+const timeout = 120_000
+
+const design_of = (page) => page.read(() => localStorage.design)
+const turns_of = async (page) => JSON.parse(await design_of(page)).handwork.turns
+
+// The top left tile has been turned once.
+async function open_turned() {
+  const page = await open()
+  await page.click("[role=tab]", "Tiles")
+  await page.click("[role=switch]")
+  const print = await page.box(".print")
+  await page.press(print.x + 30, print.y + 30)
+  await page.settle()
+  assert.deepEqual(await turns_of(page), [[0, 1]])
+  return { page, print }
+}
+
+test("a double click in the Save menu changes nothing, at any pace", { timeout }, async () => {
+  const { page, print } = await open_turned()
+  const design = await design_of(page)
+  for (const gap of [150, 400, 800]) {
+    await page.click("button", "Save print")
+    const item = await page.box("[role=menuitem]", "PDF")
+    await page.press(item.x + 30, item.y + 10)
+    await page.press(item.x + 30, item.y + 10, { gap, count: 2 })
+    await page.settle()
+    assert.equal(await design_of(page), design)
+    assert.deepEqual(await page.box(".print"), print)
+  }
+})
+
+test("a double click whose first press slides leaves the turn before it", { timeout }, async () => {
+  const { page, print } = await open_turned()
+  await page.press(print.x + 500, print.y + 30, { gap: 2000, slide: 5 })
+  await page.press(print.x + 505, print.y + 30, { gap: 150, count: 2 })
+  await page.settle()
+  assert.deepEqual(await turns_of(page), [[0, 1]])
+})
