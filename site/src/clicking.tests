@@ -1,7 +1,7 @@
 // Which clicks are edits, and which only zoom or save.
-import test_tabs { BrowserTab, becomes_true, css, open_tab, wait }
+import test_tabs { BoundingBox, BrowserTab, becomes_true, css, open_tab, wait }
 import ./handling { Spot, click_at, open_to_turn, turn }
-import ./reading { design_of, locked_paths, stream_count, zoom_of }
+import ./reading { design_of, enter_word, locked_paths, stream_count, zoom_of }
 
 with test_tabs
 
@@ -63,4 +63,77 @@ test "a double click whose first press slides leaves the turn before it" {
   tab.pointer_up()
   wait(1s)
   expect design_of(tab) == design
+}
+
+type Hand = mouse | finger
+type Edit = turn | lock
+
+// `x` and `y` are pixels from the window's top left corner.
+fn Hand.click(self, tab: BrowserTab, x: F64, y: F64) {
+  if self == :mouse {
+    tab.point_at(css("html"), x, y)
+    tab.pointer_down()
+    tab.pointer_up()
+  } else {
+    tab.finger_down(css("html"), x, y)
+    tab.finger_up()
+  }
+}
+
+// The print is open water. It fills the stage, so the menu lies over it and the buttons beside it.
+fn open_for(kind: Edit) -> BrowserTab {
+  tab = open_tab("/")
+  tab.set_frame_rate(10)
+  tab.resize(390, 844)
+  enter_word(tab, "")
+  tab.click("Square")
+  if kind == :turn {
+    for step in ["Tiles", "Turn tiles"] { tab.click(step) }
+  }
+
+  tab.focus("Hidden word")
+  wait(1s)
+  tab
+}
+
+test "no way of saving takes back the edit before it, makes another or zooms" {
+  set_time_limit(240s)
+  (tab, hand) = (open_for(each(Edit.all)), each(Hand.all))
+  (fresh, print) = (design_of(tab), tab.bounding_box(css(".print")))
+  click_at(tab, 800.0, 40.0)
+  edited = design_of(tab)
+  expect edited != fresh
+
+  for gap in [0ms, 150ms, 400ms] {
+    for (kind, across, drift) in [("SVG", 30.0, 0.0), ("PDF", 80.0, 8.0), ("PDF", 130.0, 17.0)] {
+      tab.click("Save print")
+      wait(1s)
+      (item, files) =
+        (tab.bounding_box(css("[role=menuitem]", showing: kind)), tab.downloads().size)
+      (x, y) = (item.x + across, item.y + item.height - 4.0)
+      expect print.overlaps(BoundingBox { x, y, width: 1.0, height: 1.0 })
+      hand.click(tab, x, y)
+      wait(gap)
+      hand.click(tab, x + drift, y)
+      wait(1s)
+      expect design_of(tab) == edited and tab.bounding_box(css(".print")) == print
+      expect tab.downloads().size == files + 1
+    }
+  }
+
+  tab.click("Undo")
+  expect design_of(tab) == fresh
+}
+
+test "a zoom button takes back no turn, however soon and near it's pressed" {
+  set_time_limit(120s)
+  (tab, hand) = (open_for(:turn), each(Hand.all))
+  (print, button) = (tab.bounding_box(css(".print")), tab.bounding_box("Zoom in"))
+  (fresh, x) = (design_of(tab), button.x + button.width / 2.0)
+  hand.click(tab, x, print.y + print.height - 4.0)
+  turned = design_of(tab)
+  wait(100ms)
+  hand.click(tab, x, button.y + 4.0)
+  wait(1s)
+  expect turned != fresh and design_of(tab) == turned and zoom_of(tab) == 2.0 * print.width
 }
