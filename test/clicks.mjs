@@ -43,3 +43,15 @@ test("a double click whose first press slides leaves the turn before it", { time
   await page.settle()
   assert.deepEqual(await turns_of(page), [[0, 1]])
 })
+
+test("two clicks 400 ms apart are two turns, though the browser counts a double", { timeout }, async () => {
+  const { page, print } = await open_turned()
+  await page.press(print.x + 30, print.y + 30)
+  await page.press(print.x + 30, print.y + 30, { gap: 400, count: 2 })
+  await page.settle()
+  assert.deepEqual(await page.box(".print"), print)
+  for (const quarters of [3, 2, 1]) {
+    assert.deepEqual(await turns_of(page), [[0, quarters]])
+    await page.click("[aria-label=Undo]")
+  }
+})

@@ -137,3 +137,35 @@ test "a zoom button takes back no turn, however soon and near it's pressed" {
   wait(1s)
   expect turned != fresh and design_of(tab) == turned and zoom_of(tab) == 2.0 * print.width
 }
+
+test "two quick clicks on a tile either only zoom, or are two turns" {
+  set_time_limit(120s)
+  tab = open_to_turn("")
+  tab.resize(1440, 900)
+  (fresh, print) = (design_of(tab), tab.bounding_box(css(".print")))
+  (gap, drift, zooms) = each(
+    (150ms, 0.0, true),
+    (150ms, 8.0, true),
+    (150ms, 17.0, true),
+    (150ms, 34.0, false),
+    (400ms, 0.0, false),
+  )
+
+  Hand.mouse.click(tab, print.x + 25.0, print.y + 40.0)
+  turned_once = design_of(tab)
+  wait(gap)
+  Hand.mouse.click(tab, print.x + 25.0 + drift, print.y + 40.0)
+  wait(1s)
+  expect zoom_of(tab) == print.width * (if zooms { 2.0 } else { 1.0 })
+  if not zooms {
+    expect (design_of(tab) else "").contains(`"turns":[[0,2]]`)
+    for before in [turned_once, fresh] {
+      tab.click("Undo")
+      expect design_of(tab) == before
+    }
+  }
+
+  expect design_of(tab) == fresh
+  tab.click("Undo")
+  expect tab.value("Hidden word") == "River"
+}
