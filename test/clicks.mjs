@@ -55,3 +55,20 @@ test("two clicks 400 ms apart are two turns, though the browser counts a double"
     await page.click("[aria-label=Undo]")
   }
 })
+
+// A turn on a large print can keep the page from hearing the next press for a second.
+test("a pair goes by when it was pressed, and not by when the page hears it", { timeout }, async () => {
+  const { page, print } = await open_turned()
+  await page.press(print.x + 30, print.y + 30)
+  await page.press(print.x + 30, print.y + 30, { gap: 600 })
+  await page.settle()
+  assert.deepEqual(await turns_of(page), [[0, 3]])
+  assert.deepEqual(await page.box(".print"), print)
+
+  await page.press(print.x + 30, print.y + 30)
+  await page.settle()
+  await page.press(print.x + 30, print.y + 30, { gap: 150, count: 2 })
+  await page.settle()
+  assert.deepEqual(await turns_of(page), [[0, 3]])
+  assert.equal((await page.box(".print")).width, 2 * print.width)
+})

@@ -80,17 +80,20 @@ fn Hand.click(self, tab: BrowserTab, x: F64, y: F64) {
   }
 }
 
-// The print is open water. It fills the stage, so the menu lies over it and the buttons beside it.
+// There's nothing to undo. The print fills the stage, so it's under the menu and beside the
+// buttons.
 fn open_for(kind: Edit) -> BrowserTab {
   tab = open_tab("/")
   tab.set_frame_rate(10)
   tab.resize(390, 844)
   enter_word(tab, "")
   tab.click("Square")
+  tab.reload()
   if kind == :turn {
     for step in ["Tiles", "Turn tiles"] { tab.click(step) }
   }
 
+  // This scrolls back to the top.
   tab.focus("Hidden word")
   wait(1s)
   tab
@@ -168,4 +171,64 @@ test "two quick clicks on a tile either only zoom, or are two turns" {
   expect design_of(tab) == fresh
   tab.click("Undo")
   expect tab.value("Hidden word") == "River"
+}
+
+// The design as it is, and then after each Undo until there's none left.
+fn undo_all(tab: BrowserTab) -> List<Text?> {
+  var designs = List.filled(1, design_of(tab))
+  while tab.is_enabled("Undo") {
+    tab.click("Undo")
+    designs.push(design_of(tab))
+  }
+
+  designs
+}
+
+// The first click is in the water, just below the top of the first tile.
+fn click_pair(tab: BrowserTab, hand: Hand, gap: Duration, across: F64, down: F64) {
+  print = tab.bounding_box(css(".print"))
+  (x, y) = (print.x + print.width / 16.0, print.y + 2.0)
+  hand.click(tab, x, y)
+  wait(gap)
+  hand.click(tab, x + across, y + down)
+  wait(1s)
+}
+
+test "any pair of clicks or taps either only zooms, or does just what two slow ones do" {
+  set_time_limit(240s)
+  (tab, hand) = (open_for(each(Edit.all)), each(Hand.all))
+  (fresh, zoom) = (design_of(tab), zoom_of(tab))
+
+  // The second of these places is off the print's edge.
+  for (across, down) in [(0.0, 0.0), (-23.0, 0.0), (16.0, 17.0), (18.0, 17.0), (0.0, 25.0)] {
+    click_pair(tab, hand, 1s, across, down)
+    singles = undo_all(tab)
+    expect singles.size > 1 and zoom_of(tab) == zoom
+
+    for gap in [0ms, 340ms, 360ms] {
+      click_pair(tab, hand, gap, across, down)
+      if gap < 350ms and across * across + down * down < 24.0 * 24.0 {
+        expect zoom_of(tab) == 2.0 * zoom and tab.is_enabled("Redo") and undo_all(tab) == [fresh]
+        tab.click("Show all")
+        wait(1s)
+      } else {
+        expect zoom_of(tab) == zoom and undo_all(tab) == singles
+      }
+    }
+  }
+}
+
+test "a run of quick clicks zooms at every second one, and changes nothing" {
+  set_time_limit(240s)
+  (tab, hand) = (open_for(each(Edit.all)), each(Hand.all))
+  (fresh, print) = (design_of(tab), tab.bounding_box(css(".print")))
+  for (clicks, scale) in [(3, 2.0), (4, 8.0), (2, 1.0), (5, 4.0)] {
+    for _ in 0..clicks {
+      hand.click(tab, print.x + print.width / 16.0, print.y + 2.0)
+      wait(200ms)
+    }
+
+    wait(1s)
+    expect zoom_of(tab) == scale * print.width and undo_all(tab) == [fresh]
+  }
 }
