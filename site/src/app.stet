@@ -1,13 +1,14 @@
 import widgets/toasts
 import widgets/tooltips
 import ./views/bench { Bench }
+import ./views/clicks { hear_press }
 import ./views/commands { hear_key }
 import ./views/controls { InkChoices, SheetChoices, WordField }
 import ./views/paper { PaperChoices }
 import ./views/tile_choices { TileChoices }
 
 view Page() {
-  <main class="studio" on.keydown={hear_key(event)}>
+  <main class="studio" on.keydown={hear_key(event)} on.pointerdown={hear_press(event)}>
     <header class="masthead">
       <hgroup>
         <h1>"Rivulets"</h1>

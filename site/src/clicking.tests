@@ -1,5 +1,5 @@
 // Which clicks are edits, and which only zoom or save.
-import test_tabs { BoundingBox, BrowserTab, becomes_true, css, open_tab, wait }
+import test_tabs { BoundingBox, BrowserTab, becomes_true, css, open_tab, role, wait }
 import ./handling { Spot, click_at, open_to_turn, turn }
 import ./reading { design_of, enter_word, locked_paths, stream_count, zoom_of }
 
@@ -176,8 +176,8 @@ test "two quick clicks on a tile either only zoom, or are two turns" {
 // The design as it is, and then after each Undo until there's none left.
 fn undo_all(tab: BrowserTab) -> List<Text?> {
   var designs = List.filled(1, design_of(tab))
-  while tab.is_enabled("Undo") {
-    tab.click("Undo")
+  while tab.is_enabled(role(:button, "Undo")) {
+    tab.click(role(:button, "Undo"))
     designs.push(design_of(tab))
   }
 

@@ -159,10 +159,9 @@ pub fn set_length(measure: Measure, typed: Str) -> Bool {
 
 pub fn toggle_lock(id: Size) { adopt(@current.with_lock_toggled(id)) }
 
-// `id` is the stream that was clicked, if any.
-pub fn click_print(id: Size?) {
+pub fn click_stream(id: Size) {
   end_gesture()
-  if id is some(stream) { adopt(@current.with_lock_toggled(stream), during: :clicking) }
+  adopt(@current.with_lock_toggled(id), during: :clicking)
 }
 
 // `tile` is the one that was clicked, if any. Returns why it wasn't turned.
@@ -174,6 +173,11 @@ pub fn click_tile(tile: Size?) -> Refusal? {
 }
 
 pub fn take_back_click() { adopt(start_of(:clicking), during: :clicking) }
+
+// From now on, only Undo takes it back.
+pub fn end_click() {
+  if @gesture is some(:clicking) { end_gesture() }
+}
 
 pub fn unlock_all() { adopt(Design { ..@current, locked: [] }) }
 

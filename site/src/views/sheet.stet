@@ -3,7 +3,7 @@ import extra/zoomable { Zoom, Zoomable }
 import ../drawing/marker { marker_of }
 import ../drawing/print { Rivulet }
 import ../studio
-import ./clicks { is_double }
+import ./clicks { finish_click, may_edit }
 import ./paper { Trimmed }
 import ./tiles { Seams }
 import ./turning { Turner }
@@ -16,6 +16,11 @@ pub view CloseUp(shows_seams: Bool, turns_tiles: Bool) {
   // A padlock is about the same size on the screen whatever the paper and the zoom.
   live padlock_scale = max(@paper.width, @paper.height * 1.5) / 1000.0 / @zoom.scale
 
+  // A double click or tap is for zooming, so its second half takes back the first.
+  fn hear_click(event: PointerEvent) {
+    if finish_click(event) is some(:double) { studio.take_back_click() }
+  }
+
   <Zoomable
     label="The print, up close"
     zoom={edit @zoom}
@@ -23,7 +28,7 @@ pub view CloseUp(shows_seams: Bool, turns_tiles: Bool) {
     wheel_zooms={true}
     role="presentation"
     data-allow-double-press=""
-    on.click={hear_click(none, event)}
+    on.click={hear_click(event)}
   >
     <svg
       class="print"
@@ -54,11 +59,9 @@ pub view CloseUp(shows_seams: Bool, turns_tiles: Bool) {
   </Zoomable>
 }
 
-// A double click or tap is for zooming, so its second half takes back the first. If a padlock has
-// come or gone in between, it's `data-allow-double-press` that lets the second half through.
-fn hear_click(id: Size?, event: PointerEvent) {
-  event.stop_propagation()
-  if is_double(event) { studio.take_back_click() } else { studio.click_print(id) }
+// If a padlock comes or goes, it's `data-allow-double-press` that lets a double click through.
+fn hear_stream_click(id: Size, event: PointerEvent) {
+  if may_edit(event) { studio.click_stream(id) }
 }
 
 view Rivulets() {
@@ -69,7 +72,7 @@ view Rivulets() {
       fill="{rivulet.color}"
       data-allow-double-press=""
       on.pointerenter={studio.point_at(i)}
-      on.click={hear_click(rivulet.id, event)}
+      on.click={hear_stream_click(rivulet.id, event)}
     />
   }
 }
@@ -109,7 +112,7 @@ view Padlock(rivulet: Rivulet, scale: F64) {
     style.--top="{(@window.y - at.y) / scale}px"
     style.--bottom="{(@window.y + @window.height - at.y) / scale}px"
     data-allow-double-press=""
-    on.click={hear_click(rivulet.id, event)}
+    on.click={hear_stream_click(rivulet.id, event)}
   >
     <circle
       r="13"

@@ -4,7 +4,7 @@ import ../drawing/outline { units_per_cell }
 import ../drawing/ribbon { Point }
 import ../rules/turning { Refusal, tile_at }
 import ../studio
-import ./clicks { is_double }
+import ./clicks { may_edit }
 
 // Why the last click turned nothing.
 var refusal: Refusal? = none
@@ -56,9 +56,7 @@ pub view Turner(pixel: F64) {
   }
 
   fn hear_click(event: PointerEvent) {
-    event.stop_propagation()
-    @refusal = none
-    if is_double(event) { studio.take_back_click() } else { @refusal = studio.click_tile(@tile) }
+    @refusal = if may_edit(event) { studio.click_tile(@tile) } else { none }
   }
 
   <g
