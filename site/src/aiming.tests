@@ -2,7 +2,9 @@
 import test_tabs { BrowserTab, becomes_true, css, open_blank_tab, role, wait }
 import ./handling { Spot, click_at, open_to_turn, turn, turn_hint }
 import ./measuring { Frame, numbers_in, rect_shown }
-import ./reading { choose_own_size, design_of, enter_length, enter_word, locked_paths, saved, zoom_of }
+import ./reading {
+  choose_own_size, design_of, enter_length, enter_word, locked_paths, saved, zoom_of,
+}
 
 with test_tabs
 

@@ -132,3 +132,20 @@ test "paper of any shape fits the stage, and the zoom buttons are clear of it an
       .overlaps(tab.bounding_box(css("#fit-note")))
   }
 }
+
+test "a double click keeps the spot that it's on under the pointer, in each shape" {
+  set_time_limit(120s)
+  tab = open_small()
+
+  // A print that doesn't cover the stage stays in its middle.
+  for step in [each("Landscape", "Portrait", "Banner"), "Zoom in"] { tab.click(step) }
+  wait(1s)
+  (stage, before) = (tab.bounding_box(css(".stage")), tab.bounding_box(css(".print")))
+  (x, y) = (stage.width / 2.0 + 40.0, stage.height / 2.0 - 30.0)
+  tab.point_at(css(".stage"), x, y)
+  tab.double_click(css(".stage"))
+  wait(1s)
+  after = tab.bounding_box(css(".print"))
+  expect (stage.x + x - after.x - 2.0 * (stage.x + x - before.x)).abs() < 2.0
+  expect (stage.y + y - after.y - 2.0 * (stage.y + y - before.y)).abs() < 2.0
+}

@@ -25,7 +25,8 @@ var awaits_click = false
 // This has to hear every press, on the print or not.
 pub fn hear_press(event: PointerEvent) {
   if event.button != 0 { return }
-  is_on_print = browser.event_of(event.handle)?.target_element?.closest(".zoomable-frame") is not none
+  is_on_print =
+    browser.event_of(event.handle)?.target_element?.closest(".zoomable-frame") is not none
   (place, time) = (vec2(event.client_x, event.client_y), event.time_stamp)
   rank = if is_on_print { rank_after(@last, place, time) } else { 0 }
 
@@ -39,7 +40,10 @@ pub fn hear_press(event: PointerEvent) {
 fn rank_after(before: Press?, place: Vec2<F64>, time: F64) -> Int {
   press = before else return 1
   if (place - press.place).length() >= reach_pixels { return 1 }
-  if press.rank == 0 { return if time - press.time < stray_ms { 0 } else { 1 } }
+  if press.rank == 0 {
+    return if time - press.time < stray_ms { 0 } else { 1 }
+  }
+
   if time - press.time < double_ms { press.rank + 1 } else { 1 }
 }
 

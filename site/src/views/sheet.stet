@@ -1,5 +1,7 @@
 // The print up close, where a click locks a stream or turns a tile.
+import extra/gestures { Motion }
 import extra/zoomable { Zoom, Zoomable }
+import extra/zoomable/zoom { Extent }
 import ../drawing/marker { marker_of }
 import ../drawing/print { Rivulet }
 import ../studio
@@ -8,26 +10,45 @@ import ./paper { Trimmed }
 import ./tiles { Seams }
 import ./turning { Turner }
 
+const most_scale = 8.0
+
 pub view CloseUp(shows_seams: Bool, turns_tiles: Bool) {
   var zoom = Zoom.new()
+  var zoom_at_press = Zoom.new()
 
   live paper = studio.placement.paper
 
   // A padlock is about the same size on the screen whatever the paper and the zoom.
   live padlock_scale = max(@paper.width, @paper.height * 1.5) / 1000.0 / @zoom.scale
 
-  // A double click or tap is for zooming, so its second half takes back the first.
+  // Zoomable times a double click by when it's heard, so whatever it made of this one is set aside.
   fn hear_click(event: PointerEvent) {
-    if finish_click(event) is some(:double) { studio.take_back_click() }
+    click = finish_click(event) else return
+    @zoom = @zoom_at_press
+    if click == :double {
+      studio.take_back_click()
+      zoom_about(event)
+    }
+  }
+
+  // It goes twice as close, or from the closest back to the whole print.
+  fn zoom_about(event: PointerEvent) {
+    fit = min(event.width / @paper.width, event.height / @paper.height)
+    across = Extent(event.width, @paper.width * fit)
+    down = Extent(event.height, @paper.height * fit)
+    scale = if @zoom.scale < most_scale { 2.0 } else { 1.0 / most_scale }
+    @zoom.follow(Motion { x: event.x, y: event.y, scale }, across, down, most_scale)
   }
 
   <Zoomable
     label="The print, up close"
     zoom={edit @zoom}
+    most={most_scale}
     fills={true}
     wheel_zooms={true}
     role="presentation"
     data-allow-double-press=""
+    on.pointerdown={@zoom_at_press = @zoom}
     on.click={hear_click(event)}
   >
     <svg
