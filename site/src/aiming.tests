@@ -220,3 +220,18 @@ test "with the switch off, or up close, a click on a stream locks it and turns n
   click_at(tab, 1560.0, 800.0)
   expect locked_paths(tab).size == 1 and saved(tab) == before
 }
+
+test "a tap turns the tile that it's on, though a mouse rests on another" {
+  set_time_limit(120s)
+  tab = open_to_turn("")
+  (spot, before) = (Spot { column: 0, row: 0 }, saved(tab))
+  tab.point_at(css(".print"), 8800.0, 5600.0)
+  tab.finger_down(css(".print"), 800.0, 800.0)
+
+  // The browser looks under the mouse again at a real frame, which a picture makes it draw.
+  tab.screenshot("finger-and-mouse")
+  tab.finger_up()
+  wait(1s)
+  after = saved(tab)
+  expect spot.channels(after) != spot.channels(before) and spot.others(after) == spot.others(before)
+}
