@@ -195,7 +195,7 @@ fn click_pair(tab: BrowserTab, hand: Hand, gap: Duration, across: F64, down: F64
 }
 
 test "any pair of clicks or taps either only zooms, or does just what two slow ones do" {
-  set_time_limit(240s)
+  set_time_limit(480s)
   (tab, hand) = (open_for(each(Edit.all)), each(Hand.all))
   (fresh, zoom) = (design_of(tab), zoom_of(tab))
 

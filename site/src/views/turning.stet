@@ -44,6 +44,9 @@ pub view Turner(pixel: F64) {
   // A finger has left by the time that its tap is heard.
   var is_pointer_over = false
 
+  // A resting mouse may take the outline back while the finger is down.
+  var touched: Size? = none
+
   live window = studio.placement.window
   live tile = tile_under(try @last_place)
 
@@ -56,7 +59,8 @@ pub view Turner(pixel: F64) {
   }
 
   fn hear_click(event: PointerEvent) {
-    @refusal = if may_edit(event) { studio.click_tile(@tile) } else { none }
+    clicked = if event.touch { @touched } else { @tile }
+    @refusal = if may_edit(event) { studio.click_tile(clicked) } else { none }
   }
 
   <g
@@ -65,6 +69,7 @@ pub view Turner(pixel: F64) {
     data-allow-double-press=""
     on.pointerenter={@is_pointer_over = true}
     on.pointerleave={@is_pointer_over = false}
+    on.pointerdown={@touched = @tile}
     on.click={hear_click(event)}
   >
     <rect
