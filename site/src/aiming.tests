@@ -1,9 +1,9 @@
 // Which tile a click turns, and the clicks that turn none.
-import test_tabs { BrowserTab, becomes_true, css, open_blank_tab, role, wait }
-import ./handling { Spot, click_at, open_to_turn, turn, turn_hint }
+import test_tabs { BrowserTab, becomes_true, css, role, wait }
+import ./handling { Spot, click_at, open_on_phone, open_to_turn, tap_at, turn, turn_hint }
 import ./measuring { Frame, numbers_in, rect_shown }
 import ./reading {
-  choose_own_size, design_of, enter_length, enter_word, locked_paths, saved, zoom_of,
+  choose_own_size, design_of, enter_length, locked_paths, saved, zoom_of,
 }
 
 with test_tabs
@@ -158,25 +158,9 @@ test "when the keys zoom under a resting pointer, the outline goes to the tile t
   })
 }
 
-fn open_on_phone() -> BrowserTab {
-  tab = open_blank_tab()
-  tab.add_touch_screen()
-  tab.resize(390, 844)
-  tab.visit("/")
-  enter_word(tab, "")
-  for step in ["Tiles", "Turn tiles"] { tab.tap(step) }
-  tab
-}
-
-fn tap_at(tab: BrowserTab, x: F64, y: F64) {
-  tab.finger_down(css(".print"), x, y)
-  tab.finger_up()
-  wait(1s)
-}
-
 test "on a phone, each tap turns the tile that it's on, and a drag turns none" {
   set_time_limit(120s)
-  tab = open_on_phone()
+  tab = open_on_phone("")
   for spot in [Spot { column: 0, row: 0 }, Spot { column: 9, row: 1 }] {
     before = saved(tab)
     tap_at(tab, F64(spot.column * 1600 + 800), F64(spot.row * 1600 + 800))
@@ -197,7 +181,7 @@ test "on a phone, each tap turns the tile that it's on, and a drag turns none" {
 
 test "a tap on the margin's inner edge turns neither a trimmed tile nor the one tapped before" {
   set_time_limit(120s)
-  tab = open_on_phone()
+  tab = open_on_phone("")
   tab.tap("A2")
   enter_length(tab, "Margin", "40")
   (unturned, window) = (design_of(tab), rect_shown(tab, "#window rect"))

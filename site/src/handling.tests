@@ -1,5 +1,5 @@
 // Helpers for page tests that turn tiles.
-import test_tabs { BrowserTab, css, open_tab, wait }
+import test_tabs { BrowserTab, css, open_blank_tab, open_tab, wait }
 import ./reading { Drawn, ends_of, enter_word, openings }
 
 pub fn open_to_turn(word: Str) -> BrowserTab {
@@ -14,6 +14,22 @@ pub fn click_at(tab: BrowserTab, x: F64, y: F64) {
   tab.point_at(css(".print"), x, y)
   tab.pointer_down()
   tab.pointer_up()
+  wait(1s)
+}
+
+pub fn open_on_phone(word: Str) -> BrowserTab {
+  tab = open_blank_tab()
+  tab.add_touch_screen()
+  tab.resize(390, 844)
+  tab.visit("/")
+  enter_word(tab, word)
+  for step in ["Tiles", "Turn tiles"] { tab.tap(step) }
+  tab
+}
+
+pub fn tap_at(tab: BrowserTab, x: F64, y: F64) {
+  tab.finger_down(css(".print"), x, y)
+  tab.finger_up()
   wait(1s)
 }
 
