@@ -1,7 +1,8 @@
 // On a phone, she has to scroll past the sliders.
-import test_tabs { BrowserTab, open_tab, wait }
+import test_tabs { BrowserTab, css, open_tab, wait }
 import ./handling { open_on_phone, tap_at }
 import ./reading { design_of, stream_count }
+import ./rules/face { Motif }
 
 with test_tabs
 
@@ -62,4 +63,57 @@ test "a tap or a sideways drag sets a slider, as one step to undo" {
   expect tab.value(narrows) == "5" and stream_count(tab) == 759
   tab.tap("Undo")
   expect tab.value(narrows) == "0" and stream_count(tab) == 374 and tab.is_disabled("Undo")
+}
+
+test "on any slider, a touch that ends in a scroll changes nothing, in this tab or another" {
+  set_time_limit(240s)
+  tab = open_on_phone("")
+  tab.set_frame_rate(10)
+  tab.tap("Up close")
+  other = open_tab("/")
+  other.set_frame_rate(10)
+  other.click("Aurora")
+  sliders = Motif.all.map(it => "How many: {it.label}") + [clarity, "Which streams have cards"]
+  expect tab.count(css("input[type=range]")) == sliders.size
+
+  // A design that was changed and put back would have emptied the other tab's Undo.
+  (design, screen) = (design_of(tab), tab.screen())
+  for slider in sliders {
+    for (across, down) in [(0.0, -150.0), (0.0, 150.0), (-50.0, -100.0), (80.0, 100.0)] {
+      expect swipe(tab, slider, across, down) != 0.0
+      expect design_of(tab) == design and tab.screen() == screen and other.is_enabled("Undo")
+    }
+
+    // The browser may take a touch for its own before it has moved, as for a pinch.
+    tab.finger_down(slider, 50.0, 8.0)
+    tab.cancel_touch()
+    expect design_of(tab) == design and tab.screen() == screen and other.is_enabled("Undo")
+  }
+}
+
+test "after a swipe, a slider still takes a key, a mouse or a tap, each as a step of its own" {
+  set_time_limit(120s)
+  tab = open_on_phone("")
+  slider = each(narrows, clarity)
+  var values = List<Text>()
+  for way in ["key", "mouse", "tap"] {
+    values.push(tab.value(slider))
+    _ = swipe(tab, slider, 0.0, -100.0)
+    match way {
+      "key" => tab.press_in(slider, "right")
+      "mouse" => {
+        tab.point_at(slider, tab.bounding_box(slider).width - 4.0, 8.0)
+        tab.pointer_down()
+        tab.pointer_up()
+      }
+      else => tab.tap(slider)
+    }
+
+    expect not values.has(tab.value(slider))
+  }
+
+  for before in values.reversed() {
+    tab.tap("Undo")
+    expect tab.value(slider) == before
+  }
 }
