@@ -79,7 +79,7 @@ test "on any slider, a touch that ends in a scroll changes nothing, in this tab 
   // A design that was changed and put back would have emptied the other tab's Undo.
   (design, screen) = (design_of(tab), tab.screen())
   for slider in sliders {
-    for (across, down) in [(0.0, -150.0), (0.0, 150.0), (-50.0, -100.0), (80.0, 100.0)] {
+    for (across, down) in [(0.0, -150.0), (0.0, 150.0), (-50.0, -100.0), (50.0, 65.0)] {
       expect swipe(tab, slider, across, down) != 0.0
       expect design_of(tab) == design and tab.screen() == screen and other.is_enabled("Undo")
     }

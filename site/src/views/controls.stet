@@ -6,6 +6,7 @@ import ../letters/lettering { Grain, Shape }
 import ../rules/inking { ink_count }
 import ../studio
 import ./commands { hear_key, is_undo_or_redo }
+import ./slider { Slider }
 
 pub view WordField() {
   // What's been typed and isn't on the print yet.
@@ -111,15 +112,14 @@ pub view InkChoices() {
     </div>
     <div class="scale">
       <small>"Word hidden"</small>
-      <input
-        type="range"
+      <Slider
         aria-label="How plainly the word shows"
         min="0"
         max="100"
         step="5"
-        value={studio.clarity}
-        on.input={studio.set_clarity(value)}
-        on.change={studio.end_gesture()}
+        level={studio.clarity}
+        on.slide={studio.set_clarity(value)}
+        on.settle={studio.end_gesture()}
       />
       <small>"Plain"</small>
     </div>

@@ -6,7 +6,7 @@
 .caption button { flex: none; }
 
 .pages { display: flex; align-items: center; justify-content: center; gap: 0.6rem; color: var(--muted-foreground); }
-.pages input { width: 12rem; }
+.pages :global(input) { width: 12rem; }
 
 ul {
   display: flex;

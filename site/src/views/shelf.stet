@@ -2,6 +2,7 @@
 import icons { Icon }
 import ../drawing/print { Rivulet }
 import ../studio
+import ./slider { Slider }
 
 const cards_per_page = 10
 
@@ -36,14 +37,13 @@ pub view Shelf() {
     </div>
     <div class="pages">
       <small>"Longest"</small>
-      <input
-        type="range"
+      <Slider
         aria-label="Which streams have cards"
         aria-valuetext="From stream {@page * cards_per_page + 1}"
         min="0"
         max={@last_page}
-        value={@page}
-        on.input={@chosen_page = value}
+        level={@page}
+        on.slide={@chosen_page = value}
       />
       <small>"Shortest"</small>
     </div>

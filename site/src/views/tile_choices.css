@@ -2,7 +2,7 @@ legend small { font-weight: 400; }
 
 .motifs { display: grid; grid-template-columns: repeat(3, minmax(0, 1fr)); gap: 0.7rem 0.9rem; }
 .motif { display: grid; gap: 0.1rem; }
-.motif input { width: 100%; min-width: 0; }
+.motif :global(input) { width: 100%; min-width: 0; }
 
 .motif .choice svg {
   justify-self: center;

@@ -5,6 +5,7 @@ import ../rules/mix { most_weight }
 import ../rules/square { Square }
 import ../rules/tile { Tile }
 import ../studio
+import ./slider { Slider }
 
 pub view TileChoices() {
   <fieldset>
@@ -34,14 +35,13 @@ view MotifChoice(motif: Motif) {
       </svg>
       {motif.label}
     </button>
-    <input
-      type="range"
+    <Slider
       aria-label="How many: {motif.label}"
       min="0"
       max={most_weight}
-      value={@weight}
-      on.input={studio.set_weight(motif, value)}
-      on.change={studio.end_gesture()}
+      level={@weight}
+      on.slide={studio.set_weight(motif, value)}
+      on.settle={studio.end_gesture()}
     />
   </div>
 }
