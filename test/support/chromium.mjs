@@ -54,6 +54,7 @@ after(async () => {
 export async function open() {
   const { browserContextId } = await send("Target.createBrowserContext")
   await send("Browser.setDownloadBehavior", { behavior: "deny", browserContextId })
+  await send("Browser.grantPermissions", { permissions: ["clipboardSanitizedWrite"], browserContextId })
   const { targetId } = await send("Target.createTarget", { url: "about:blank", browserContextId })
   const { sessionId } = await send("Target.attachToTarget", { targetId, flatten: true })
 
@@ -96,6 +97,21 @@ export async function open() {
       const box = await page.box(selector, text)
       await page.press(box.x + box.width / 2, box.y + box.height / 2)
       await page.settle()
+    },
+
+    // `rest` has what else DevTools takes for a key, such as its `text` or its editing `commands`.
+    async key(key, rest) {
+      await page.send("Input.dispatchKeyEvent", { type: "keyDown", key, ...rest })
+      await page.send("Input.dispatchKeyEvent", { type: "keyUp", key })
+    },
+
+    async type(text) {
+      for (const key of text) await page.key(key, { text: key })
+    },
+
+    async paste(text) {
+      await page.read((text) => navigator.clipboard.writeText(text), text)
+      await page.key("v", { commands: ["paste"] })
     },
   }
 

@@ -1,0 +1,38 @@
+#!/usr/bin/env node
+// A page test's keys miss some of what Chromium does with real ones.
+import assert from "node:assert/strict"
+import { test } from "node:test"
+import { open } from "./support/chromium.mjs"
+
+const timeout = 240_000
+
+const field_of = (page) => page.read(() => document.querySelector(".word input").value)
+const stream_count = (page) => page.read(() => document.querySelectorAll(".rivulets path").length)
+
+// Positions are in UTF-16 units.
+const select = (page, start, end) => page.read((start, end) => {
+  const field = document.querySelector(".word input")
+  field.focus()
+  field.setSelectionRange(start, end)
+}, start, end)
+
+async function enter(page, word) {
+  await select(page, 0, 100)
+  await page.key("Backspace", { commands: ["deleteBackward"] })
+  await page.type(word)
+  await page.key("Enter")
+}
+
+test("typing or pasting over a word with ß gives the whole of the new word", { timeout }, async () => {
+  const page = await open()
+  for (const word of ["Grüße", "Straße"]) {
+    for (const put of [page.type, page.paste]) {
+      await enter(page, word)
+      await page.key("a", { commands: ["selectAll"] })
+      await put("Anna")
+      await page.key("Enter")
+      assert.equal(await field_of(page), "Anna")
+      assert.equal(await stream_count(page), 377)
+    }
+  }
+})
