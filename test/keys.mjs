@@ -36,3 +36,25 @@ test("typing or pasting over a word with ß gives the whole of the new word", { 
     }
   }
 })
+
+// Among them are letters whose capitals are longer, an accent of its own, and one of two units.
+const words = ["River", "Große Füße", "ﬁﬂaﬃŉǰ", "ıİe\u0301a", "a😀ß"]
+
+test("what's typed or pasted takes the place of any selection, and of nothing else", { timeout }, async () => {
+  const page = await open()
+  for (const word of words) {
+    const stops = [...new Intl.Segmenter().segment(word)].map((it) => it.index).concat(word.length)
+    for (const [i, stop] of stops.entries()) {
+      for (const [start, end] of [[0, stop], [stop, word.length], [stop, stops[i + 1] ?? stop]]) {
+        for (const put of [page.type, page.paste]) {
+          await select(page, 0, 100)
+          await page.key("Backspace", { commands: ["deleteBackward"] })
+          await page.paste(word)
+          await select(page, start, end)
+          await put("ßo")
+          assert.equal(await field_of(page), word.slice(0, start) + "ßo" + word.slice(end))
+        }
+      }
+    }
+  }
+})
