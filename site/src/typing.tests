@@ -1,0 +1,68 @@
+// Within its 16 characters, the word's field loses nothing.
+import test_tabs { BrowserTab, open_tab, wait }
+import ./reading { enter_word, hint, ordinary_hint, saved, stream_count }
+
+with test_tabs
+
+const field = "Hidden word"
+
+// Measuring moves the test to Chromium, which has a real caret.
+fn open_with(word: Str) -> BrowserTab {
+  tab = open_tab("/")
+  _ = tab.bounding_box(field)
+  enter_word(tab, word)
+  tab
+}
+
+// It goes in at the caret.
+fn type_keys(tab: BrowserTab, text: Str, pause: Duration = 0s) {
+  for typed in text.chars {
+    tab.press(if typed == ' ' { "space" } else { "{typed}" })
+    wait(pause)
+  }
+}
+
+test "a heart is one character, with an emoji keyboard's selector or without" {
+  set_time_limit(240s)
+  (typed, whole, plain, streams) = each(
+    ("Elisabeth ❤\u{fe0f} Paul", "Elisabeth ❤\u{fe0f} Paul", "Elisabeth ♥ Paul", 952),
+    ("Elisabeth ♥\u{fe0f} Paula", "Elisabeth ♥\u{fe0f} Paul", "Elisabeth ♥ Paul", 952),
+    ("Elisabeth ❤\u{fe0f} Paula", "Elisabeth ❤\u{fe0f} Paul", "Elisabeth ♥ Paul", 952),
+    (
+      "Anna ❤\u{fe0f} Tom ❤\u{fe0f} Mia",
+      "Anna ❤\u{fe0f} Tom ❤\u{fe0f} Mia",
+      "Anna ♥ Tom ♥ Mia",
+      981,
+    ),
+  )
+
+  tab = open_with(plain)
+  expected = saved(tab)
+  for is_pasted in [false, true] {
+    enter_word(tab, "")
+    if is_pasted { tab.paste(field, typed) } else { type_keys(tab, typed) }
+    tab.press("enter")
+    expect tab.value(field) == whole and saved(tab) == expected and hint(tab) == ordinary_hint
+  }
+
+  tab.reload()
+  expect tab.value(field) == whole and stream_count(tab) == streams and hint(tab) == ordinary_hint
+}
+
+test "a heart can be typed into the middle of a word, a key at a time" {
+  set_time_limit(120s)
+  tab = open_with("Anna ❤\u{fe0f} Mia")
+  for _ in 0..3 { tab.press("left") }
+  type_keys(tab, "Tom ❤\u{fe0f} ", pause: each(0s, 250ms))
+  tab.press("enter")
+  expect tab.value(field) == "Anna ❤\u{fe0f} Tom ❤\u{fe0f} Mia" and stream_count(tab) == 981
+}
+
+test "so can a name, among accents that were typed after their letters" {
+  set_time_limit(120s)
+  tab = open_with("Nguye\u{302}\u{303}n Hu\u{31b}o\u{31b}ng")
+  for _ in 0..5 { tab.press("left") }
+  type_keys(tab, each("Thị ", "Thi\u{323} "), pause: 250ms)
+  tab.press("enter")
+  expect tab.value(field) == "Nguyễn Thị Hương"
+}
