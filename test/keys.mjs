@@ -58,3 +58,23 @@ test("what's typed or pasted takes the place of any selection, and of nothing el
     }
   }
 })
+
+// A phone's keyboard composes every word in this way.
+test("an input method isn't interrupted, and what doesn't fit is cut from its own text", { timeout }, async () => {
+  const page = await open()
+  await enter(page, "Anna ❤\ufe0f ❤\ufe0f Mia")
+  await select(page, 8, 8)
+  for (const text of ["To", "Tomas", "Tomasz "]) {
+    await page.send("Input.imeSetComposition", { text, selectionStart: text.length, selectionEnd: text.length })
+    await page.settle()
+    assert.equal(await field_of(page), `Anna ❤\ufe0f ${text}❤\ufe0f Mia`)
+  }
+
+  await page.send("Input.insertText", { text: "Tomasz " })
+  assert.equal(await field_of(page), "Anna ❤\ufe0f Toma❤\ufe0f Mia")
+  await page.key("Backspace", { commands: ["deleteBackward"] })
+  await page.type(" ")
+  await page.key("Enter")
+  assert.equal(await field_of(page), "Anna ❤\ufe0f Tom ❤\ufe0f Mia")
+  assert.equal(await stream_count(page), 981)
+})

@@ -1,5 +1,7 @@
 // Within its 16 characters, the word's field loses nothing.
+import random
 import test_tabs { BrowserTab, open_tab, wait }
+import unicode
 import ./reading { enter_word, hint, ordinary_hint, saved, stream_count }
 
 with test_tabs
@@ -65,4 +67,51 @@ test "so can a name, among accents that were typed after their letters" {
   type_keys(tab, each("Thị ", "Thi\u{323} "), pause: 250ms)
   tab.press("enter")
   expect tab.value(field) == "Nguyễn Thị Hương"
+}
+
+// Each is one of the 16, however many code points or UTF-16 units it takes.
+const characters = ["i", " ", "ß", "❤", "❤\u{fe0f}", "♥\u{fe0f}", "ệ", "e\u{323}\u{302}", "😀"]
+
+test "through any typing and pasting, the field has all that fits, and turns away only what's new" {
+  set_time_limit(240s)
+  tab = open_with("")
+  for step in ["Square", "Coarse"] { tab.click(step) }
+  tab.focus(field)
+
+  // These are the characters on each side of the caret.
+  var rng = random.new(each(1..=4)), before = List<Text>(), after = List<Text>()
+  for _ in 0..30 {
+    for _ in 0..min(rng.below(4), before.size) {
+      tab.press("left")
+      after.insert(0, before.remove(before.size - 1))
+    }
+
+    for _ in 0..min(rng.below(3), after.size) {
+      tab.press("right")
+      before.push(after.remove(0))
+    }
+
+    for _ in 0..min(rng.below(5) / 3 * 2, before.size) {
+      tab.press("shift+left")
+      _ = before.pop()
+    }
+
+    added = List.filled_by(1 + rng.below(3), _ => Text(characters[rng.below(characters.size)]))
+    room = 16 - before.size - after.size
+
+    // An accent that's typed after a letter that was turned away would go on the one before.
+    if added.size <= room and rng.below(2) == 0 {
+      type_keys(tab, added.join(""))
+    } else {
+      tab.paste(field, added.join(""))
+    }
+
+    before.extend(added[..min(added.size, room)])
+    if rng.below(3) == 0 { wait(250ms) }
+    expect tab.value(field) == (before + after).join("")
+  }
+
+  tab.press("enter")
+  tab.reload()
+  expect unicode.nfc(tab.value(field)) == unicode.nfc((before + after).join(""))
 }
