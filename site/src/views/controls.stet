@@ -1,5 +1,5 @@
 // The column of choices beside the print.
-import ../design { longest_word, room_for }
+import ../design { cut_to_fit, longest_word, word_of }
 import ../drawing/palettes { Palette }
 import ../letters/glyph { Spelling, spell }
 import ../letters/lettering { Grain, Shape }
@@ -12,26 +12,39 @@ pub view WordField() {
   // What's been typed and isn't on the print yet.
   var draft: Text? = none
 
-  // What a key or a paste is about to add. The field makes room for its accents before taking it.
-  var arriving = ""
+  // The design may spell the word another way. Showing that in mid-word would move the caret.
+  var as_typed = ""
 
-  live typed = @draft else studio.setting.word
+  live word = studio.setting.word
+  live typed = @draft else (if word_of(@as_typed) == @word { @as_typed } else { @word })
+
+  // The browser's `maxlength` counts UTF-16 units, so the limit is kept here. What's new ends at
+  // the caret, and that's where it's cut, once any input method has finished with it.
+  fn hear(text: Text, event: TextEvent) {
+    caret = event.selection?.1 else text.size
+    (head, tail) = (text[..caret], text[caret..])
+    kept = if event.is_composing { head } else { cut_to_fit(head, tail) }
+    if kept != head { Window.place_caret("word", kept) }
+    set_draft(kept + tail)
+  }
 
   // A long word takes a moment to lay out, so the print waits for a pause in the typing.
-  action hear(text: Text) {
+  action set_draft(text: Text) {
     restart if running
 
     @draft = text
+    @as_typed = text
     await sleep(220ms)
     use_draft()
   }
 
   fn use_draft() {
-    if @draft.take() is some(word) { studio.set_word(word) }
+    if @draft.take() is some(text) { studio.set_word(text) }
   }
 
   fn finish() {
     use_draft()
+    @as_typed = ""
     studio.end_typing()
   }
 
@@ -46,14 +59,13 @@ pub view WordField() {
     <label>
       "Hidden word"
       <input
-        maxlength={room_for(@typed + @arriving)}
+        id="word"
         autocomplete="off"
         spellcheck="false"
         aria-describedby="word-hint"
         value={@typed}
-        on.beforeinput={@arriving = event.text}
-        on.paste={@arriving = event.text}
-        on.input={hear(value)}
+        on.input={hear(value, event)}
+        on.compositionend={hear(value, event)}
         on.keydown={pass_on_undo(event)}
         on.keydown.enter={finish()}
         on.blur={finish()}
