@@ -2,7 +2,7 @@
 import test_tabs { BrowserTab, css, open_tab }
 import unicode
 import ./letters/glyph { spell }
-import ./reading { Drawn, enter_word, hint, locked_paths, ordinary_hint, saved }
+import ./reading { Drawn, enter_word, hint, locked_paths, ordinary_hint, saved, stream_count }
 
 with test_tabs
 
@@ -45,8 +45,7 @@ test "a letter is printed without the accent that can't be drawn, and the hint s
   expect print_of(tab, "Tamiḻ") == bare
   expect hint(tab) == "An accent is missing from: ḻ."
   expect print_of(tab, "Tamiḻ ★") == bare
-  expect hint(tab)
-    == "An accent is missing from: ḻ. Left out: ★. Try Latin letters, digits, & ! ? or ♥."
+  expect hint(tab) == "An accent is missing from: ḻ. Left out: ★. Try A to Z, digits, & ! ? or ♥."
 }
 
 test "an accent that can't be drawn releases no lock" {
@@ -70,7 +69,13 @@ test "a word that's all left out leaves open water, and the hint says both" {
   tab = open_tab("/")
   enter_word(tab, "★")
   expect hint(tab)
-    == "Left out: ★. Try Latin letters, digits, & ! ? or ♥. Open water. Type a word to hide in it."
+    == "Left out: ★. Try A to Z, digits, & ! ? or ♥. Open water. Type a word to hide in it."
+}
+
+test "the advice for a Latin letter that can't be drawn isn't to try Latin letters" {
+  tab = open_tab("/")
+  enter_word(tab, "Þóra")
+  expect hint(tab) == "Left out: Þ. Try A to Z, digits, & ! ? or ♥." and stream_count(tab) == 264
 }
 
 test "the field takes 16 characters and no more, however they and their accents get there" {
@@ -78,7 +83,7 @@ test "the field takes 16 characters and no more, however they and their accents 
   tab = open_tab("/")
   for step in ["Square", "Coarse"] { tab.click(step) }
 
-  // Measuring moves the test to Chromium, whose own field keeps the limit.
+  // Measuring moves the test to Chromium, which has a real caret.
   _ = tab.bounding_box("Hidden word")
   is_pasted = each(false, true)
   for letter in ["i", "ệ", "e\u{323}\u{302}", "ê\u{323}"] {

@@ -51,5 +51,5 @@ test "the hint gives every message that applies" {
   for step in ["Square", "Coarse"] { tab.click(step) }
   enter_word(tab, "Congratuḻations★")
   expect hint(tab)
-    == "An accent is missing from: ḻ. Left out: ★. Try Latin letters, digits, & ! ? or ♥. {warning}"
+    == "An accent is missing from: ḻ. Left out: ★. Try A to Z, digits, & ! ? or ♥. {warning}"
 }

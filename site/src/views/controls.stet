@@ -97,7 +97,7 @@ fn warnings_about(spelling: Spelling, is_hard_to_read: Bool) -> List<Text> {
   }
 
   if not spelling.left_out.is_empty() {
-    warnings.push("Left out: {spelling.left_out.join(" ")}. Try Latin letters, digits, & ! ? or ♥.")
+    warnings.push("Left out: {spelling.left_out.join(" ")}. Try A to Z, digits, & ! ? or ♥.")
   }
 
   if is_hard_to_read {
