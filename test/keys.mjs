@@ -78,3 +78,10 @@ test("an input method isn't interrupted, and what doesn't fit is cut from its ow
   assert.equal(await field_of(page), "Anna ❤\ufe0f Tom ❤\ufe0f Mia")
   assert.equal(await stream_count(page), 981)
 })
+
+test("a book that's pasted is cut to 16 characters, and doesn't hang the page", { timeout: 60_000 }, async () => {
+  const page = await open()
+  await select(page, 0, 100)
+  await page.paste("Wolfe ❤\ufe0f".repeat(100_000))
+  assert.equal(await field_of(page), "Wolfe ❤\ufe0fWolfe ❤\ufe0fWo")
+})

@@ -17,7 +17,7 @@ import ./rules/turning { refusal_to_turn }
 pub const longest_word = 16
 
 // Unicode splits no character into more than four.
-const most_pieces = 4 * longest_word
+pub const most_pieces = 4 * longest_word
 
 pub type Word = Text where it.char_count() <= longest_word + emoji_hearts_in(it)
 

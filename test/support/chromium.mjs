@@ -67,8 +67,9 @@ export async function open() {
     // Runs a function in the page, once it has drawn what came before.
     async read(code, ...values) {
       const expression = `new Promise(requestAnimationFrame).then(() => (${code})(...${JSON.stringify(values)}))`
-      const reply = await page.send("Runtime.evaluate", { expression, awaitPromise: true, returnByValue: true })
-      if (reply.exceptionDetails) throw new Error(reply.result.description)
+      const options = { awaitPromise: true, returnByValue: true, userGesture: true }
+      const reply = await page.send("Runtime.evaluate", { expression, ...options })
+      if (reply.exceptionDetails) throw new Error(JSON.stringify(reply.exceptionDetails))
       return reply.result.value
     },
 

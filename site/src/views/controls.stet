@@ -1,5 +1,5 @@
 // The column of choices beside the print.
-import ../design { cut_to_fit, longest_word, word_of }
+import ../design { cut_to_fit, longest_word, most_pieces, word_of }
 import ../drawing/palettes { Palette }
 import ../letters/glyph { Spelling, spell }
 import ../letters/lettering { Grain, Shape }
@@ -7,6 +7,10 @@ import ../rules/inking { ink_count }
 import ../studio
 import ./commands { hear_key, is_undo_or_redo }
 import ./slider { Slider }
+
+// The browser takes minutes to lay out a huge paste. This is room for a full field and as much
+// again, at two UTF-16 units a piece, so it turns away nothing that would fit.
+const most_units = 4 * most_pieces
 
 pub view WordField() {
   // What's been typed and isn't on the print yet.
@@ -18,8 +22,8 @@ pub view WordField() {
   live word = studio.setting.word
   live typed = @draft else (if word_of(@as_typed) == @word { @as_typed } else { @word })
 
-  // The browser's `maxlength` counts UTF-16 units, so the limit is kept here. What's new ends at
-  // the caret, and that's where it's cut, once any input method has finished with it.
+  // `maxlength` can't count characters, so the limit is kept here. What's new ends at the caret,
+  // and that's where it's cut, once any input method has finished with it.
   fn hear(text: Text, event: TextEvent) {
     caret = event.selection?.1 else text.size
     (head, tail) = (text[..caret], text[caret..])
@@ -60,6 +64,7 @@ pub view WordField() {
       "Hidden word"
       <input
         id="word"
+        maxlength={most_units}
         autocomplete="off"
         spellcheck="false"
         aria-describedby="word-hint"
