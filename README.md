@@ -7,7 +7,7 @@ It's written in Stet, whose pages are experimental. This one has been tried only
 
     stet run --watch    # serves the page, and needs Node 22.15 or later
     stet prove          # proves the claims
-    stet test           # runs the tests, some of them in Chromium
+    stet test           # runs the tests, some of them in Chromium, and with --scripts those in test/
     stet release        # writes the site to site/dist
 
 ## Using it
@@ -34,12 +34,28 @@ A lock holds whole tiles, so other water on those tiles stays put too. Locks out
 tiles, and take the matching ink of a new palette. A new word, shape or grain lays the tiles afresh,
 which releases them, unless you type the old word again before you press Enter or leave the field.
 A word that's lettered just the same, as "Tamiḻ" and "Tamil" are, keeps them. Undo (Ctrl+Z or ⌘Z)
-takes back a change, even from that field or one of the paper's.
+takes back a change, even from that field or one of the paper's. It has 200 steps, and another tab
+can empty it, even by a double click to zoom.
 
 The browser keeps one design, which all tabs share, and no Undo. It has the choices and a seed, and
 not the picture, so a saved design whose word has since gained a letter or an accent may lose its
 locks. A killed browser can lose the last minute, and a reload loses what's been typed since the last
 pause. A saved file can't be opened again for editing.
+
+## Clicks and swipes
+
+Saving, zooming and scrolling never change the design, or take back an earlier edit.
+
+- **Two clicks or taps on the print are a double click if the second press comes less than 350 ms
+  after the first, and less than 24 pixels from it.** A double click only zooms. Any other pair is two
+  single clicks, which each turn or lock, and don't zoom. What the browser counts makes no difference.
+- The first half of a double click shows its turn or lock, and the second takes that back. A longer
+  run of such clicks only zooms too, at every second one. A press that slides is a drag, which turns
+  and locks nothing, but it can be the first half of a double click.
+- A double click that begins off the print, as in the Save menu, does nothing on it. That's one that
+  the browser counts, or a second press within half a second and 24 pixels.
+- A swipe up or down from a slider only scrolls, and a touch that stops a coasting page does nothing.
+  A tap or a sideways drag sets the slider.
 
 ## Turning a tile
 
@@ -54,10 +70,14 @@ pause. A saved file can't be opened again for editing.
   longer's ink, and when one parts, both halves keep it.
 - A stream that comes back has the ink that it had. So four turns of one tile bring back the print
   exactly, even with other tiles turned and turned back in between. But once you give a stream an ink
-  from its card, the earlier ones that began in its water count as new.
+  from its card, the earlier ones that began in its water count as new. Those that began elsewhere
+  don't, so a turn can bring back an ink that you replaced.
 - Each turn is one Undo step. Turns outlast a reload, a new palette and a new paper, and show in every
   view, tab and file. A reshuffle or a new mix deals a turned tile again, unless a locked stream is on
   it. A new word, shape or grain drops the turns whenever it would release the locks.
+- Turns are dropped with no message, and putting the mix back needn't put the print back. Undo does.
+- **A known limit:** very rarely, a new stream takes the ink of the shorter water. A review saw it once
+  in 80,531 new streams, and REVIEWS.md has the steps.
 - A design with no turns saves the files that it did before tiles could be turned.
 
 ## Paper and the files
@@ -80,7 +100,8 @@ convert them.
 - The screen shows the paper as it will be cut. A stream that's trimmed away keeps its card, its lock
   and its shape in the SVG and the PDF. If any of a locked stream shows, its padlock is on that part.
 - The PDF's trim box is at the paper's edge, and its bleed box at the page's. The PNG is 300 dpi, or
-  less if its long side would pass 8,000 pixels, and records its resolution.
+  less if its long side would pass 8,000 pixels, and records its resolution. A second PNG is ignored
+  while the first is being made.
 - "As the sheet" is 600 mm long. It has no margin or bleed, and keeps yours in fields that are turned
   off. It saves exactly the SVG and the PNG that it did before there were papers. So that PNG is 3,600
   pixels long, and neither it nor the menu gives a dpi.
@@ -97,7 +118,10 @@ convert them.
   print that's shown, stops nothing, and is never in a saved print.
 - When several messages apply, the hint gives them all. That includes "Open water", if nothing is left.
 - An accent takes none of the 16 characters, provided that Unicode has one character for it and its
-  letter, as it does for all of Vietnamese and Romanian.
+  letter, as it does for all of Vietnamese and Romanian. A heart, ❤ or ♥, is one character, with or
+  without the U+FE0F that an emoji keyboard adds.
+- Within the 16 characters, the field loses nothing that's typed or pasted. A paste is cut to 16
+  characters, or to the room that's left, with no message. What's in the field already stays.
 - Each accent is on its own letter, and a second goes beyond the first. A horn fits only an O or a U.
   Đ serves for Icelandic Ð too.
 - A word that has once printed in full goes on saving the same print, and keeps its locks. That
@@ -115,6 +139,7 @@ A *channel* is one piece of water on a tile, and an *opening* is where it meets 
 | Rule | Where |
 |-|-|
 | Once a character is split into capitals and accents, no capital that the page can draw is dropped, whatever the accents are. | letters/glyph.stet |
+| Text that fits in the 16 characters isn't cut, and what's kept of longer text does fit. | design.stet |
 | The tiles cover the sheet exactly once. | rules/tiling.stet |
 | Tiles that share a stretch of border differ by at most one size step. Those that meet only at a corner aren't neighbors. | rules/tiling.stet |
 | A square is split only if a letter's edge crosses it, or if it would be two steps larger than a neighbor. Only the smallest tiles lie on an edge. | rules/tiling.stet |
@@ -146,16 +171,23 @@ The proofs stop in these places, and what lies beyond is **only tested.**
 - **They don't say that the word is drawn right,** but take as given what's inside a letter. Tests
   compare each character with its picture in letters/specimen.txt, check where the word and its
   accents lie, and read one back from a saved print. They also cover splitting the text into
-  characters, the field's limit, and all that the hint says. If you add a letter, put it in the
-  specimen, and the failing test prints its picture. lasting.tests has digests of the older letters
-  and of some prints, which mustn't change.
+  characters, and all that the hint says. If you add a letter, put it in the specimen, and the failing
+  test prints its picture. lasting.tests has digests of the older letters and of some prints, which
+  mustn't change.
+- **They take the counting of the 16 characters as given,** and don't say how much of longer text is
+  kept, or what the field shows. Page tests type and paste hearts, accents and emoji anywhere in a
+  word, and compare the field with a plain list. test/keys.mjs types over selections with real keys,
+  and through an input method.
 - **They cover the changes in the table, but not the clicks and keys that make them,** nor how
   studio.stet feeds one stage into the next. So nothing proves that a lock or a turn stays until you
-  take it away, or that the field keeps what you type. REVIEWS.md has cases where they don't, and where
-  a zoom turns a tile. Page tests lock several streams, recolor them and deal again in each way. After
+  take it away. Page tests lock several streams, recolor them and deal again in each way. After
   every event they check that each lock is on a stream that's shown. They also cover which stream a
   click finds and which is lit, zooming, Unlock all, the choice of inks, when a new word or sheet
   releases the locks, undo, and saving and reopening a design.
+- **They say nothing of "Clicks and swipes".** Page tests try pairs and runs of clicks and taps on both
+  sides of each limit, double clicks in the Save menu, and swipes on every slider. test/clicks.mjs adds
+  the browser's own counts, and presses that are heard late. Stopping a coasting page was tried once
+  with scripted touch, and has no test. None of it has been tried on a real phone.
 - **They don't say that a turn is drawn a quarter clockwise,** or that a tile which turns once can go
   all the way round. Tests show both, and also that only Springs look the same when turned, and that
   four turns save the same SVG byte for byte. Page tests cover the switch, the outline, which tile a
@@ -199,7 +231,8 @@ It's all in site/src, and a print passes through it in this order.
 | views/, app.stet | What's on the screen |
 
 The page uses Stet's look, icons, tabs, menus, toasts, tooltips, shortcuts, zoomable, gestures and
-undo. It leaves out the dialog, since Undo makes it needless to ask before releasing locks. The
-switch is the browser's own, and so are the sliders, which each have one thumb. Stet's PDF and PNG
-packages aren't in the copy that this was built with, so drawing/ writes the PDF and the PNG's
-resolution itself.
+undo. It leaves out the dialog, since Undo makes it needless to ask before releasing locks. It sets
+aside zoomable's double click, which goes by when a busy page hears a press, for the rule in
+views/clicks.stet. The switch is the browser's own, and so are the sliders, which each have one thumb.
+Stet's PDF and PNG packages aren't in the copy that this was built with, so drawing/ writes the PDF
+and the PNG's resolution itself.

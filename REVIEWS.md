@@ -1,5 +1,8 @@
 # Reviews
 
+The owner has settled the seven questions below: each of those things stays as it is. The bugs have
+been fixed, apart from the last one, about the ink of the shorter water.
+
 ## 2027-01-08, after "Turn one tile by hand"
 
 I drove the built page in headless Chromium 156, with scripted mouse, keys and touch. The script gave
