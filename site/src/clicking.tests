@@ -232,3 +232,27 @@ test "a run of quick clicks zooms at every second one, and changes nothing" {
     expect zoom_of(tab) == scale * print.width and undo_all(tab) == [fresh]
   }
 }
+
+test "a double click only zooms though either press slides, but a longer drag leaves the turn" {
+  set_time_limit(240s)
+  tab = open_for(:turn)
+  (fresh, zoom) = (design_of(tab), zoom_of(tab))
+  for (first, second) in [(5.0, 0.0), (0.0, 5.0), (12.0, 23.0), (0.0, 25.0)] {
+    for slide in [first, second] {
+      tab.point_at(css(".stage"), 100.0, 30.0)
+      tab.pointer_down()
+      tab.point_at(css(".stage"), 100.0 + slide, 30.0)
+      tab.pointer_up()
+      wait(150ms)
+    }
+
+    wait(1s)
+    if second < 24.0 {
+      expect zoom_of(tab) == 2.0 * zoom and undo_all(tab) == [fresh]
+      tab.click("Show all")
+      wait(1s)
+    } else {
+      expect zoom_of(tab) == zoom and undo_all(tab).size == 2
+    }
+  }
+}
