@@ -48,10 +48,11 @@ Saving, zooming and scrolling never change the design, or take back an earlier e
 
 - **Two clicks or taps on the print are a double click if the second press comes less than 350 ms
   after the first, and less than 24 pixels from it.** A double click only zooms. Any other pair is two
-  single clicks, which each turn or lock, and don't zoom. What the browser counts makes no difference.
+  single clicks, which each turn or lock, and don't zoom. That holds whatever the browser counts.
 - The first half of a double click shows its turn or lock, and the second takes that back. A longer
-  run of such clicks only zooms too, at every second one. A press that slides is a drag, which turns
-  and locks nothing, but it can be the first half of a double click.
+  run of such clicks only zooms too, at every second one. A press that slides more than a few pixels
+  is a drag, which turns and locks nothing. It can still be the first half of a double click, or the
+  second if it ends less than 24 pixels from where it began.
 - A double click that begins off the print, as in the Save menu, does nothing on it. That's one that
   the browser counts, or a second press within half a second and 24 pixels.
 - A swipe up or down from a slider only scrolls, and a touch that stops a coasting page does nothing.

@@ -16,6 +16,12 @@ pub type Click = single | double | spare
 // `rank` is its place in a run of quick presses on the print, or 0 if that run began off it.
 data Press { place: Vec2<F64>, time: F64, rank: Int }
 
+fn Press.is_near(self, place: Vec2<F64>) -> Bool { (place - @place).length() < reach_pixels }
+
+fn Press.meaning(self) -> Click {
+  if @rank == 1 { :single } else if @rank > 0 and @rank % 2 == 0 { :double } else { :spare }
+}
+
 var last: Press? = none
 var presses_on_print = 0
 
@@ -39,7 +45,7 @@ pub fn hear_press(event: PointerEvent) {
 
 fn rank_after(before: Press?, place: Vec2<F64>, time: F64) -> Int {
   press = before else return 1
-  if (place - press.place).length() >= reach_pixels { return 1 }
+  if not press.is_near(place) { return 1 }
   if press.rank == 0 {
     return if time - press.time < stray_ms { 0 } else { 1 }
   }
@@ -50,11 +56,17 @@ fn rank_after(before: Press?, place: Vec2<F64>, time: F64) -> Int {
 // It's none unless the click ends a press on the print.
 fn meaning_of(event: PointerEvent) -> Click? {
   if not @awaits_click or event.click_count == 0 { return none }
-  rank = (try @last).rank
 
   // However slow it is, a double click that the browser counts may have begun off the print.
-  if rank == 0 or event.click_count > @presses_on_print { return :spare }
-  if rank == 1 { :single } else if rank % 2 == 0 { :double } else { :spare }
+  if event.click_count > @presses_on_print { :spare } else { @last?.meaning() }
+}
+
+// This is for when the pointer lifts, since a press that has slid a little gives no click.
+pub fn ends_double(event: PointerEvent) -> Bool {
+  press = @last else return false
+  event.button == 0
+    and press.meaning() == :double
+    and press.is_near(vec2(event.client_x, event.client_y))
 }
 
 pub fn may_edit(event: PointerEvent) -> Bool { meaning_of(event) is none | some(:single) }

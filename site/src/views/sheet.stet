@@ -5,7 +5,7 @@ import extra/zoomable/zoom { Extent }
 import ../drawing/marker { marker_of }
 import ../drawing/print { Rivulet }
 import ../studio
-import ./clicks { finish_click, may_edit }
+import ./clicks { ends_double, finish_click, may_edit }
 import ./paper { Trimmed }
 import ./tiles { Seams }
 import ./turning { Turner }
@@ -23,16 +23,15 @@ pub view CloseUp(shows_seams: Bool, turns_tiles: Bool) {
 
   // Zoomable times a double click by when it's heard, so whatever it made of this one is set aside.
   fn hear_click(event: PointerEvent) {
-    click = finish_click(event) else return
-    @zoom = @zoom_at_press
-    if click == :double {
-      studio.take_back_click()
-      zoom_about(event)
-    }
+    if finish_click(event) is some(:single | :spare) { @zoom = @zoom_at_press }
   }
 
-  // It goes twice as close, or from the closest back to the whole print.
-  fn zoom_about(event: PointerEvent) {
+  // A double click goes twice as close, or from the closest back to the whole print.
+  fn hear_lift(event: PointerEvent) {
+    if not ends_double(event) { return }
+    studio.take_back_click()
+    @zoom = @zoom_at_press
+
     fit = min(event.width / @paper.width, event.height / @paper.height)
     across = Extent(event.width, @paper.width * fit)
     down = Extent(event.height, @paper.height * fit)
@@ -49,6 +48,7 @@ pub view CloseUp(shows_seams: Bool, turns_tiles: Bool) {
     role="presentation"
     data-allow-double-press=""
     on.pointerdown={@zoom_at_press = @zoom}
+    on.pointerup={hear_lift(event)}
     on.click={hear_click(event)}
   >
     <svg
