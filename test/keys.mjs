@@ -85,3 +85,19 @@ test("a book that's pasted is cut to 16 characters, and doesn't hang the page", 
   await page.paste("Wolfe ❤\ufe0f".repeat(100_000))
   assert.equal(await field_of(page), "Wolfe ❤\ufe0fWolfe ❤\ufe0fWo")
 })
+
+test("when a key zooms or pans under a resting pointer, the outline follows", { timeout }, async () => {
+  const page = await open()
+  await enter(page, "")
+  await page.click("[role=tab]", "Tiles")
+  await page.click("[role=switch]")
+  const print = await page.box(".print")
+  const [x, y] = [print.x + 120, print.y + 120]
+  await page.press(x, y)
+  for (const key of ["+", "ArrowRight", "ArrowRight", "ArrowDown", "-"]) {
+    await page.key(key)
+    await page.settle()
+    const outline = await page.box(".outlined")
+    assert.ok(outline.left <= x && x <= outline.right && outline.top <= y && y <= outline.bottom, key)
+  }
+})
