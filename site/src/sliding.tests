@@ -12,7 +12,10 @@ const clarity = "How plainly the word shows"
 
 // It begins at the slider's middle. Returns how far that has scrolled the page.
 fn swipe(tab: BrowserTab, slider: Str, across: F64, down: F64) -> F64 {
+  // From this height there's room to swipe and to scroll, both ways.
   tab.hover(slider)
+  tab.scroll_by(slider, 0.0, tab.bounding_box(slider).y - 560.0)
+  wait(1s)
   box = tab.bounding_box(slider)
   (x, y) = (box.width / 2.0, box.height / 2.0)
   tab.finger_down(slider, x, y)
