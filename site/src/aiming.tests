@@ -149,7 +149,7 @@ test "when the keys zoom under a resting pointer, the outline goes to the tile t
   turn(tab, Spot { column: 1, row: 1 })
   tab.press("+")
 
-  // The browser looks under the pointer only at a real frame, which a picture makes it draw.
+  // The zoom ends only at a real frame, which a picture makes the browser draw.
   expect becomes_true(2s, () => {
     tab.screenshot("zoomed-by-key")
     outlined(tab) == square_at(4800.0, 3200.0, 1600.0)

@@ -1,4 +1,5 @@
 // Turning one tile by hand.
+import browser
 import vectors { vec2 }
 import ../drawing/outline { units_per_cell }
 import ../drawing/ribbon { Point }
@@ -41,6 +42,9 @@ pub view Turner(pixel: F64) {
   // A click goes by this, since its own place is rounded to a pixel, and may be on the next tile.
   var last_place: Point? = none
 
+  // It's measured from the window's corner.
+  var pointer = vec2(0.0, 0.0)
+
   // A finger has left by the time that its tap is heard.
   var is_pointer_over = false
 
@@ -51,7 +55,20 @@ pub view Turner(pixel: F64) {
   live tile = tile_under(try @last_place)
 
   fn follow(event: PointerEvent) {
-    (across, down) = (event.x / event.width, event.y / event.height)
+    @pointer = vec2(event.client_x, event.client_y)
+    point_to(event.x / event.width, event.y / event.height)
+  }
+
+  // A resting pointer hears nothing when a zoom slides the print under it.
+  fn follow_zooms(area: Element) {
+    document.on_transitionend(_ => {
+      if not @is_pointer_over { return }
+      box = area.get_bounding_client_rect()
+      point_to((@pointer.x - box.x) / box.width, (@pointer.y - box.y) / box.height)
+    })
+  }
+
+  fn point_to(across: F64, down: F64) {
     place = vec2(@window.x + across * @window.width, @window.y + down * @window.height)
 
     // A browser may pass on a tap that was only near.
@@ -77,10 +94,10 @@ pub view Turner(pixel: F64) {
       y={@window.y}
       width={@window.width}
       height={@window.height}
+      on.mount={follow_zooms(element)}
       on.pointerenter={follow(event)}
       on.pointermove={follow(event)}
     />
-    // If a zoom takes the outline from under a resting pointer, that enters the rect above.
     if @is_pointer_over and @tile is some(tile) {
       square = studio.layout.tiles[tile].square
       <rect
@@ -90,6 +107,7 @@ pub view Turner(pixel: F64) {
         width={square.width() * units_per_cell}
         height={square.width() * units_per_cell}
         stroke-width={2.5 * pixel}
+        on.pointermove={@pointer = vec2(event.client_x, event.client_y)}
       />
     }
   </g>
