@@ -72,3 +72,36 @@ test("a pair goes by when it was pressed, and not by when the page hears it", { 
   assert.deepEqual(await turns_of(page), [[0, 3]])
   assert.equal((await page.box(".print")).width, 2 * print.width)
 })
+
+const state_of = async (page) => ({
+  design: await design_of(page),
+  print: await page.box(".print"),
+  can_undo: await page.read(() => !document.querySelector("[aria-label=Undo]").disabled),
+  can_redo: await page.read(() => !document.querySelector("[aria-label=Redo]").disabled),
+})
+
+test("a double click of the right or the middle button does nothing", { timeout }, async () => {
+  for (const turns_tiles of [false, true]) {
+    const page = await open()
+    if (turns_tiles) {
+      await page.click("[role=tab]", "Tiles")
+      await page.click("[role=switch]")
+    }
+
+    // This is the water at the middle of the top left tile's top edge.
+    const print = await page.box(".print")
+    const [x, y] = [print.x + print.width / 30, print.y + 2]
+    await page.press(x, y)
+    await page.settle()
+    assert.equal(await page.count(".locked path"), turns_tiles ? 0 : 1)
+    assert.equal(await page.count(".rivulets path"), turns_tiles ? 375 : 374)
+
+    const state = await state_of(page)
+    for (const button of ["right", "middle"]) {
+      await page.press(x, y, { button, gap: 1000 })
+      await page.press(x, y, { button, gap: 150, count: 2 })
+      await page.settle()
+      assert.deepEqual(await state_of(page), state)
+    }
+  }
+})

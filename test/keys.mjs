@@ -7,7 +7,7 @@ import { open } from "./support/chromium.mjs"
 const timeout = 240_000
 
 const field_of = (page) => page.read(() => document.querySelector(".word input").value)
-const stream_count = (page) => page.read(() => document.querySelectorAll(".rivulets path").length)
+const stream_count = (page) => page.count(".rivulets path")
 
 // Positions are in UTF-16 units.
 const select = (page, start, end) => page.read((start, end) => {

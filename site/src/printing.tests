@@ -5,10 +5,33 @@ import ./pdf_reading { frame_between, read_pdf }
 import ./pixels { chunks_named, decode_png }
 import ./reading {
   choose_own_size, ends_of, enter_length, enter_word, locked_paths, open_small, openings, save,
-  saved,
+  save_menu, saved, stream_count,
 }
 
 with test_tabs
+
+test "the example in README.md runs as shown" {
+  set_time_limit(120s)
+  tab = open_tab("/")
+  tab.resize(1440, 900)
+  expect tab.value("Hidden word") == "River" and stream_count(tab) == 374
+  enter_word(tab, "Anna & Tomás")
+  for step in ["Indigo", "A3"] { tab.click(step) }
+  enter_length(tab, "Margin", "20")
+  expect stream_count(tab) == 698
+  expect tab.texts(css("#fit-note")) == ["The smallest tiles are 2.29 mm wide."]
+  expect save_menu(tab) == [
+    "SVG, one shape per stream",
+    "PDF, for the print shop",
+    "PNG, 5031 × 3579 pixels at 300 dpi",
+  ]
+
+  // In points, these are 426 by 303 mm, and 420 by 297 mm in the middle of that.
+  file = save(tab, "PDF")
+  pdf = read_pdf(file.text())
+  expect file.name == "rivulets-anna-tomás.pdf"
+  expect pdf.media_box == "0.00 0.00 1207.56 858.90" and pdf.trim_box == "8.50 8.50 1199.06 850.39"
+}
 
 test "on A2, the water runs off all four edges of the SVG, which has every stream" {
   set_time_limit(120s)

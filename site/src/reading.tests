@@ -63,6 +63,14 @@ pub fn saved(tab: BrowserTab) -> List<Drawn> {
   })
 }
 
+// The whole text of each of its items.
+pub fn save_menu(tab: BrowserTab) -> List<Text> {
+  tab.click("Save print")
+  items = tab.texts(css("[role=menuitem]"))
+  tab.press("escape")
+  items
+}
+
 // `kind` is how the menu's item begins, such as "PNG".
 pub fn save(tab: BrowserTab, kind: Str) -> TestFile {
   before = tab.downloads().size

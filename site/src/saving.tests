@@ -1,6 +1,9 @@
 import test_tabs { becomes_true, css, open_tab }
-import ./pixels { decode_png }
-import ./reading { drawn, enter_word, open_small, openings, saved }
+import ./pdf_reading { read_pdf }
+import ./pixels { chunks_named, decode_png }
+import ./reading {
+  drawn, enter_length, enter_word, open_small, openings, save, save_menu, saved, stream_count,
+}
 
 with test_tabs
 
@@ -62,4 +65,24 @@ test "the PNG has each stream where the SVG has it, in the same color, on bare p
   for y in 0..png.height by largest_tile {
     for x in 0..png.width by largest_tile { expect png.color_at(x, y) == paper }
   }
+}
+
+test "after a paper with a margin, the sheet's own files have no margin, bleed or resolution" {
+  set_time_limit(120s)
+  tab = open_tab("/")
+  tab.resize(1440, 900)
+  for step in ["Banner", "A3"] { tab.click(step) }
+  enter_length(tab, "Margin", "20")
+  tab.click("As the sheet")
+  expect stream_count(tab) == 326 and tab.texts(css("#fit-note")).join("") == ""
+  expect tab.texts(css("#paper-hint")) == ["600 mm long, with no margin or bleed."]
+  expect save(tab, "SVG").text().contains(`width="600mm" height="200mm"`)
+
+  // In points, this is 600 by 200 mm.
+  pdf = read_pdf(save(tab, "PDF").text())
+  expect [pdf.media_box, pdf.bleed_box, pdf.trim_box].all(it => it == "0.00 0.00 1700.79 566.93")
+
+  expect save_menu(tab).has("PNG, 3600 × 1200 pixels")
+  png = save(tab, "PNG").body
+  expect png.be32(16) == 3600 and png.be32(20) == 1200 and chunks_named(png, "pHYs").is_empty()
 }

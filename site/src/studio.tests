@@ -1,5 +1,5 @@
 import test_tabs { css, open_tab, wait }
-import ./reading { drawn_at, enter_word, locked_paths, open_small, saved }
+import ./reading { drawn_at, enter_word, locked_paths, open_small, saved, stream_count }
 
 with test_tabs
 
@@ -106,6 +106,40 @@ test "two words are two steps, and a choice that changes nothing is none" {
   tab.click("Night river")
   tab.click("Undo")
   expect tab.value("Hidden word") == "S"
+}
+
+test "Undo goes back 200 steps and no further, and Redo returns them all" {
+  set_time_limit(240s)
+  tab = open_tab("/")
+  tab.resize(1440, 900)
+  enter_word(tab, "")
+  tab.reload()
+  tab.click("Koi pond")
+  for _ in 0..100 {
+    for step in ["Indigo", "Aurora"] { tab.click(step) }
+  }
+
+  for (command, last) in [("Undo", "Koi pond"), ("Redo", "Aurora")] {
+    for _ in 0..200 { tab.click(command) }
+    expect tab.is_disabled(command) and tab.attribute(last, "aria-pressed") == "true"
+  }
+}
+
+test "a tile that's switched off and on comes back at 5, and each switch is a step to undo" {
+  set_time_limit(120s)
+  tab = open_tab("/")
+  tab.resize(1440, 900)
+  for (step, weight, streams) in [
+    ("Twin arcs", "0", 1238),
+    ("Twin arcs", "5", 486),
+    ("Undo", "0", 1238),
+    ("Undo", "10", 374),
+  ] {
+    tab.click(step)
+    expect tab.value("How many: Twin arcs") == weight and stream_count(tab) == streams
+  }
+
+  expect tab.is_disabled("Undo")
 }
 
 test "the print and its locks are still there after a reload" {

@@ -4,7 +4,7 @@ import ./handling { Spot, open_to_turn, pieces_of, turn, turn_hint }
 import ./measuring { read_svg }
 import ./pdf_reading { read_pdf }
 import ./pixels { decode_png }
-import ./reading { Drawn, count_breaks, drawn, enter_word, locked_paths, save, saved }
+import ./reading { Drawn, count_breaks, drawn, enter_word, locked_paths, save, saved, stream_count }
 
 with test_tabs
 
@@ -148,6 +148,22 @@ test "a new mix, word or grain leaves nothing of a turn" {
   }
 
   expect saved(tab) == fresh
+}
+
+test "a new shape drops a turn and a lock, and one Undo brings back both" {
+  set_time_limit(120s)
+  tab = open_to_turn("River")
+  tab.resize(1440, 900)
+  turn(tab, top_left)
+  for step in ["Up close", "Lock stream 1"] { tab.click(step) }
+  locks = locked_paths(tab)
+  tab.click("Square")
+  expect stream_count(tab) == 366 and locked_paths(tab) == []
+  expect tab.is_visible("New tiles released 1 lock. Undo goes back.")
+
+  tab.click("Undo")
+  expect tab.attribute("Landscape", "aria-pressed") == "true" and stream_count(tab) == 375
+  expect locked_paths(tab) == locks and locks.size == 1
 }
 
 test "a slip in the word that's mended costs no turns, and Undo's key takes one back" {

@@ -2,7 +2,7 @@
 import random
 import test_tabs { BrowserTab, open_tab, wait }
 import unicode
-import ./reading { enter_word, hint, ordinary_hint, saved, stream_count }
+import ./reading { design_of, enter_word, hint, ordinary_hint, save, saved, stream_count }
 
 with test_tabs
 
@@ -67,6 +67,23 @@ test "so can a name, among accents that were typed after their letters" {
   type_keys(tab, each("Thị ", "Thi\u{323} "), pause: 250ms)
   tab.press("enter")
   expect tab.value(field) == "Nguyễn Thị Hương"
+}
+
+test "a full field turns a key away and keeps its caret, so a letter can then be mended" {
+  set_time_limit(120s)
+  tab = open_with("Elisabeth ❤ Paul")
+  tab.resize(1440, 900)
+  design = design_of(tab)
+  expect stream_count(tab) == 952
+  for _ in 0..12 { tab.press("left") }
+  type_keys(tab, "x", pause: 1s)
+  expect tab.value(field) == "Elisabeth ❤ Paul" and design_of(tab) == design
+
+  for key in ["backspace", "z", "enter"] { tab.press(key) }
+  expect tab.value(field) == "Elizabeth ❤ Paul" and stream_count(tab) == 937
+  expect save(tab, "SVG").name == "rivulets-elizabeth-paul.svg"
+  tab.click("Undo")
+  expect tab.value(field) == "Elisabeth ❤ Paul"
 }
 
 // Each is one of the 16, however many code points or UTF-16 units it takes.

@@ -78,20 +78,22 @@ export async function open() {
       await page.read(() => Promise.allSettled(document.getAnimations().map((it) => it.finished)))
     },
 
+    count: (selector) => page.read((selector) => document.querySelectorAll(selector).length, selector),
+
     box: (selector, text = "") => page.read((selector, text) => {
       const matches = [...document.querySelectorAll(selector)]
       return matches.find((it) => it.textContent.includes(text)).getBoundingClientRect().toJSON()
     }, selector, text),
 
     // `gap` is the milliseconds since the last press, and `count` is the system's count of clicks.
-    async press(x, y, { gap, count = 1, slide = 0 } = {}) {
+    async press(x, y, { gap, count = 1, slide = 0, button = "left" } = {}) {
       time = gap === undefined ? Math.max(Date.now() / 1000, time + 0.6) : time + gap / 1000
       const mouse = (type, rest) => page.send("Input.dispatchMouseEvent", { type, x, y, timestamp: time, ...rest })
       await mouse("mouseMoved")
-      await mouse("mousePressed", { button: "left", clickCount: count })
+      await mouse("mousePressed", { button, clickCount: count })
       x += slide
       if (slide) await mouse("mouseMoved", { button: "left", buttons: 1 })
-      await mouse("mouseReleased", { button: "left", clickCount: count })
+      await mouse("mouseReleased", { button, clickCount: count })
     },
 
     async click(selector, text) {
