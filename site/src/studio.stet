@@ -56,7 +56,7 @@ pub live pointed_at = if @pointed_position is some(at) { @picture.rivulets.get(a
 pub fn point_at(position: Int?) { @pointed_position = position }
 
 // A burst of typing, the drag of a slider or a double click is at most one step to undo.
-type Gesture = typing | clarifying | weighing(Motif) | clicking
+pub type Gesture = typing | clarifying | weighing(Motif) | clicking
 
 var history = undo.History<Design>.new(max_steps: 200)
 var gesture: Gesture? = none
@@ -92,10 +92,13 @@ fn start_of(gesture: Gesture) -> Design {
   if @gesture == gesture and @before is some(before) { before } else { @current }
 }
 
-// A press on a slider moves it before the word's field loses the focus, and that drag has to go on.
-pub fn end_typing() {
-  if @gesture is some(:typing) { end_gesture() }
+// Any other gesture goes on. A press on a slider, say, moves it before the word's field is left.
+pub fn end(gesture: Gesture) {
+  if @gesture == gesture { end_gesture() }
 }
+
+// If the gesture is still under way, it then comes to nothing.
+pub fn take_back(gesture: Gesture) { adopt(start_of(gesture), during: gesture) }
 
 pub fn step_back() {
   end_gesture()
@@ -157,26 +160,15 @@ pub fn set_length(measure: Measure, typed: Str) -> Bool {
   true
 }
 
-pub fn toggle_lock(id: Size) { adopt(@current.with_lock_toggled(id)) }
-
-pub fn click_stream(id: Size) {
-  end_gesture()
-  adopt(@current.with_lock_toggled(id), during: :clicking)
+pub fn toggle_lock(id: Size, during: Gesture? = none) {
+  adopt(@current.with_lock_toggled(id), during: during)
 }
 
-// `tile` is the one that was clicked, if any. Returns why it wasn't turned.
-pub fn click_tile(tile: Size?) -> Refusal? {
-  end_gesture()
-  next = @current.with_turn(@layout, @shown, try tile) catch refusal { return refusal }
-  adopt(next, during: :clicking)
+// Returns why it wasn't turned.
+pub fn turn_tile(tile: Size, during: Gesture) -> Refusal? {
+  next = @current.with_turn(@layout, @shown, tile) catch refusal { return refusal }
+  adopt(next, during: during)
   none
-}
-
-pub fn take_back_click() { adopt(start_of(:clicking), during: :clicking) }
-
-// From now on, only Undo takes it back.
-pub fn end_click() {
-  if @gesture is some(:clicking) { end_gesture() }
 }
 
 pub fn unlock_all() { adopt(Design { ..@current, locked: [] }) }

@@ -49,7 +49,7 @@ pub view WordField() {
   fn finish() {
     use_draft()
     @as_typed = ""
-    studio.end_typing()
+    studio.end(:typing)
   }
 
   // The field's own Undo would bring back a word without its locks, so the page's takes its place.

@@ -1,14 +1,11 @@
 // Turning one tile by hand.
 import browser
-import vectors { vec2 }
+import vectors { Vec2, vec2 }
 import ../drawing/outline { units_per_cell }
 import ../drawing/ribbon { Point }
 import ../rules/turning { Refusal, tile_at }
 import ../studio
-import ./clicks { may_edit }
-
-// Why the last click turned nothing.
-var refusal: Refusal? = none
+import ./clicks
 
 table reason_for(refusal: Refusal) -> Str {
   :looks_the_same => "That tile would look no different if it were turned."
@@ -20,13 +17,17 @@ pub view TurnSwitch(edit is_on: Bool) {
   task forget_refusal {
     restart on @is_on, studio.current
 
-    @refusal = none
+    clicks.forget_refusal()
   }
 
   <div class="turning">
     <label><input type="checkbox" role="switch" checked={edit @is_on}/>"Turn tiles"</label>
-    <p id="turn-hint" role="status" class={if @refusal is none { "muted" } else { "warning" }}>
-      if @refusal is some(refusal) {
+    <p
+      id="turn-hint"
+      role="status"
+      class={if clicks.refusal is none { "muted" } else { "warning" }}
+    >
+      if clicks.refusal is some(refusal) {
         {reason_for(refusal)}
       } else {
         "{studio.shown.streams.size.with_noun("stream", "streams")}. "
@@ -36,58 +37,56 @@ pub view TurnSwitch(edit is_on: Bool) {
   </div>
 }
 
-// It lies over the water and the padlocks, and takes their clicks. `pixel` is about how many of the
-// print's units make one on the screen.
-pub view Turner(pixel: F64) {
+// Where the pointer is, or was when it left the print.
+data Pointer {
+  is_over: Bool = false,
+  // In pixels, from the corner of the browser's window.
+  on_screen: Vec2<F64> = vec2(0.0, 0.0),
   // A click goes by this, since its own place is rounded to a pixel, and may be on the next tile.
-  var last_place: Point? = none
+  on_print: Point? = none,
+}
 
-  // It's measured from the window's corner.
-  var pointer = vec2(0.0, 0.0)
+// It lies over the water and the padlocks, outlines the tile that's under the pointer, and aims
+// clicks at that. `pixel` is about how many of the print's units make one on the screen.
+pub view Turner(pixel: F64) {
+  var pointer = Pointer {}
 
-  // A finger has left by the time that its tap is heard.
-  var is_pointer_over = false
-
-  // A resting mouse may take the outline back while the finger is down.
-  var touched: Size? = none
+  // A tap is on the tile that it came down on, though a resting mouse may take the outline back.
+  var pressed_tile: Size? = none
 
   live window = studio.placement.window
-  live tile = tile_under(try @last_place)
+  live place = @pointer.on_print
+  live tile = tile_under(try @place)
 
   fn follow(event: PointerEvent) {
-    @pointer = vec2(event.client_x, event.client_y)
+    @pointer.on_screen = vec2(event.client_x, event.client_y)
     point_to(event.x / event.width, event.y / event.height)
   }
 
   // A resting pointer hears nothing when a zoom slides the print under it.
   fn follow_zooms(area: Element) {
     document.on_transitionend(_ => {
-      if not @is_pointer_over { return }
-      box = area.get_bounding_client_rect()
-      point_to((@pointer.x - box.x) / box.width, (@pointer.y - box.y) / box.height)
+      if not @pointer.is_over { return }
+      (box, at) = (area.get_bounding_client_rect(), @pointer.on_screen)
+      point_to((at.x - box.x) / box.width, (at.y - box.y) / box.height)
     })
   }
 
   fn point_to(across: F64, down: F64) {
-    place = vec2(@window.x + across * @window.width, @window.y + down * @window.height)
+    at = vec2(@window.x + across * @window.width, @window.y + down * @window.height)
 
     // A browser may pass on a tap that was only near.
-    @last_place = if @window.nearest_to(place) == place { place } else { none }
-  }
-
-  fn hear_click(event: PointerEvent) {
-    clicked = if event.touch { @touched } else { @tile }
-    @refusal = if may_edit(event) { studio.click_tile(clicked) } else { none }
+    @pointer.on_print = if @window.nearest_to(at) == at { at } else { none }
   }
 
   <g
     class="turner"
     role="presentation"
     data-allow-double-press=""
-    on.pointerenter={@is_pointer_over = true}
-    on.pointerleave={@is_pointer_over = false}
-    on.pointerdown={@touched = @tile}
-    on.click={hear_click(event)}
+    on.pointerenter={@pointer.is_over = true}
+    on.pointerleave={@pointer.is_over = false}
+    on.pointerdown={@pressed_tile = @tile}
+    on.click={clicks.aim_at(:tile(if event.touch { @pressed_tile } else { @tile }))}
   >
     <rect
       x={@window.x}
@@ -98,7 +97,7 @@ pub view Turner(pixel: F64) {
       on.pointerenter={follow(event)}
       on.pointermove={follow(event)}
     />
-    if @is_pointer_over and @tile is some(tile) {
+    if @pointer.is_over and @tile is some(tile) {
       square = studio.layout.tiles[tile].square
       <rect
         class="outlined"
@@ -107,7 +106,7 @@ pub view Turner(pixel: F64) {
         width={square.width() * units_per_cell}
         height={square.width() * units_per_cell}
         stroke-width={2.5 * pixel}
-        on.pointermove={@pointer = vec2(event.client_x, event.client_y)}
+        on.pointermove={@pointer.on_screen = vec2(event.client_x, event.client_y)}
       />
     }
   </g>
