@@ -1,6 +1,7 @@
+// The whole page, from the typed word to the saved print. Each part's own tests are in page_tests/.
 import test_tabs { css, open_tab }
 import ./letters/sketching { sketch }
-import ./reading { count_breaks, enter_word, openings, saved }
+import ./page_tests/helpers/svg_reader { count_breaks, enter_word, openings, saved }
 
 with test_tabs
 
@@ -11,6 +12,13 @@ test "water runs from tile to tile without a break or a change of color" {
   expect tab.attribute(css(".print"), "viewBox") == "0 0 24000 16000"
   expect count_breaks(shapes, 120, 80) == 0
   expect Set.of(shapes.map(shape => shape.fill)).size == 10
+}
+
+test "water that's all forks and straight runs has no break or change of color either" {
+  set_time_limit(120s)
+  tab = open_tab("/")
+  for motif in ["Twin arcs", "Backwater", "Narrows"] { tab.click(motif) }
+  expect count_breaks(saved(tab), 120, 80) == 0
 }
 
 test "the water that's in the word's inks spells what was typed" {
@@ -47,13 +55,6 @@ test "a longer word gets a finer sheet" {
   tab = open_tab("/")
   enter_word(tab, "Meander")
   expect tab.attribute(css(".print"), "viewBox") == "0 0 38400 25600"
-}
-
-test "so does water that's all forks and straight runs" {
-  set_time_limit(120s)
-  tab = open_tab("/")
-  for motif in ["Twin arcs", "Backwater", "Narrows"] { tab.click(motif) }
-  expect count_breaks(saved(tab), 120, 80) == 0
 }
 
 test "the longest word fits on the finest sheet" {

@@ -1,10 +1,12 @@
 // What a turn does to the print, and how long it lasts.
 import test_tabs { becomes_true, css, open_tab, wait }
-import ./handling { Spot, open_to_turn, pieces_of, turn, turn_hint }
-import ./measuring { read_svg }
-import ./pdf_reading { read_pdf }
-import ./pixels { decode_png }
-import ./reading { Drawn, count_breaks, drawn, enter_word, locked_paths, save, saved, stream_count }
+import ./helpers/spots { Spot, open_to_turn, pieces_of, turn, turn_hint }
+import ./helpers/ruler { read_svg }
+import ./helpers/pdf_reader { read_pdf }
+import ./helpers/png_reader { decode_png }
+import ./helpers/svg_reader {
+  Drawn, count_breaks, drawn, enter_word, locked_paths, save, saved, stream_count,
+}
 
 with test_tabs
 

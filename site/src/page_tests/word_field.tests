@@ -2,7 +2,9 @@
 import random
 import test_tabs { BrowserTab, open_tab, wait }
 import unicode
-import ./reading { design_of, enter_word, hint, ordinary_hint, save, saved, stream_count }
+import ./helpers/svg_reader {
+  design_of, enter_word, hint, ordinary_hint, save, saved, stream_count,
+}
 
 with test_tabs
 

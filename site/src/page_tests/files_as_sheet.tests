@@ -1,7 +1,8 @@
+// The files, with the paper left "As the sheet".
 import test_tabs { becomes_true, css, open_tab }
-import ./pdf_reading { read_pdf }
-import ./pixels { chunks_named, decode_png }
-import ./reading {
+import ./helpers/pdf_reader { read_pdf }
+import ./helpers/png_reader { chunks_named, decode_png }
+import ./helpers/svg_reader {
   drawn, enter_length, enter_word, open_small, openings, save, save_menu, saved, stream_count,
 }
 

@@ -1,12 +1,13 @@
+// Which stream a click finds, and which one is lit.
 import random
 import test_tabs { BrowserTab, css, role }
-import ./design { Setting }
-import ./drawing/ribbon { Ribbon }
-import ./reading { drawn_at, locked_paths, open_small, saved }
-import ./rules/mix { Mix }
-import ./rules/pattern { Kept, Pattern }
-import ./rules/streams { Reach }
-import ./rules/tile { Layout }
+import ../design { Setting }
+import ../drawing/ribbon { Ribbon }
+import ./helpers/svg_reader { drawn_at, locked_paths, open_small, saved }
+import ../rules/mix { Mix }
+import ../rules/pattern { Kept, Pattern }
+import ../rules/streams { Reach }
+import ../rules/tile { Layout }
 
 with test_tabs
 

@@ -1,9 +1,9 @@
 // The files, on real paper.
 import test_tabs { BrowserTab, css, open_tab }
-import ./measuring { Frame, paper_shown, read_svg, rect_shown, sheet_of }
-import ./pdf_reading { frame_between, read_pdf }
-import ./pixels { chunks_named, decode_png }
-import ./reading {
+import ./helpers/ruler { Frame, paper_shown, read_svg, rect_shown, sheet_of }
+import ./helpers/pdf_reader { frame_between, read_pdf }
+import ./helpers/png_reader { chunks_named, decode_png }
+import ./helpers/svg_reader {
   choose_own_size, ends_of, enter_length, enter_word, locked_paths, open_small, openings, save,
   save_menu, saved, stream_count,
 }

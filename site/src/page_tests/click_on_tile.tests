@@ -1,8 +1,10 @@
 // Which tile a click turns, and the clicks that turn none.
 import test_tabs { BrowserTab, becomes_true, css, role, wait }
-import ./handling { Spot, click_at, open_on_phone, open_to_turn, tap_at, turn, turn_hint }
-import ./measuring { Frame, numbers_in, rect_shown }
-import ./reading { choose_own_size, design_of, enter_length, locked_paths, saved, zoom_of }
+import ./helpers/spots { Spot, click_at, open_on_phone, open_to_turn, tap_at, turn, turn_hint }
+import ./helpers/ruler { Frame, numbers_in, rect_shown }
+import ./helpers/svg_reader {
+  choose_own_size, design_of, enter_length, locked_paths, saved, zoom_of,
+}
 
 with test_tabs
 

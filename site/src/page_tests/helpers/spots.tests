@@ -1,6 +1,6 @@
 // Helpers for page tests that turn tiles.
 import test_tabs { BrowserTab, css, open_blank_tab, open_tab, wait }
-import ./reading { Drawn, ends_of, enter_word, openings }
+import ./svg_reader { Drawn, ends_of, enter_word, openings }
 
 pub fn open_to_turn(word: Str) -> BrowserTab {
   tab = open_tab("/")

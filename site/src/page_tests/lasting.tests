@@ -4,11 +4,11 @@ import codec
 import sha256 { sha256 }
 import test_tabs { open_tab }
 import unicode
-import ./letters/glyph { spell }
-import ./measuring { paper_shown }
-import ./pdf_reading { read_pdf }
-import ./pixels { chunks_named }
-import ./reading { enter_word, locked_paths, save, saved }
+import ../letters/glyph { spell }
+import ./helpers/ruler { paper_shown }
+import ./helpers/pdf_reader { read_pdf }
+import ./helpers/png_reader { chunks_named }
+import ./helpers/svg_reader { enter_word, locked_paths, save, saved }
 
 fn digest(text: Str) -> Text { codec.hex(sha256(text)[..8]) }
 

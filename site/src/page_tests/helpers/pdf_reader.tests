@@ -1,5 +1,5 @@
 // Reads a saved PDF back, by its table of objects, with none of the code that wrote it.
-import ./measuring { Frame, numbers_in }
+import ./ruler { Frame, numbers_in }
 
 // `ends` has the point where each of its lines and curves ends.
 pub data Filled { fill: Text, ends: List<(F64, F64)>, clip: Frame? }

@@ -1,5 +1,6 @@
+// Undo and Redo, and the design that the browser keeps for a reload or another tab.
 import test_tabs { css, open_tab, wait }
-import ./reading { drawn_at, enter_word, locked_paths, open_small, saved, stream_count }
+import ./helpers/svg_reader { drawn_at, enter_word, locked_paths, open_small, saved, stream_count }
 
 with test_tabs
 

@@ -1,5 +1,6 @@
+// What each choice of word, tiles, inks and sheet does to the print.
 import test_tabs { BrowserTab, css, open_tab, wait }
-import ./reading { drawn_at, enter_word, hint, open_small, openings, saved }
+import ./helpers/svg_reader { drawn_at, enter_word, hint, open_small, openings, saved }
 
 with test_tabs
 

@@ -1,6 +1,7 @@
+// What a lock holds, and how long it lasts.
 import colors
 import test_tabs { BrowserTab, css, open_tab, wait }
-import ./reading { drawn_at, enter_word, locked_paths, open_small, openings, saved }
+import ./helpers/svg_reader { drawn_at, enter_word, locked_paths, open_small, openings, saved }
 
 with test_tabs
 

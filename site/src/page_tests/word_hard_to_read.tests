@@ -1,5 +1,6 @@
+// The hint's warning that the letters may be hard to read.
 import test_tabs { open_tab, wait }
-import ./reading { enter_word, hint, ordinary_hint, saved }
+import ./helpers/svg_reader { enter_word, hint, ordinary_hint, saved }
 
 with test_tabs
 

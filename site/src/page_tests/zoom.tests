@@ -1,5 +1,6 @@
+// Looking closer, which never changes the design, and where the zoom buttons lie.
 import test_tabs { BrowserTab, css, wait }
-import ./reading { choose_own_size, open_small, saved }
+import ./helpers/svg_reader { choose_own_size, open_small, saved }
 
 with test_tabs
 

@@ -1,12 +1,12 @@
 // Locks on streams that the paper trims.
 import json
 import test_tabs { BrowserTab, css, open_tab, wait }
-import ./design { Design, Setting }
-import ./measuring { paper_shown, rect_shown }
-import ./paper/paper { Paper }
-import ./reading { choose_own_size, locked_paths, openings, saved }
-import ./rules/mix { Mix }
-import ./rules/pattern { Kept, Pattern }
+import ../design { Design, Setting }
+import ./helpers/ruler { paper_shown, rect_shown }
+import ../paper/paper { Paper }
+import ./helpers/svg_reader { choose_own_size, locked_paths, openings, saved }
+import ../rules/mix { Mix }
+import ../rules/pattern { Kept, Pattern }
 
 with test_tabs
 

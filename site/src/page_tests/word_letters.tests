@@ -1,8 +1,10 @@
 // A print is often someone's name, so it has every letter, and the hint owns up to what it lacks.
 import test_tabs { BrowserTab, css, open_tab }
 import unicode
-import ./letters/glyph { spell }
-import ./reading { Drawn, enter_word, hint, locked_paths, ordinary_hint, saved, stream_count }
+import ../letters/glyph { spell }
+import ./helpers/svg_reader {
+  Drawn, enter_word, hint, locked_paths, ordinary_hint, saved, stream_count,
+}
 
 with test_tabs
 

@@ -1,5 +1,6 @@
+// What the views show: Up close, Tiles and Across the room.
 import test_tabs { BrowserTab, css, open_tab }
-import ./reading { enter_word, open_small, openings, saved }
+import ./helpers/svg_reader { enter_word, open_small, openings, saved }
 
 with test_tabs
 

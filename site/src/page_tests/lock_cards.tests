@@ -1,5 +1,6 @@
+// The cards under the print, which lock streams by keyboard.
 import test_tabs { css }
-import ./reading { drawn_at, enter_word, locked_paths, open_small, saved }
+import ./helpers/svg_reader { drawn_at, enter_word, locked_paths, open_small, saved }
 
 with test_tabs
 

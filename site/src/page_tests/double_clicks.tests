@@ -1,7 +1,7 @@
 // Which clicks are edits, and which only zoom or save.
 import test_tabs { BoundingBox, BrowserTab, becomes_true, css, open_tab, role, wait }
-import ./handling { Spot, click_at, open_to_turn, turn }
-import ./reading { design_of, enter_word, locked_paths, stream_count, zoom_of }
+import ./helpers/spots { Spot, click_at, open_to_turn, turn }
+import ./helpers/svg_reader { design_of, enter_word, locked_paths, stream_count, zoom_of }
 
 with test_tabs
 
