@@ -1,7 +1,8 @@
 // The whole page, from the typed word to the saved print. Each part's own tests are in page_tests/.
 import test_tabs { css, open_tab }
 import ./letters/sketching { sketch }
-import ./page_tests/helpers/svg_reader { count_breaks, enter_word, openings, saved }
+import ./page_tests/helpers/steps { enter_word }
+import ./page_tests/helpers/svg_reader { count_breaks, openings, saved }
 
 with test_tabs
 

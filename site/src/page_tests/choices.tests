@@ -1,6 +1,8 @@
 // What each choice of word, tiles, inks and sheet does to the print.
 import test_tabs { BrowserTab, css, open_tab, wait }
-import ./helpers/svg_reader { drawn_at, enter_word, hint, open_small, openings, saved }
+import ./helpers/screen { drawn_at, hint }
+import ./helpers/steps { enter_word, open_small }
+import ./helpers/svg_reader { openings, saved }
 
 with test_tabs
 

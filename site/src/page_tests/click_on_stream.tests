@@ -3,11 +3,13 @@ import random
 import test_tabs { BrowserTab, css, role }
 import ../design { Setting }
 import ../drawing/ribbon { Ribbon }
-import ./helpers/svg_reader { drawn_at, locked_paths, open_small, saved }
 import ../rules/mix { Mix }
 import ../rules/pattern { Kept, Pattern }
 import ../rules/streams { Reach }
 import ../rules/tile { Layout }
+import ./helpers/screen { drawn_at, locked_paths }
+import ./helpers/steps { open_small }
+import ./helpers/svg_reader { saved }
 
 with test_tabs
 

@@ -1,10 +1,12 @@
 // Which tile a click turns, and the clicks that turn none.
 import test_tabs { BrowserTab, becomes_true, css, role, wait }
-import ./helpers/spots { Spot, click_at, open_on_phone, open_to_turn, tap_at, turn, turn_hint }
 import ./helpers/ruler { Frame, numbers_in, rect_shown }
-import ./helpers/svg_reader {
-  choose_own_size, design_of, enter_length, locked_paths, saved, zoom_of,
+import ./helpers/screen { design_of, locked_paths, turn_hint, zoom_of }
+import ./helpers/spots { Spot, turn }
+import ./helpers/steps {
+  choose_own_size, click_at, enter_length, open_on_phone, open_to_turn, tap_at,
 }
+import ./helpers/svg_reader { saved }
 
 with test_tabs
 

@@ -1,7 +1,8 @@
 // Which clicks are edits, and which only zoom or save.
 import test_tabs { BoundingBox, BrowserTab, becomes_true, css, open_tab, role, wait }
-import ./helpers/spots { Spot, click_at, open_to_turn, turn }
-import ./helpers/svg_reader { design_of, enter_word, locked_paths, stream_count, zoom_of }
+import ./helpers/screen { design_of, locked_paths, stream_count, zoom_of }
+import ./helpers/spots { Spot, turn }
+import ./helpers/steps { click_at, enter_word, open_to_turn }
 
 with test_tabs
 

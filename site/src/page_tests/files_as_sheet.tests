@@ -2,9 +2,9 @@
 import test_tabs { becomes_true, css, open_tab }
 import ./helpers/pdf_reader { read_pdf }
 import ./helpers/png_reader { chunks_named, decode_png }
-import ./helpers/svg_reader {
-  drawn, enter_length, enter_word, open_small, openings, save, save_menu, saved, stream_count,
-}
+import ./helpers/screen { drawn, stream_count }
+import ./helpers/steps { enter_length, enter_word, open_small, save, save_menu }
+import ./helpers/svg_reader { openings, saved }
 
 with test_tabs
 

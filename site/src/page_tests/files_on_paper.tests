@@ -1,12 +1,11 @@
 // The files, on real paper.
 import test_tabs { BrowserTab, css, open_tab }
-import ./helpers/ruler { Frame, paper_shown, read_svg, rect_shown, sheet_of }
 import ./helpers/pdf_reader { frame_between, read_pdf }
 import ./helpers/png_reader { chunks_named, decode_png }
-import ./helpers/svg_reader {
-  choose_own_size, ends_of, enter_length, enter_word, locked_paths, open_small, openings, save,
-  save_menu, saved, stream_count,
-}
+import ./helpers/ruler { Frame, paper_shown, rect_shown, sheet_of }
+import ./helpers/screen { locked_paths, stream_count }
+import ./helpers/steps { choose_own_size, enter_length, enter_word, open_small, save, save_menu }
+import ./helpers/svg_reader { ends_of, openings, read_svg, saved }
 
 with test_tabs
 

@@ -5,10 +5,12 @@ import sha256 { sha256 }
 import test_tabs { open_tab }
 import unicode
 import ../letters/glyph { spell }
-import ./helpers/ruler { paper_shown }
 import ./helpers/pdf_reader { read_pdf }
 import ./helpers/png_reader { chunks_named }
-import ./helpers/svg_reader { enter_word, locked_paths, save, saved }
+import ./helpers/ruler { paper_shown }
+import ./helpers/screen { locked_paths }
+import ./helpers/steps { enter_word, save }
+import ./helpers/svg_reader { saved }
 
 fn digest(text: Str) -> Text { codec.hex(sha256(text)[..8]) }
 

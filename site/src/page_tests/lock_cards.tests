@@ -1,6 +1,8 @@
 // The cards under the print, which lock streams by keyboard.
 import test_tabs { css }
-import ./helpers/svg_reader { drawn_at, enter_word, locked_paths, open_small, saved }
+import ./helpers/screen { drawn_at, locked_paths }
+import ./helpers/steps { enter_word, open_small }
+import ./helpers/svg_reader { saved }
 
 with test_tabs
 

@@ -1,7 +1,9 @@
 // What a lock holds, and how long it lasts.
 import colors
 import test_tabs { BrowserTab, css, open_tab, wait }
-import ./helpers/svg_reader { drawn_at, enter_word, locked_paths, open_small, openings, saved }
+import ./helpers/screen { drawn_at, locked_paths }
+import ./helpers/steps { enter_word, open_small }
+import ./helpers/svg_reader { openings, saved }
 
 with test_tabs
 

@@ -1,7 +1,7 @@
 // The fields for the paper's lengths.
 import test_tabs { BrowserTab, css, open_tab }
 import ./helpers/ruler { paper_shown, rect_shown }
-import ./helpers/svg_reader { choose_own_size, enter_length, open_small }
+import ./helpers/steps { choose_own_size, enter_length, open_small }
 
 with test_tabs
 

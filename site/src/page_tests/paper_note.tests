@@ -1,7 +1,7 @@
 // What the page says about the sheet's fit on the paper.
 import test_tabs { BrowserTab, css, open_tab }
 import ./helpers/ruler { paper_shown, sheet_of }
-import ./helpers/svg_reader { choose_own_size, enter_length, enter_word }
+import ./helpers/steps { choose_own_size, enter_length, enter_word }
 
 with test_tabs
 

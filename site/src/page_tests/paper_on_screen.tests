@@ -1,7 +1,8 @@
 // The paper on the screen.
 import test_tabs { BrowserTab, css, open_tab, wait }
 import ./helpers/ruler { numbers_in, paper_shown, rect_shown, sheet_of }
-import ./helpers/svg_reader { enter_length, locked_paths, open_small }
+import ./helpers/screen { locked_paths }
+import ./helpers/steps { enter_length, open_small }
 
 with test_tabs
 

@@ -2,11 +2,13 @@
 import json
 import test_tabs { BrowserTab, css, open_tab, wait }
 import ../design { Design, Setting }
-import ./helpers/ruler { paper_shown, rect_shown }
 import ../paper/paper { Paper }
-import ./helpers/svg_reader { choose_own_size, locked_paths, openings, saved }
 import ../rules/mix { Mix }
 import ../rules/pattern { Kept, Pattern }
+import ./helpers/ruler { paper_shown, rect_shown }
+import ./helpers/screen { locked_paths }
+import ./helpers/steps { choose_own_size }
+import ./helpers/svg_reader { openings, saved }
 
 with test_tabs
 

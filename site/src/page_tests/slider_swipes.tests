@@ -1,8 +1,8 @@
 // On a phone, she has to scroll past the sliders.
 import test_tabs { BrowserTab, css, open_tab, wait }
-import ./helpers/spots { open_on_phone, tap_at }
-import ./helpers/svg_reader { design_of, stream_count }
 import ../rules/face { Motif }
+import ./helpers/screen { design_of, stream_count }
+import ./helpers/steps { open_on_phone, tap_at }
 
 with test_tabs
 

@@ -1,6 +1,7 @@
 // What the views show: Up close, Tiles and Across the room.
 import test_tabs { BrowserTab, css, open_tab }
-import ./helpers/svg_reader { enter_word, open_small, openings, saved }
+import ./helpers/steps { enter_word, open_small }
+import ./helpers/svg_reader { openings, saved }
 
 with test_tabs
 

@@ -1,12 +1,11 @@
 // What a turn does to the print, and how long it lasts.
 import test_tabs { becomes_true, css, open_tab, wait }
-import ./helpers/spots { Spot, open_to_turn, pieces_of, turn, turn_hint }
-import ./helpers/ruler { read_svg }
 import ./helpers/pdf_reader { read_pdf }
 import ./helpers/png_reader { decode_png }
-import ./helpers/svg_reader {
-  Drawn, count_breaks, drawn, enter_word, locked_paths, save, saved, stream_count,
-}
+import ./helpers/screen { drawn, locked_paths, stream_count, turn_hint }
+import ./helpers/spots { Spot, pieces_of, turn }
+import ./helpers/steps { enter_word, open_to_turn, save }
+import ./helpers/svg_reader { Drawn, count_breaks, read_svg, saved }
 
 with test_tabs
 

@@ -1,6 +1,8 @@
 // Undo and Redo, and the design that the browser keeps for a reload or another tab.
 import test_tabs { css, open_tab, wait }
-import ./helpers/svg_reader { drawn_at, enter_word, locked_paths, open_small, saved, stream_count }
+import ./helpers/screen { drawn_at, locked_paths, stream_count }
+import ./helpers/steps { enter_word, open_small }
+import ./helpers/svg_reader { saved }
 
 with test_tabs
 

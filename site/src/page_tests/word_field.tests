@@ -2,9 +2,9 @@
 import random
 import test_tabs { BrowserTab, open_tab, wait }
 import unicode
-import ./helpers/svg_reader {
-  design_of, enter_word, hint, ordinary_hint, save, saved, stream_count,
-}
+import ./helpers/screen { design_of, hint, ordinary_hint, stream_count }
+import ./helpers/steps { enter_word, save }
+import ./helpers/svg_reader { saved }
 
 with test_tabs
 

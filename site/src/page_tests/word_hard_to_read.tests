@@ -1,6 +1,8 @@
 // The hint's warning that the letters may be hard to read.
 import test_tabs { open_tab, wait }
-import ./helpers/svg_reader { enter_word, hint, ordinary_hint, saved }
+import ./helpers/screen { hint, ordinary_hint }
+import ./helpers/steps { enter_word }
+import ./helpers/svg_reader { saved }
 
 with test_tabs
 

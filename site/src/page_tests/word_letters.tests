@@ -2,9 +2,9 @@
 import test_tabs { BrowserTab, css, open_tab }
 import unicode
 import ../letters/glyph { spell }
-import ./helpers/svg_reader {
-  Drawn, enter_word, hint, locked_paths, ordinary_hint, saved, stream_count,
-}
+import ./helpers/screen { hint, locked_paths, ordinary_hint, stream_count }
+import ./helpers/steps { enter_word }
+import ./helpers/svg_reader { Drawn, saved }
 
 with test_tabs
 

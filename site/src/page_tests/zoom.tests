@@ -1,6 +1,7 @@
 // Looking closer, which never changes the design, and where the zoom buttons lie.
 import test_tabs { BrowserTab, css, wait }
-import ./helpers/svg_reader { choose_own_size, open_small, saved }
+import ./helpers/steps { choose_own_size, open_small }
+import ./helpers/svg_reader { saved }
 
 with test_tabs
 

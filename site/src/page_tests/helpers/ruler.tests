@@ -1,4 +1,4 @@
-// Helpers for page tests. They measure what's drawn as a ruler on the paper would.
+// Measures what's drawn as a ruler on the paper would.
 import test_tabs { BrowserTab, css }
 
 pub data Frame { x: F64, y: F64, width: F64, height: F64 }
@@ -39,33 +39,3 @@ pub fn Frame.within(self, whole: Frame, mm: F64) -> Text {
 }
 
 fn rounded(mm: F64) -> Text { (mm.round_to(2) + 0.0).to_fixed(2).without_trailing_zeros() }
-
-// `paper` is what's filled with the paper's color, and `water` is what the streams are trimmed to.
-pub data Svg { size: Text, mm: F64, view: Frame, paper: Frame, water: Frame }
-
-pub fn read_svg(text: Str) -> Svg {
-  lines = text.lines()
-  [top, _, paper, clip, group, ..] = lines else panic("the file is cut short")
-  if group != "<g clip-path=\"url(#{value_in(clip, "id")})\">"
-      or not text.ends_with("</g>\n</svg>") {
-    panic("the streams aren't trimmed")
-  }
-
-  Svg {
-    size: "{value_in(top, "width")} × {value_in(top, "height")}",
-    mm: value_in(top, "width").replace("mm", "").to_float() else panic("no width"),
-    view: frame_of(value_in(top, "viewBox")),
-    paper: rect_in(paper),
-    water: rect_in(clip),
-  }
-}
-
-fn value_in(tag: Str, name: Str) -> Text {
-  (tag.cut_text(" {name}=\"").1 else panic("no such attribute")).cut('"').0
-}
-
-fn rect_in(tag: Str) -> Frame {
-  frame_of(["x", "y", "width", "height"].map(name => value_in(tag, name)).join(" "))
-}
-
-pub fn Svg.measure(self, frame: Frame) -> Text { frame.within(@view, @mm) }

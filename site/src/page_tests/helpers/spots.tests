@@ -1,37 +1,7 @@
-// Helpers for page tests that turn tiles.
-import test_tabs { BrowserTab, css, open_blank_tab, open_tab, wait }
-import ./svg_reader { Drawn, ends_of, enter_word, openings }
-
-pub fn open_to_turn(word: Str) -> BrowserTab {
-  tab = open_tab("/")
-  enter_word(tab, word)
-  for step in ["Tiles", "Turn tiles"] { tab.click(step) }
-  tab
-}
-
-// It waits afterward, so that the next click isn't a double one.
-pub fn click_at(tab: BrowserTab, x: F64, y: F64) {
-  tab.point_at(css(".print"), x, y)
-  tab.pointer_down()
-  tab.pointer_up()
-  wait(1s)
-}
-
-pub fn open_on_phone(word: Str) -> BrowserTab {
-  tab = open_blank_tab()
-  tab.add_touch_screen()
-  tab.resize(390, 844)
-  tab.visit("/")
-  enter_word(tab, word)
-  for step in ["Tiles", "Turn tiles"] { tab.tap(step) }
-  tab
-}
-
-pub fn tap_at(tab: BrowserTab, x: F64, y: F64) {
-  tab.finger_down(css(".print"), x, y)
-  tab.finger_up()
-  wait(1s)
-}
+// Turns one of the largest tiles, and finds the water that's on it.
+import test_tabs { BrowserTab }
+import ./steps { click_at }
+import ./svg_reader { Drawn, ends_of, openings }
 
 // One of the largest tiles, which are 1,600 units wide. The top left one is at 0 and 0.
 pub data Spot { column: Int, row: Int }
@@ -39,8 +9,6 @@ pub data Spot { column: Int, row: Int }
 pub fn turn(tab: BrowserTab, spot: Spot) {
   click_at(tab, F64(spot.column * 1600 + 800), F64(spot.row * 1600 + 800))
 }
-
-pub fn turn_hint(tab: BrowserTab) -> Text { tab.texts(css("#turn-hint")).join("") }
 
 // The outline of each of a stream's channels, and the spot that it's on.
 pub fn pieces_of(stream: Drawn) -> List<(Spot, Text)> {

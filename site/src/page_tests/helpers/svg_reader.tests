@@ -1,56 +1,8 @@
-// Helpers for page tests. They read the print back as SVG, with none of the code that drew it.
-import test_tabs { BrowserTab, TestFile, becomes_true, css, open_tab }
-
-pub fn enter_word(tab: BrowserTab, word: Str) {
-  tab.type("Hidden word", word)
-  tab.press("enter")
-}
-
-pub fn enter_length(tab: BrowserTab, field: Str, typed: Str) {
-  tab.type(field, typed)
-  tab.press("enter")
-}
-
-pub fn choose_own_size(tab: BrowserTab, width: Int, height: Int) {
-  tab.click("Own size")
-  enter_length(tab, "Width", "{width}")
-  enter_length(tab, "Height", "{height}")
-}
-
-pub const ordinary_hint = "Up to 16 characters. Lines can break at a space."
-
-pub fn hint(tab: BrowserTab) -> Text { tab.texts(css("#word-hint")).join("") }
-
-// One letter makes a small print, which is quicker to read.
-pub fn open_small() -> BrowserTab {
-  tab = open_tab("/")
-  enter_word(tab, "S")
-  tab
-}
-
-pub fn design_of(tab: BrowserTab) -> Text? { tab.stored(:local, "design") }
-
-pub fn zoom_of(tab: BrowserTab) -> F64 { tab.bounding_box(css(".print")).width }
-
-pub fn stream_count(tab: BrowserTab) -> Int { tab.count(css(".rivulets path")) }
+// Reads a saved SVG and the streams' paths back, with none of the code that wrote them.
+import test_tabs { BrowserTab }
+import ./ruler { Frame, frame_of }
 
 pub data Drawn { path: Text, fill: Text }
-
-pub fn drawn(tab: BrowserTab) -> List<Drawn> {
-  List.filled_by(tab.count(css(".rivulets path")), i => drawn_at(tab, i))
-}
-
-pub fn drawn_at(tab: BrowserTab, index: Int) -> Drawn {
-  target = css(".rivulets path:nth-child({index + 1})")
-  with_alpha = tab.attribute(target, "fill") else ""
-  Drawn { path: tab.attribute(target, "d") else "", fill: with_alpha.first_bytes(7) }
-}
-
-pub fn locked_paths(tab: BrowserTab) -> List<Text> {
-  List.filled_by(tab.count(css(".locked path")), i => {
-    tab.attribute(css(".locked path:nth-child({i + 1})"), "d") else ""
-  })
-}
 
 // Much quicker than `drawn`, and saving.tests shows that the two agree.
 pub fn saved(tab: BrowserTab) -> List<Drawn> {
@@ -63,22 +15,35 @@ pub fn saved(tab: BrowserTab) -> List<Drawn> {
   })
 }
 
-// The whole text of each of its items.
-pub fn save_menu(tab: BrowserTab) -> List<Text> {
-  tab.click("Save print")
-  items = tab.texts(css("[role=menuitem]"))
-  tab.press("escape")
-  items
+// `paper` is what's filled with the paper's color, and `water` is what the streams are trimmed to.
+pub data Svg { size: Text, mm: F64, view: Frame, paper: Frame, water: Frame }
+
+pub fn read_svg(text: Str) -> Svg {
+  lines = text.lines()
+  [top, _, paper, clip, group, ..] = lines else panic("the file is cut short")
+  if group != "<g clip-path=\"url(#{value_in(clip, "id")})\">"
+      or not text.ends_with("</g>\n</svg>") {
+    panic("the streams aren't trimmed")
+  }
+
+  Svg {
+    size: "{value_in(top, "width")} × {value_in(top, "height")}",
+    mm: value_in(top, "width").replace("mm", "").to_float() else panic("no width"),
+    view: frame_of(value_in(top, "viewBox")),
+    paper: rect_in(paper),
+    water: rect_in(clip),
+  }
 }
 
-// `kind` is how the menu's item begins, such as "PNG".
-pub fn save(tab: BrowserTab, kind: Str) -> TestFile {
-  before = tab.downloads().size
-  tab.click("Save print")
-  tab.click(css("[role=menuitem]", showing: kind))
-  if not becomes_true(60s, () => tab.downloads().size > before) { panic("nothing was saved") }
-  tab.downloads()[before]
+fn value_in(tag: Str, name: Str) -> Text {
+  (tag.cut_text(" {name}=\"").1 else panic("no such attribute")).cut('"').0
 }
+
+fn rect_in(tag: Str) -> Frame {
+  frame_of(["x", "y", "width", "height"].map(name => value_in(tag, name)).join(" "))
+}
+
+pub fn Svg.measure(self, frame: Frame) -> Text { frame.within(@view, @mm) }
 
 // Where each of a path's lines and curves ends, and the tip of each half circle.
 pub fn ends_of(path: Str) -> List<(F64, F64)> {
