@@ -1,8 +1,8 @@
 // What each choice of word, tiles, inks and sheet does to the print.
 import test_tabs { BrowserTab, css, open_tab, wait }
-import ./helpers/screen { drawn_at, hint }
+import ./helpers/screen { drawn_at, is_chosen, stream_count, word_hint }
 import ./helpers/steps { enter_word, open_small }
-import ./helpers/svg_reader { openings, saved }
+import ./helpers/svg_reader { openings, saved_streams }
 
 with test_tabs
 
@@ -15,7 +15,7 @@ test "the shape and the grain set the size of the sheet" {
   enter_word(tab, "O")
   sizes = ["Portrait", "Square", "Banner", "Coarse", "Fine"].map(choice => {
     tab.click(choice)
-    expect tab.attribute(choice, "aria-pressed") == "true"
+    expect is_chosen(tab, choice)
     tab.attribute(css(".print"), "viewBox") else ""
   })
 
@@ -38,7 +38,7 @@ test "a hidden word has the water's inks, and a plain one has its own" {
   tab = open_tab("/")
   water = ["#1f6187", "#27899c", "#31519c", "#1b746e", "#4a80b8"]
   tab.type("How plainly the word shows", "0")
-  expect water.sum(color => count_filled(tab, color)) == tab.count(css(".rivulets path"))
+  expect water.sum(color => count_filled(tab, color)) == stream_count(tab)
   tab.type("How plainly the word shows", "100")
   expect count_filled(tab, "#ffcf70") > 0
 }
@@ -46,10 +46,10 @@ test "a hidden word has the water's inks, and a plain one has its own" {
 test "the hint says what was left out of the word, or that there's no word" {
   tab = open_tab("/")
   enter_word(tab, "a水@")
-  expect hint(tab).starts_with("Left out: 水 @.")
+  expect word_hint(tab).starts_with("Left out: 水 @.")
   enter_word(tab, " ")
-  expect hint(tab) == "Open water. Type a word to hide in it."
-  expect tab.count(css(".rivulets path")) > 10
+  expect word_hint(tab) == "Open water. Type a word to hide in it."
+  expect stream_count(tab) > 10
 }
 
 test "each reshuffle makes new streams" {
@@ -79,8 +79,8 @@ test "the print has only the tiles that are switched on, and says when they won'
 
   // Springs alone make a pond on each side of each of the 12 by 8 tiles.
   tab.type("How many: Springs", "2")
-  expect tab.attribute("Springs", "aria-pressed") == "true"
-  expect tab.count(css(".rivulets path")) == 12 * 9 + 13 * 8
+  expect is_chosen(tab, "Springs")
+  expect stream_count(tab) == 12 * 9 + 13 * 8
 }
 
 test "each tile's button shows its own channels and dead ends" {
@@ -111,7 +111,7 @@ test "the print takes a word when the typing pauses, or at once when the field i
 test "a plain word's water runs fuller than the water around it" {
   tab = open_small()
   tab.type("How plainly the word shows", "100")
-  shapes = saved(tab)
+  shapes = saved_streams(tab)
   narrowest = ["#ffcf70", "#1f6187"].map(ink => {
     shapes
         .filter(it => it.fill == ink)

@@ -7,9 +7,9 @@ import ../rules/mix { Mix }
 import ../rules/pattern { Kept, Pattern }
 import ../rules/streams { Reach }
 import ../rules/tile { Layout }
-import ./helpers/screen { drawn_at, locked_paths }
-import ./helpers/steps { open_small }
-import ./helpers/svg_reader { saved }
+import ./helpers/screen { drawn_at, is_chosen, locked_paths }
+import ./helpers/steps { click_at, open_small }
+import ./helpers/svg_reader { saved_streams }
 
 with test_tabs
 
@@ -23,10 +23,8 @@ fn open_large() -> BrowserTab {
 test "a click in a stream locks it, even where a shorter one passes close by" {
   set_time_limit(120s)
   tab = open_large()
-  tab.point_at(css(".print"), 8682.0, 2282.0)
-  tab.pointer_down()
-  tab.pointer_up()
-  expect tab.attribute("Lock stream 1", "aria-pressed") == "true"
+  click_at(tab, 8682.0, 2282.0)
+  expect is_chosen(tab, "Lock stream 1")
   expect locked_paths(tab) == [drawn_at(tab, 0).path]
 }
 
@@ -55,7 +53,7 @@ test "from bank to bank, on tiles of every size, the pointer is on the stream th
   set_time_limit(240s)
   tab = open_large()
   tab.type("How plainly the word shows", "0")
-  (streams, layout) = (saved(tab), Setting { word: "S" }.layout())
+  (streams, layout) = (saved_streams(tab), Setting { word: "S" }.layout())
   for (level, count) in [(0, 24), (1, 8), (2, 4), (3, 4)] {
     for (i, reach) in sample_reaches(layout, level, count) {
       // A wide channel has its glint at 0.2.

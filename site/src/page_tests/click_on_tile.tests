@@ -1,12 +1,12 @@
 // Which tile a click turns, and the clicks that turn none.
 import test_tabs { BrowserTab, becomes_true, css, role, wait }
 import ./helpers/ruler { Frame, numbers_in, rect_shown }
-import ./helpers/screen { design_of, locked_paths, turn_hint, zoom_of }
+import ./helpers/screen { design_of, is_chosen, locked_paths, turn_hint, zoom_of }
 import ./helpers/spots { Spot, turn }
 import ./helpers/steps {
-  choose_own_size, click_at, enter_length, open_on_phone, open_to_turn, tap_at,
+  choose_own_size, click_at, double_click_at, enter_length, open_on_phone, open_to_turn, tap_at,
 }
-import ./helpers/svg_reader { saved }
+import ./helpers/svg_reader { saved_streams }
 
 with test_tabs
 
@@ -49,7 +49,7 @@ test "springs would look no different, so a click on them is no step to undo" {
   }
 
   tab.click("Undo")
-  expect tab.attribute("Backwater", "aria-pressed") == "true"
+  expect is_chosen(tab, "Backwater")
   expect turn_hint(tab).ends_with("Click a tile to turn it clockwise.")
 }
 
@@ -67,7 +67,7 @@ test "a locked stream's tile can't turn, even by its padlock, until it's unlocke
   set_time_limit(120s)
   tab = open_to_turn("")
   for step in ["Up close", "Lock stream 1", "Reshuffle", "Tiles"] { tab.click(step) }
-  (design, before) = (design_of(tab), saved(tab))
+  (design, before) = (design_of(tab), saved_streams(tab))
   [x, y, _] =
     numbers_in(tab.attribute(css(".padlock"), "transform") else "") else panic("no padlock")
   click_at(tab, x, y)
@@ -76,7 +76,7 @@ test "a locked stream's tile can't turn, even by its padlock, until it's unlocke
 
   for step in ["Up close", "Unlock all", "Tiles"] { tab.click(step) }
   click_at(tab, x, y)
-  expect saved(tab) != before and locked_paths(tab) == []
+  expect saved_streams(tab) != before and locked_paths(tab) == []
 }
 
 fn open_with_margin() -> BrowserTab {
@@ -114,7 +114,7 @@ test "a double click or tap only zooms, and then a click turns the tile that's o
   set_time_limit(120s)
   tab = open_with_margin()
   for step in ["Aurora", "Undo"] { tab.click(step) }
-  (design, before, zoom) = (design_of(tab), saved(tab), zoom_of(tab))
+  (design, before, zoom) = (design_of(tab), saved_streams(tab), zoom_of(tab))
   if each(false, true) {
     for _ in 0..2 {
       tab.finger_down(css(".print"), 8800.0, 5600.0)
@@ -131,7 +131,7 @@ test "a double click or tap only zooms, and then a click turns the tile that's o
   spot = Spot { column: 6, row: 4 }
   click_at(tab, 9650.0, 6450.0)
   expect outlined(tab) == square_at(9600.0, 6400.0, 1600.0)
-  after = saved(tab)
+  after = saved_streams(tab)
   expect spot.channels(after) != spot.channels(before) and spot.others(after) == spot.others(before)
 }
 
@@ -140,9 +140,7 @@ test "a double click on a tile that can't turn takes back no earlier turn, and s
   tab = open_to_turn("River")
   turn(tab, Spot { column: 0, row: 0 })
   (design, zoom) = (design_of(tab), zoom_of(tab))
-  tab.point_at(css(".print"), 1700.0, 6100.0)
-  tab.double_click(css(".print"))
-  wait(1s)
+  double_click_at(tab, 1700.0, 6100.0)
   expect zoom_of(tab) > zoom and design_of(tab) == design
   expect turn_hint(tab).ends_with("Click a tile to turn it clockwise.")
 }
@@ -164,10 +162,10 @@ test "on a phone, each tap turns the tile that it's on, and a drag turns none" {
   set_time_limit(120s)
   tab = open_on_phone("")
   for spot in [Spot { column: 0, row: 0 }, Spot { column: 9, row: 1 }] {
-    before = saved(tab)
+    before = saved_streams(tab)
     tap_at(tab, F64(spot.column * 1600 + 800), F64(spot.row * 1600 + 800))
     expect outlined(tab) is none
-    after = saved(tab)
+    after = saved_streams(tab)
     expect spot.channels(after) != spot.channels(before)
     expect spot.others(after) == spot.others(before)
   }
@@ -201,16 +199,16 @@ test "a tap on the margin's inner edge turns neither a trimmed tile nor the one 
 test "with the switch off, or up close, a click on a stream locks it and turns nothing" {
   set_time_limit(120s)
   tab = open_with_margin()
-  before = saved(tab)
+  before = saved_streams(tab)
   tab.click(each(role(:switch, "Turn tiles"), "Up close"))
   click_at(tab, 1560.0, 800.0)
-  expect locked_paths(tab).size == 1 and saved(tab) == before
+  expect locked_paths(tab).size == 1 and saved_streams(tab) == before
 }
 
 test "a tap turns the tile that it's on, though a mouse rests on another" {
   set_time_limit(120s)
   tab = open_to_turn("")
-  (spot, before) = (Spot { column: 0, row: 0 }, saved(tab))
+  (spot, before) = (Spot { column: 0, row: 0 }, saved_streams(tab))
   tab.point_at(css(".print"), 8800.0, 5600.0)
   tab.finger_down(css(".print"), 800.0, 800.0)
 
@@ -218,6 +216,6 @@ test "a tap turns the tile that it's on, though a mouse rests on another" {
   tab.screenshot("finger-and-mouse")
   tab.finger_up()
   wait(1s)
-  after = saved(tab)
+  after = saved_streams(tab)
   expect spot.channels(after) != spot.channels(before) and spot.others(after) == spot.others(before)
 }

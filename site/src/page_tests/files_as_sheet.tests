@@ -1,10 +1,10 @@
 // The files, with the paper left "As the sheet".
-import test_tabs { becomes_true, css, open_tab }
+import test_tabs { open_tab }
 import ./helpers/pdf_reader { read_pdf }
 import ./helpers/png_reader { chunks_named, decode_png }
-import ./helpers/screen { drawn, stream_count }
+import ./helpers/screen { drawn_streams, fit_note, paper_hint, stream_count }
 import ./helpers/steps { enter_length, enter_word, open_small, save, save_menu }
-import ./helpers/svg_reader { openings, saved }
+import ./helpers/svg_reader { openings, saved_streams }
 
 with test_tabs
 
@@ -14,7 +14,7 @@ test "the SVG has just the streams that the page shows" {
   enter_word(tab, "Ö<")
   tab.click("Portrait")
   tab.click("Coarse")
-  expect saved(tab) == drawn(tab)
+  expect saved_streams(tab) == drawn_streams(tab)
 
   file = tab.downloads()[0]
   expect file.name == "rivulets-ö.svg"
@@ -25,11 +25,10 @@ test "the SVG has just the streams that the page shows" {
 test "the PNG is as large as the menu says" {
   set_time_limit(120s)
   tab = open_tab("/")
-  tab.click("Save print")
-  tab.click("PNG, 3600 × 2400 pixels")
-  expect becomes_true(30s, () => tab.downloads().size == 1)
+  expect save_menu(tab).has("PNG, 3600 × 2400 pixels")
 
-  file = tab.downloads()[0]
+  file = save(tab, "PNG")
+  expect tab.downloads().size == 1
   expect file.name == "rivulets-river.png"
   expect file.body.be32(16) == 3600 and file.body.be32(20) == 2400
 
@@ -45,14 +44,12 @@ test "the PNG has each stream where the SVG has it, in the same color, on bare p
 
   // A lock's marks are only for the screen.
   for step in [shape, palette, "Lock stream 1"] { tab.click(step) }
-  streams = saved(tab)
+  streams = saved_streams(tab)
   expect Set.of(streams.map(stream => stream.fill)).size == 10
   expect tab.downloads()[0].text().contains("fill=\"{paper.first_bytes(7)}\"/>")
-  tab.click("Save print")
-  tab.click(css("[role=menuitem]", showing: "PNG"))
-  expect becomes_true(30s, () => tab.downloads().size == 2)
 
-  png = decode_png(tab.downloads()[1].body)
+  png = decode_png(save(tab, "PNG").body)
+  expect tab.downloads().size == 2
   for stream in streams {
     for mouth in openings(stream.path) {
       x = min(mouth.x * png.width / (2 * cells_across), png.width - 1)
@@ -75,8 +72,8 @@ test "after a paper with a margin, the sheet's own files have no margin, bleed o
   for step in ["Banner", "A3"] { tab.click(step) }
   enter_length(tab, "Margin", "20")
   tab.click("As the sheet")
-  expect stream_count(tab) == 326 and tab.texts(css("#fit-note")).join("") == ""
-  expect tab.texts(css("#paper-hint")) == ["600 mm long, with no margin or bleed."]
+  expect stream_count(tab) == 326 and fit_note(tab) == ""
+  expect paper_hint(tab) == "600 mm long, with no margin or bleed."
   expect save(tab, "SVG").text().contains(`width="600mm" height="200mm"`)
 
   // In points, this is 600 by 200 mm.

@@ -3,9 +3,9 @@ import test_tabs { BrowserTab, css, open_tab }
 import ./helpers/pdf_reader { frame_between, read_pdf }
 import ./helpers/png_reader { chunks_named, decode_png }
 import ./helpers/ruler { Frame, paper_shown, rect_shown, sheet_of }
-import ./helpers/screen { locked_paths, stream_count }
+import ./helpers/screen { fit_note, locked_paths, stream_count }
 import ./helpers/steps { choose_own_size, enter_length, enter_word, open_small, save, save_menu }
-import ./helpers/svg_reader { ends_of, openings, read_svg, saved }
+import ./helpers/svg_reader { ends_of, openings, read_svg, saved_streams }
 
 with test_tabs
 
@@ -18,7 +18,7 @@ test "the example in README.md runs as shown" {
   for step in ["Indigo", "A3"] { tab.click(step) }
   enter_length(tab, "Margin", "20")
   expect stream_count(tab) == 698
-  expect tab.texts(css("#fit-note")) == ["The smallest tiles are 2.29 mm wide."]
+  expect fit_note(tab) == "The smallest tiles are 2.29 mm wide."
   expect save_menu(tab) == [
     "SVG, one shape per stream",
     "PDF, for the print shop",
@@ -35,9 +35,9 @@ test "the example in README.md runs as shown" {
 test "on A2, the water runs off all four edges of the SVG, which has every stream" {
   set_time_limit(120s)
   tab = open_tab("/")
-  streams = saved(tab)
+  streams = saved_streams(tab)
   tab.click("A2")
-  expect saved(tab) == streams and streams.size == 374
+  expect saved_streams(tab) == streams and streams.size == 374
 
   svg = read_svg(tab.downloads()[1].text())
   expect svg.size == "600mm × 426mm" and svg.paper == svg.view and svg.water == svg.view
@@ -50,13 +50,14 @@ test "a paper and a margin change no stream, ink or lock, and the sheet's own fi
   tab = open_tab("/")
   for rank in 1..=3 { tab.click("Lock stream {rank}") }
   for step in ["Change the color of stream 2", "Reshuffle", "Tiles"] { tab.click(step) }
-  (streams, locks, seams) = (saved(tab), locked_paths(tab), tab.attribute(css(".seams"), "d"))
+  (streams, locks, seams) =
+    (saved_streams(tab), locked_paths(tab), tab.attribute(css(".seams"), "d"))
   png = save(tab, "PNG")
   tab.click("50 × 70 cm")
   enter_length(tab, "Margin", "40")
 
   for _ in 0..2 {
-    expect saved(tab) == streams and locked_paths(tab) == locks and locks.size == 3
+    expect saved_streams(tab) == streams and locked_paths(tab) == locks and locks.size == 3
     expect tab.attribute(css(".seams"), "d") == seams
     svg = read_svg(save(tab, "SVG").text())
     expect svg.size == "706mm × 506mm" and svg.paper == svg.view
@@ -128,7 +129,7 @@ test "the PNG has each stream where the SVG has it, and bare paper where the SVG
   enter_length(tab, "Margin", margin)
   for step in [shape, "Lock stream 1"] { tab.click(step) }
   expect tab.has_text(css("#fit-note"), "stops short") == (shape == "Portrait")
-  streams = saved(tab)
+  streams = saved_streams(tab)
   svg = read_svg(tab.downloads()[0].text())
   png = decode_png(save(tab, "PNG").body)
   pixel = svg.view.width / F64(png.width)
@@ -177,7 +178,7 @@ test "the PDF's page and bleed box are the file, and its trim box is the paper" 
   expect pdf.media_box == page and pdf.bleed_box == page and pdf.trim_box == trim
 
   // The first shape is the paper.
-  expect pdf.shapes.size == 1 + tab.count(css(".rivulets path"))
+  expect pdf.shapes.size == 1 + stream_count(tab)
 }
 
 test "the PDF has the SVG's paper and streams, in the same colors and places" {
@@ -186,7 +187,7 @@ test "the PDF has the SVG's paper and streams, in the same colors and places" {
   tab = open_small()
   for step in ["Indigo", shape, "A3", "Lock stream 1"] { tab.click(step) }
   enter_length(tab, "Margin", margin)
-  streams = saved(tab)
+  streams = saved_streams(tab)
   svg = read_svg(tab.downloads()[0].text())
   shapes = read_pdf(save(tab, "PDF").text()).shapes
   page = Frame { x: 0.0, y: 0.0, width: 426.0, height: 303.0 }

@@ -8,9 +8,8 @@ import ../letters/glyph { spell }
 import ./helpers/pdf_reader { read_pdf }
 import ./helpers/png_reader { chunks_named }
 import ./helpers/ruler { paper_shown }
-import ./helpers/screen { locked_paths }
+import ./helpers/screen { is_chosen, locked_paths }
 import ./helpers/steps { enter_word, save }
-import ./helpers/svg_reader { saved }
 
 fn digest(text: Str) -> Text { codec.hex(sha256(text)[..8]) }
 
@@ -52,8 +51,7 @@ test "a word in the first alphabet saves the file that it always did" with test_
   tab = open_tab("/")
   for step in ["Coarse", shape] { tab.click(step) }
   enter_word(tab, word)
-  _ = saved(tab)
-  expect digest(tab.downloads()[0].text()) == expected
+  expect digest(save(tab, "SVG").text()) == expected
 }
 
 test "a design that was saved in the first alphabet opens with its locks" with test_tabs {
@@ -73,7 +71,7 @@ test "a design from before there were papers has its locks, and saves what it di
   tab.store(:local, "design", saved_before_papers)
   tab.reload()
   expect locked_paths(tab).size == 2 and digest(locked_paths(tab).join("")) == "d80a3b9d46e1fc0a"
-  expect tab.attribute("As the sheet", "aria-pressed") == "true"
+  expect is_chosen(tab, "As the sheet")
   expect digest(save(tab, "SVG").text()) == "52aa28150db5dbd4"
 
   png = save(tab, "PNG").body
@@ -89,7 +87,7 @@ test "that design has a PDF with no bleed, and takes a paper from another tab" w
   expect pdf.media_box == "0.00 0.00 1700.79 1133.86" and pdf.trim_box == pdf.media_box
 
   open_tab("/").click("A3")
-  expect tab.attribute("A3", "aria-pressed") == "true"
+  expect is_chosen(tab, "A3")
   expect paper_shown(tab).within(paper_shown(tab), 420.0) == "420 × 297 at 0, 0"
   expect digest(locked_paths(tab).join("")) == "d80a3b9d46e1fc0a"
 }

@@ -2,8 +2,8 @@
 import colors
 import test_tabs { BrowserTab, css, open_tab, wait }
 import ./helpers/screen { drawn_at, locked_paths }
-import ./helpers/steps { enter_word, open_small }
-import ./helpers/svg_reader { openings, saved }
+import ./helpers/steps { enter_word, open_small, save }
+import ./helpers/svg_reader { openings, saved_streams }
 
 with test_tabs
 
@@ -12,14 +12,14 @@ fn tally(tab: BrowserTab) -> Text { tab.texts(css("#tally strong")).join("").tri
 test "a locked stream keeps its shape and color while the others are reshuffled" {
   set_time_limit(120s)
   tab = open_small()
-  before = saved(tab)
+  before = saved_streams(tab)
   expect tally(tab) == "{before.size} streams."
   tab.click("Lock stream 3")
-  expect saved(tab) == before
+  expect saved_streams(tab) == before
 
   for step in ["Reshuffle", "Twin arcs", "Reshuffle"] {
     tab.click(step)
-    after = saved(tab)
+    after = saved_streams(tab)
     expect before[..5].filter(it => after.has(it)) == [before[2]]
     expect locked_paths(tab) == [before[2].path]
     expect tally(tab) == "1 of {after.size} streams locked."
@@ -29,14 +29,14 @@ test "a locked stream keeps its shape and color while the others are reshuffled"
 test "each of several locks holds through every kind of new deal, and the rest is dealt afresh" {
   set_time_limit(120s)
   tab = open_small()
-  before = saved(tab)
+  before = saved_streams(tab)
   for rank in [4, 1, 3, 2, 3] { tab.click("Lock stream {rank}") }
   held = [before[0], before[1], before[3]]
 
   var previous = before
   for step in ["Reshuffle", "Twin arcs", "How many: Springs", "Reshuffle"] {
     if step.starts_with("How many") { tab.type(step, "7") } else { tab.click(step) }
-    after = saved(tab)
+    after = saved_streams(tab)
     expect after != previous and before[..6].filter(it => after.has(it)) == held
     expect locked_paths(tab) == held.map(it => it.path)
     previous = after
@@ -49,24 +49,24 @@ test "unlocking changes nothing until the next reshuffle" {
   longest = drawn_at(tab, 0)
   tab.click("Lock stream 1")
   tab.click("Reshuffle")
-  before = saved(tab)
+  before = saved_streams(tab)
   tab.click(each("Unlock all", css("li [aria-pressed=true]")))
-  expect saved(tab) == before and locked_paths(tab) == []
+  expect saved_streams(tab) == before and locked_paths(tab) == []
   tab.click("Reshuffle")
-  expect not saved(tab).has(longest)
+  expect not saved_streams(tab).has(longest)
 }
 
 test "a locked stream can take another ink, which changes no other and outlasts a reshuffle" {
   set_time_limit(120s)
   tab = open_small()
-  before = saved(tab)
+  before = saved_streams(tab)
   tab.click("Lock stream 1")
   tab.click("Change the color of stream 1")
-  after = saved(tab)
+  after = saved_streams(tab)
   expect after[0].path == before[0].path and after[0].fill != before[0].fill
   expect after[1..] == before[1..]
   tab.click("Reshuffle")
-  expect saved(tab).has(after[0])
+  expect saved_streams(tab).has(after[0])
 }
 
 test "the second of two locked streams goes through all five inks, wherever it's shown" {
@@ -144,11 +144,11 @@ test "a click in the water locks that stream, and a drag doesn't" {
 test "nothing of a released stream turns up under the next word" {
   set_time_limit(120s)
   tab = open_small()
-  fresh = saved(tab)
+  fresh = saved_streams(tab)
   enter_word(tab, "Z")
   for step in ["Lock stream 1", "Springs", "Springs"] { tab.click(step) }
   enter_word(tab, "S")
-  expect saved(tab) == fresh
+  expect saved_streams(tab) == fresh
 }
 
 test "a card shows the whole of its stream" {
@@ -170,10 +170,10 @@ test "on Indigo, the locks' outlines are nearer to the paper than to the letters
   tab = open_tab("/")
   tab.click("Indigo")
   enter_word(tab, "Anna & Tomás")
-  _ = saved(tab)
+  unlocked = save(tab, "SVG")
   for rank in 1..=3 { tab.click("Lock stream {rank}") }
-  expect locked_paths(tab) == saved(tab)[..3].map(it => it.path)
-  expect tab.downloads()[1].text() == tab.downloads()[0].text()
+  expect locked_paths(tab) == saved_streams(tab)[..3].map(it => it.path)
+  expect tab.downloads()[1].text() == unlocked.text()
 
   // The paper's lightness is 0.96, and that of the word's inks is about 0.4.
   outline = colors.parse(tab.attribute(css(".locked"), "stroke") else "") else panic("no outline")

@@ -1,13 +1,12 @@
 // The fields for the paper's lengths.
-import test_tabs { BrowserTab, css, open_tab }
+import test_tabs { css, open_tab }
 import ./helpers/ruler { paper_shown, rect_shown }
+import ./helpers/screen { design_of, is_chosen, paper_hint }
 import ./helpers/steps { choose_own_size, enter_length, open_small }
 
 with test_tabs
 
-fn hint(tab: BrowserTab) -> Text { tab.texts(css("#paper-hint")).join("") }
-
-const ordinary_hint = "In millimeters. The bleed is cut off after printing."
+const ordinary_paper_hint = "In millimeters. The bleed is cut off after printing."
 
 test "a smaller paper lowers the margin, and one Undo brings back both" {
   set_time_limit(120s)
@@ -19,7 +18,7 @@ test "a smaller paper lowers the margin, and one Undo brings back both" {
   expect tab.value("Margin") == "52"
   expect rect_shown(tab, "#window rect").within(paper_shown(tab), 297.0) == "193 × 106 at 52, 52"
   tab.click("Undo")
-  expect tab.attribute("A1", "aria-pressed") == "true" and tab.value("Margin") == "100"
+  expect is_chosen(tab, "A1") and tab.value("Margin") == "100"
 }
 
 test "anything but whole millimeters in range changes nothing, and the page gives the range" {
@@ -34,15 +33,15 @@ test "anything but whole millimeters in range changes nothing, and the page give
   tab = open_small()
   tab.click(paper)
   enter_length(tab, "Margin", "100")
-  (design, shown) = (tab.stored(:local, "design"), tab.value(field))
+  (design, shown) = (design_of(tab), tab.value(field))
   for typed in entries.split('|') {
     enter_length(tab, field, typed)
-    expect hint(tab) == "{field} takes whole millimeters, from {range}."
-    expect tab.stored(:local, "design") == design and tab.value(field) == shown
+    expect paper_hint(tab) == "{field} takes whole millimeters, from {range}."
+    expect design_of(tab) == design and tab.value(field) == shown
   }
 
   tab.click("Undo")
-  expect tab.value("Margin") == "0" and hint(tab) == ordinary_hint
+  expect tab.value("Margin") == "0" and paper_hint(tab) == ordinary_paper_hint
 }
 
 test "a length is taken whole when its field is left, and is one step to undo" {
@@ -97,7 +96,7 @@ test "an entry is judged by the paper that another tab has chosen meanwhile" {
   other.click("A4")
   enter_length(other, "Bleed", "8")
   tab.press("enter")
-  expect hint(tab) == "Margin takes whole millimeters, from 0 to 52."
+  expect paper_hint(tab) == "Margin takes whole millimeters, from 0 to 52."
   expect tab.value("Margin") == "0" and tab.value("Bleed") == "8"
 }
 
@@ -105,7 +104,7 @@ test "a saved margin that's too wide for its paper is a damaged design" {
   tab = open_small()
   tab.store(:local, "design", `{"paper":{"format":"a4","margin":105}}`)
   tab.reload()
-  expect tab.attribute("As the sheet", "aria-pressed") == "true"
+  expect is_chosen(tab, "As the sheet")
 }
 
 test "the range is in sight when a field at the foot of the window refuses an entry" {

@@ -1,14 +1,10 @@
 // The paper on the screen.
-import test_tabs { BrowserTab, css, open_tab, wait }
+import test_tabs { css, open_tab }
 import ./helpers/ruler { numbers_in, paper_shown, rect_shown, sheet_of }
-import ./helpers/screen { locked_paths }
-import ./helpers/steps { enter_length, open_small }
+import ./helpers/screen { is_chosen, locked_paths }
+import ./helpers/steps { click_at, enter_length, open_small }
 
 with test_tabs
-
-fn is_chosen(tab: BrowserTab, choice: Str) -> Bool {
-  tab.attribute(choice, "aria-pressed") == "true"
-}
 
 test "both close views show A2 as it will be cut, with the sheet running off every edge" {
   set_time_limit(120s)
@@ -64,13 +60,6 @@ test "Undo, a reload and another tab follow the paper, and the locks stay" {
   other.click("A3")
   expect is_chosen(tab, "A3") and paper_shown(tab) == paper_shown(other)
   expect locked_paths(tab) == locks and locks.size == 2
-}
-
-fn click_at(tab: BrowserTab, x: F64, y: F64) {
-  tab.point_at(css(".print"), x, y)
-  tab.pointer_down()
-  tab.pointer_up()
-  wait(1s)
 }
 
 test "a click on the margin locks nothing, even where a trimmed stream would have been" {

@@ -8,7 +8,7 @@ import ../rules/pattern { Kept, Pattern }
 import ./helpers/ruler { paper_shown, rect_shown }
 import ./helpers/screen { locked_paths }
 import ./helpers/steps { choose_own_size }
-import ./helpers/svg_reader { openings, saved }
+import ./helpers/svg_reader { openings, saved_streams }
 
 with test_tabs
 
@@ -32,7 +32,7 @@ test "a stream that's trimmed away keeps its card and its lock, and one that sho
   set_time_limit(240s)
   tab = open_tab("/")
   tab.click("Square")
-  streams = saved(tab)
+  streams = saved_streams(tab)
   choose_own_size(tab, 500, 400)
 
   // The paper begins 23.5 half cells down the sheet, and the first row of tiles ends at 16.

@@ -1,7 +1,7 @@
 // On a phone, she has to scroll past the sliders.
 import test_tabs { BrowserTab, css, open_tab, wait }
 import ../rules/face { Motif }
-import ./helpers/screen { design_of, stream_count }
+import ./helpers/screen { design_of, is_chosen, stream_count }
 import ./helpers/steps { open_on_phone, tap_at }
 
 with test_tabs
@@ -43,7 +43,7 @@ test "a swipe up or down from a slider only scrolls" {
   }
 
   tab.tap("Redo")
-  expect tab.attribute("Indigo", "aria-pressed") == "true" and stream_count(tab) == 375
+  expect is_chosen(tab, "Indigo") and stream_count(tab) == 375
 }
 
 test "a tap or a sideways drag sets a slider, as one step to undo" {

@@ -1,7 +1,7 @@
 // What the views show: Up close, Tiles and Across the room.
 import test_tabs { BrowserTab, css, open_tab }
 import ./helpers/steps { enter_word, open_small }
-import ./helpers/svg_reader { openings, saved }
+import ./helpers/svg_reader { openings, saved_streams }
 
 with test_tabs
 
@@ -47,7 +47,7 @@ test "the tiles that are drawn cover the sheet once, are balanced, and match the
 
 test "each connector is drawn between two places where water crosses a seam" {
   tab = open_small()
-  mouths = saved(tab).flat_map(stream => openings(stream.path))
+  mouths = saved_streams(tab).flat_map(stream => openings(stream.path))
   places = Set.of(mouths.map(mouth => "{mouth.x * 100} {mouth.y * 100}"))
   tab.click("Tiles")
   lines = tab.attribute(css(".connectors"), "d") else ""
@@ -69,7 +69,7 @@ test "with no word, no tile splits" {
 test "the same print hangs across the room" {
   set_time_limit(120s)
   tab = open_small()
-  streams = saved(tab)
+  streams = saved_streams(tab)
   tab.click("Across the room")
   expect tab.count(css(".distant path")) == streams.size
   for i, stream in streams {

@@ -2,10 +2,10 @@
 import test_tabs { becomes_true, css, open_tab, wait }
 import ./helpers/pdf_reader { read_pdf }
 import ./helpers/png_reader { decode_png }
-import ./helpers/screen { drawn, locked_paths, stream_count, turn_hint }
+import ./helpers/screen { drawn_streams, is_chosen, locked_paths, stream_count, turn_hint }
 import ./helpers/spots { Spot, pieces_of, turn }
 import ./helpers/steps { enter_word, open_to_turn, save }
-import ./helpers/svg_reader { Drawn, count_breaks, read_svg, saved }
+import ./helpers/svg_reader { Drawn, count_breaks, read_svg, saved_streams }
 
 with test_tabs
 
@@ -14,19 +14,19 @@ const top_left = Spot { column: 0, row: 0 }
 test "a turn takes twin arcs a quarter round, parts a stream, and is one step to undo" {
   set_time_limit(120s)
   tab = open_to_turn("")
-  before = saved(tab)
+  before = saved_streams(tab)
   expect before.size == 28 and top_left.channels(before) == ["bottom-left", "right-top"]
 
   turn(tab, top_left)
-  after = saved(tab)
+  after = saved_streams(tab)
   expect after.size == 29 and top_left.channels(after) == ["bottom-right", "left-top"]
   expect after.count(it => before.has(it)) == 27
   expect turn_hint(tab) == "29 streams. Click a tile to turn it clockwise."
 
   tab.click("Undo")
-  expect saved(tab) == before
+  expect saved_streams(tab) == before
   tab.click("Redo")
-  expect saved(tab) == after
+  expect saved_streams(tab) == after
   tab.click("Up close")
   expect tab.texts(css("#tally strong")) == ["29 streams."]
 }
@@ -37,12 +37,12 @@ test "a turn where the two longest streams pass leaves the rest, and four bring 
   set_time_limit(120s)
   tab = open_to_turn("")
   spot = Spot { column: 9, row: 1 }
-  before = saved(tab)
+  before = saved_streams(tab)
   expect before.filter(it => spot.has(it)) == before[..2]
   expect before[..2].map(tiles_under) == [39, 30]
 
   turn(tab, spot)
-  after = saved(tab)
+  after = saved_streams(tab)
   expect after.size == 28 and after.filter(it => spot.has(it)).map(tiles_under) == [63, 4]
   expect spot.others(after) == Set.of(before[2..]) and after[0].fill == before[0].fill
 
@@ -51,20 +51,20 @@ test "a turn where the two longest streams pass leaves the rest, and four bring 
 
   // Each of the four was a step of its own.
   for _ in 0..3 { tab.click("Undo") }
-  expect saved(tab) == after
+  expect saved_streams(tab) == after
 }
 
 test "a fork's dead end goes round clockwise, and the long stream through it keeps its ink" {
   set_time_limit(240s)
   tab = open_to_turn("River")
   spot = Spot { column: 5, row: 9 }
-  before = saved(tab)
+  before = saved_streams(tab)
   others = spot.others(before)
   expect spot.channels(before).has("bottom") and others.size == 372 and spot.has(before[3])
 
   for dead_end in ["left", "top", "right", "bottom"] {
     turn(tab, spot)
-    after = saved(tab)
+    after = saved_streams(tab)
     expect spot.channels(after).has(dead_end)
     expect after.size == 374 and spot.others(after) == others
     expect after.first_where(it => spot.has(it))?.fill == before[3].fill
@@ -75,7 +75,7 @@ test "a turned tile still meets the smaller ones beside it" {
   set_time_limit(120s)
   tab = open_to_turn("River")
   turn(tab, top_left)
-  after = saved(tab)
+  after = saved_streams(tab)
   expect Set.of(top_left.channels(after).filter(it => it.has('-')))
     == Set.of(["bottom-right", "left-top"])
   expect count_breaks(after, 120, 80) == 0
@@ -87,22 +87,24 @@ test "a turn outlasts a palette, a paper and a reload, and shows in each view an
   other = open_tab("/")
   turn(tab, top_left)
   for step in ["Indigo", "A3"] { tab.click(step) }
-  streams = saved(tab)
+  streams = saved_streams(tab)
   expect streams.size == 29 and top_left.channels(streams) == ["bottom-right", "left-top"]
 
   tab.reload()
-  expect drawn(tab) == streams and drawn(other) == streams and drawn(open_tab("/")) == streams
+  expect drawn_streams(tab) == streams
+    and drawn_streams(other) == streams
+    and drawn_streams(open_tab("/")) == streams
   tab.click("Across the room")
   for i, stream in streams {
     expect tab.attribute(css(".distant path:nth-child({i + 1})"), "d") == stream.path
   }
 
   tab.click("Tiles")
-  expect not tab.is_checked("Turn tiles") and drawn(tab) == streams
+  expect not tab.is_checked("Turn tiles") and drawn_streams(tab) == streams
   for step in ["Reshuffle", "Undo"] { tab.click(step) }
-  expect saved(tab) == streams
+  expect saved_streams(tab) == streams
   for step in ["Square", "Landscape"] { tab.click(step) }
-  expect saved(tab).size == 28
+  expect saved_streams(tab).size == 28
 }
 
 test "all three files have the turned tile, and none has the outline" {
@@ -110,7 +112,7 @@ test "all three files have the turned tile, and none has the outline" {
   tab = open_to_turn("")
   turn(tab, top_left)
   for step in ["Indigo", "A3"] { tab.click(step) }
-  streams = saved(tab)
+  streams = saved_streams(tab)
   expect read_pdf(save(tab, "PDF").text()).shapes[1..].map(it => it.fill)
     == streams.map(it => it.fill)
 
@@ -139,7 +141,7 @@ test "all three files have the turned tile, and none has the outline" {
 test "a new mix, word or grain leaves nothing of a turn" {
   set_time_limit(120s)
   tab = open_to_turn("")
-  fresh = saved(tab)
+  fresh = saved_streams(tab)
   turn(tab, top_left)
   change = each("Springs", "Fine", "Hidden word")
   if change == "Hidden word" {
@@ -148,7 +150,7 @@ test "a new mix, word or grain leaves nothing of a turn" {
     for step in [change, if change == "Fine" { "Medium" } else { change }] { tab.click(step) }
   }
 
-  expect saved(tab) == fresh
+  expect saved_streams(tab) == fresh
 }
 
 test "a new shape drops a turn and a lock, and one Undo brings back both" {
@@ -163,7 +165,7 @@ test "a new shape drops a turn and a lock, and one Undo brings back both" {
   expect tab.is_visible("New tiles released 1 lock. Undo goes back.")
 
   tab.click("Undo")
-  expect tab.attribute("Landscape", "aria-pressed") == "true" and stream_count(tab) == 375
+  expect is_chosen(tab, "Landscape") and stream_count(tab) == 375
   expect locked_paths(tab) == locks and locks.size == 1
 }
 
@@ -177,34 +179,38 @@ test "a slip in the word that's mended costs no turns, and Undo's key takes one 
   }
 
   tab.press("enter")
-  expect saved(tab).size == 29
+  expect saved_streams(tab).size == 29
   tab.press_in("Turn tiles", "ctrl+z")
-  expect saved(tab).size == 28
+  expect saved_streams(tab).size == 28
 }
 
 test "a stream that a turn made can be locked, recolored alone, and kept through a reshuffle" {
   set_time_limit(120s)
   tab = open_to_turn("")
   turn(tab, Spot { column: 9, row: 1 })
-  before = saved(tab)
+  before = saved_streams(tab)
   for step in ["Up close", "Lock stream 1", "Change the color of stream 1"] { tab.click(step) }
-  after = saved(tab)
+  after = saved_streams(tab)
   expect after[0].path == before[0].path and after[0].fill != before[0].fill
   expect after[1..] == before[1..]
 
   tab.reload()
-  expect saved(tab) == after
+  expect saved_streams(tab) == after
   tab.click("Reshuffle")
-  expect saved(tab).has(after[0]) and saved(tab) != after and locked_paths(tab) == [after[0].path]
+  expect saved_streams(tab).has(after[0])
+    and saved_streams(tab) != after
+    and locked_paths(tab) == [after[0].path]
 }
 
 test "two tabs that take turns each build on the other's" {
   set_time_limit(120s)
   one = open_to_turn("")
-  fresh = saved(one)
+  fresh = saved_streams(one)
   other = open_to_turn("")
   for tab in [one, other, one] { turn(tab, top_left) }
-  expect saved(one).size == 29 and saved(other) == saved(one) and other.is_disabled("Undo")
+  expect saved_streams(one).size == 29
+    and saved_streams(other) == saved_streams(one)
+    and other.is_disabled("Undo")
   turn(other, top_left)
-  expect saved(one) == fresh
+  expect saved_streams(one) == fresh
 }

@@ -1,22 +1,22 @@
 // Undo and Redo, and the design that the browser keeps for a reload or another tab.
 import test_tabs { css, open_tab, wait }
-import ./helpers/screen { drawn_at, locked_paths, stream_count }
+import ./helpers/screen { design_of, drawn_at, is_chosen, locked_paths, stream_count }
 import ./helpers/steps { enter_word, open_small }
-import ./helpers/svg_reader { saved }
+import ./helpers/svg_reader { saved_streams }
 
 with test_tabs
 
 test "a reshuffle can be undone and redone, by key too" {
   set_time_limit(120s)
   tab = open_small()
-  first = saved(tab)
+  first = saved_streams(tab)
   tab.press("r")
-  second = saved(tab)
+  second = saved_streams(tab)
   expect second != first
   tab.press("ctrl+z")
-  expect saved(tab) == first
+  expect saved_streams(tab) == first
   tab.click("Redo")
-  expect saved(tab) == second and tab.is_disabled("Redo")
+  expect saved_streams(tab) == second and tab.is_disabled("Redo")
 }
 
 test "a step that's redone by key is still there after a reload" {
@@ -26,7 +26,7 @@ test "a step that's redone by key is still there after a reload" {
   expect tab.attribute("Aurora", "aria-pressed") == "false"
   tab.press("ctrl+shift+z")
   tab.reload()
-  expect tab.attribute("Aurora", "aria-pressed") == "true"
+  expect is_chosen(tab, "Aurora")
 }
 
 test "a whole word is one step to undo, and undoing it brings back the locks" {
@@ -49,12 +49,14 @@ test "Undo's key brings back the locks that a slip in the word's field released"
   set_time_limit(120s)
   tab = open_small()
   for step in ["Lock stream 1", "Reshuffle"] { tab.click(step) }
-  (shapes, locks) = (saved(tab), locked_paths(tab))
+  (shapes, locks) = (saved_streams(tab), locked_paths(tab))
   tab.press_in("Hidden word", "r")
   wait(1s)
   tab.press("ctrl+z")
   wait(1s)
-  expect locked_paths(tab) == locks and tab.value("Hidden word") == "S" and saved(tab) == shapes
+  expect locked_paths(tab) == locks
+    and tab.value("Hidden word") == "S"
+    and saved_streams(tab) == shapes
 }
 
 test "Undo's and Redo's keys work at every stop of the Tab key" {
@@ -66,7 +68,7 @@ test "Undo's and Redo's keys work at every stop of the Tab key" {
     tab.press("ctrl+z")
     expect tab.attribute("Aurora", "aria-pressed") == "false"
     tab.press("ctrl+shift+z")
-    expect tab.attribute("Aurora", "aria-pressed") == "true"
+    expect is_chosen(tab, "Aurora")
     if tab.is_focused("Fine") { break }
     tab.press("tab")
   }
@@ -77,13 +79,13 @@ test "Undo's and Redo's keys work at every stop of the Tab key" {
 test "Undo's key takes back a word, however far it has got, and Redo's key returns it" {
   tab = open_small()
   tab.click("Lock stream 1")
-  design = tab.stored(:local, "design")
+  design = design_of(tab)
   tab.type("Hidden word", "Z")
   wait(each(0s, 1s))
   if each(false, true) { tab.press("enter") }
   tab.press("ctrl+z")
   wait(1s)
-  expect tab.stored(:local, "design") == design and tab.value("Hidden word") == "S"
+  expect design_of(tab) == design and tab.value("Hidden word") == "S"
   tab.press("ctrl+shift+z")
   expect tab.value("Hidden word") == "Z" and locked_paths(tab) == []
 }
@@ -93,14 +95,14 @@ test "typing that ends at the word that it began with loses nothing" {
   set_time_limit(120s)
   tab = open_small()
   for step in ["Lock stream 1", "Reshuffle", "Aurora", "Undo"] { tab.click(step) }
-  design = tab.stored(:local, "design")
+  design = design_of(tab)
   for typed in [each("Sr", ""), "S"] {
     tab.type("Hidden word", typed)
     wait(1s)
   }
 
   tab.press("enter")
-  expect tab.stored(:local, "design") == design and tab.is_enabled("Redo")
+  expect design_of(tab) == design and tab.is_enabled("Redo")
 }
 
 test "two words are two steps, and a choice that changes nothing is none" {
@@ -124,7 +126,7 @@ test "Undo goes back 200 steps and no further, and Redo returns them all" {
 
   for (command, last) in [("Undo", "Koi pond"), ("Redo", "Aurora")] {
     for _ in 0..200 { tab.click(command) }
-    expect tab.is_disabled(command) and tab.attribute(last, "aria-pressed") == "true"
+    expect tab.is_disabled(command) and is_chosen(tab, last)
   }
 }
 
@@ -152,9 +154,9 @@ test "the print and its locks are still there after a reload" {
     tab.click(step)
   }
 
-  (shapes, locks) = (saved(tab), locked_paths(tab))
+  (shapes, locks) = (saved_streams(tab), locked_paths(tab))
   tab.reload()
-  expect saved(tab) == shapes and locked_paths(tab) == locks and locks.size == 1
+  expect saved_streams(tab) == shapes and locked_paths(tab) == locks and locks.size == 1
 }
 
 test "a tab follows another, and can't undo its work" {
@@ -184,7 +186,7 @@ test "a design that was saved before a letter was redrawn counts only the locks 
   set_time_limit(120s)
   tab = open_small()
   for step in ["Lock stream 3", "Lock stream 4", "Lock stream 5", "Reshuffle"] { tab.click(step) }
-  redrawn = (tab.stored(:local, "design") else "").replace(`"word":"S"`, `"word":"5"`)
+  redrawn = (design_of(tab) else "").replace(`"word":"S"`, `"word":"5"`)
   is_heard = each(false, true)
   tab.store(:local, "design", redrawn, is_heard: is_heard)
   if not is_heard { tab.reload() }

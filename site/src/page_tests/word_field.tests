@@ -2,9 +2,9 @@
 import random
 import test_tabs { BrowserTab, open_tab, wait }
 import unicode
-import ./helpers/screen { design_of, hint, ordinary_hint, stream_count }
+import ./helpers/screen { design_of, ordinary_word_hint, stream_count, word_hint }
 import ./helpers/steps { enter_word, save }
-import ./helpers/svg_reader { saved }
+import ./helpers/svg_reader { saved_streams }
 
 with test_tabs
 
@@ -41,16 +41,20 @@ test "a heart is one character, with an emoji keyboard's selector or without" {
   )
 
   tab = open_with(plain)
-  expected = saved(tab)
+  expected = saved_streams(tab)
   for is_pasted in [false, true] {
     enter_word(tab, "")
     if is_pasted { tab.paste(field, typed) } else { type_keys(tab, typed) }
     tab.press("enter")
-    expect tab.value(field) == whole and saved(tab) == expected and hint(tab) == ordinary_hint
+    expect tab.value(field) == whole
+      and saved_streams(tab) == expected
+      and word_hint(tab) == ordinary_word_hint
   }
 
   tab.reload()
-  expect tab.value(field) == whole and stream_count(tab) == streams and hint(tab) == ordinary_hint
+  expect tab.value(field) == whole
+    and stream_count(tab) == streams
+    and word_hint(tab) == ordinary_word_hint
 }
 
 test "a heart can be typed into the middle of a word, a key at a time" {

@@ -2,9 +2,9 @@
 import test_tabs { BrowserTab, css, open_tab }
 import unicode
 import ../letters/glyph { spell }
-import ./helpers/screen { hint, locked_paths, ordinary_hint, stream_count }
+import ./helpers/screen { locked_paths, ordinary_word_hint, stream_count, word_hint }
 import ./helpers/steps { enter_word }
-import ./helpers/svg_reader { Drawn, saved }
+import ./helpers/svg_reader { Drawn, saved_streams }
 
 with test_tabs
 
@@ -12,7 +12,7 @@ with test_tabs
 fn print_of(tab: BrowserTab, word: Str) -> (Text?, List<Drawn>) {
   enter_word(tab, word)
   tab.click("Tiles")
-  (tab.attribute(css(".seams"), "d"), saved(tab))
+  (tab.attribute(css(".seams"), "d"), saved_streams(tab))
 }
 
 test "a Vietnamese, Romanian or Icelandic name prints in full" {
@@ -21,7 +21,7 @@ test "a Vietnamese, Romanian or Icelandic name prints in full" {
     each(("Việt Nam", 7), ("Đặng Hương Thảo", 13), ("Constanța", 9), ("Iași", 4), ("Guðrún", 6))
   tab = open_tab("/")
   enter_word(tab, name)
-  expect hint(tab) == ordinary_hint
+  expect word_hint(tab) == ordinary_word_hint
   expect spell(name).words.sum(word => word.size) == letters
 }
 
@@ -30,7 +30,7 @@ test "a name has all its accents, whether they're typed with the letter or after
   tab = open_tab("/")
   whole = print_of(tab, "Việt Nam")
   expect print_of(tab, "Viêt Nam") != whole and print_of(tab, "Viẹt Nam") != whole
-  expect print_of(tab, "Vie\u{323}\u{302}t Nam") == whole and hint(tab) == ordinary_hint
+  expect print_of(tab, "Vie\u{323}\u{302}t Nam") == whole and word_hint(tab) == ordinary_word_hint
 }
 
 test "a name of 15 characters fits in the field when its accents are typed after their letters" {
@@ -45,9 +45,10 @@ test "a letter is printed without the accent that can't be drawn, and the hint s
   tab = open_tab("/")
   bare = print_of(tab, "Tamil")
   expect print_of(tab, "Tamiḻ") == bare
-  expect hint(tab) == "An accent is missing from: ḻ."
+  expect word_hint(tab) == "An accent is missing from: ḻ."
   expect print_of(tab, "Tamiḻ ★") == bare
-  expect hint(tab) == "An accent is missing from: ḻ. Left out: ★. Try A to Z, digits, & ! ? or ♥."
+  expect word_hint(tab)
+    == "An accent is missing from: ḻ. Left out: ★. Try A to Z, digits, & ! ? or ♥."
 }
 
 test "an accent that can't be drawn releases no lock" {
@@ -64,20 +65,21 @@ test "a letter keeps the accent that can be drawn, and is named with both" {
   set_time_limit(120s)
   tab = open_tab("/")
   expect print_of(tab, "Café") == print_of(tab, "Cafe\u{331}\u{301}")
-  expect hint(tab) == "An accent is missing from: é\u{331}."
+  expect word_hint(tab) == "An accent is missing from: é\u{331}."
 }
 
 test "a word that's all left out leaves open water, and the hint says both" {
   tab = open_tab("/")
   enter_word(tab, "★")
-  expect hint(tab)
+  expect word_hint(tab)
     == "Left out: ★. Try A to Z, digits, & ! ? or ♥. Open water. Type a word to hide in it."
 }
 
 test "the advice for a Latin letter that can't be drawn isn't to try Latin letters" {
   tab = open_tab("/")
   enter_word(tab, "Þóra")
-  expect hint(tab) == "Left out: Þ. Try A to Z, digits, & ! ? or ♥." and stream_count(tab) == 264
+  expect word_hint(tab) == "Left out: Þ. Try A to Z, digits, & ! ? or ♥."
+    and stream_count(tab) == 264
 }
 
 test "the field takes 16 characters and no more, however they and their accents get there" {

@@ -1,26 +1,21 @@
 // Looking closer, which never changes the design, and where the zoom buttons lie.
 import test_tabs { BrowserTab, css, wait }
-import ./helpers/steps { choose_own_size, open_small }
-import ./helpers/svg_reader { saved }
+import ./helpers/screen { design_of, zoom_of }
+import ./helpers/steps { choose_own_size, click_at, double_click_at, open_small }
+import ./helpers/svg_reader { saved_streams }
 
 with test_tabs
-
-fn double_click_at(tab: BrowserTab, x: F64, y: F64) {
-  tab.point_at(css(".print"), x, y)
-  tab.double_click(css(".print"))
-  wait(1s)
-}
 
 test "a print that was undone can still be redone after a double click to zoom in" {
   set_time_limit(120s)
   tab = open_small()
   tab.click("Reshuffle")
-  undone = saved(tab)
+  undone = saved_streams(tab)
   tab.click("Undo")
   double_click_at(tab, 8682.0, 2282.0)
   expect tab.is_enabled("Redo")
   tab.click("Redo")
-  expect saved(tab) == undone
+  expect saved_streams(tab) == undone
 }
 
 type Look =
@@ -60,11 +55,8 @@ fn look(tab: BrowserTab, how: Look) {
 test "no way of looking closer changes the design, or what Undo and Redo lead to" {
   set_time_limit(240s)
   tab = open_small()
-  unlocked = tab.stored(:local, "design")
-  tab.point_at(css(".print"), 2400.0, 1600.0)
-  tab.pointer_down()
-  tab.pointer_up()
-  wait(1s)
+  unlocked = design_of(tab)
+  click_at(tab, 2400.0, 1600.0)
   expect tab.count(css(".padlock")) == 1
 
   can_redo = each(true, false)
@@ -72,12 +64,12 @@ test "no way of looking closer changes the design, or what Undo and Redo lead to
     for step in ["Aurora", "Undo"] { tab.click(step) }
   }
 
-  (design, width) = (tab.stored(:local, "design"), tab.bounding_box(css(".print")).width)
+  (design, width) = (design_of(tab), zoom_of(tab))
   look(tab, each(Look.all))
-  expect tab.bounding_box(css(".print")).width > width
-  expect tab.stored(:local, "design") == design and tab.is_enabled("Redo") == can_redo
+  expect zoom_of(tab) > width
+  expect design_of(tab) == design and tab.is_enabled("Redo") == can_redo
   tab.click("Undo")
-  expect tab.stored(:local, "design") == unlocked
+  expect design_of(tab) == unlocked
 }
 
 fn are_buttons_clear(tab: BrowserTab) -> Bool {

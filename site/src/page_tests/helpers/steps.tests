@@ -49,6 +49,12 @@ pub fn click_at(tab: BrowserTab, x: F64, y: F64) {
   wait(1s)
 }
 
+pub fn double_click_at(tab: BrowserTab, x: F64, y: F64) {
+  tab.point_at(css(".print"), x, y)
+  tab.double_click(css(".print"))
+  wait(1s)
+}
+
 pub fn tap_at(tab: BrowserTab, x: F64, y: F64) {
   tab.finger_down(css(".print"), x, y)
   tab.finger_up()

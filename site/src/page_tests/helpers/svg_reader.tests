@@ -1,15 +1,14 @@
 // Reads a saved SVG and the streams' paths back, with none of the code that wrote them.
 import test_tabs { BrowserTab }
 import ./ruler { Frame, frame_of }
+import ./steps { save }
 
 pub data Drawn { path: Text, fill: Text }
 
-// Much quicker than `drawn`, and saving.tests shows that the two agree.
-pub fn saved(tab: BrowserTab) -> List<Drawn> {
-  tab.click("Save print")
-  tab.click("SVG, one shape per stream")
-  text = (tab.downloads().last() else panic("nothing was saved")).text()
-  text.lines().filter(line => line.starts_with("<path")).map(line => {
+// Saves an SVG, and reads its streams. That's much quicker than `drawn_streams`, and
+// files_as_sheet.tests shows that the two agree.
+pub fn saved_streams(tab: BrowserTab) -> List<Drawn> {
+  save(tab, "SVG").text().lines().filter(line => line.starts_with("<path")).map(line => {
     parts = line.split('"').list()
     Drawn { path: parts[3], fill: parts[1] }
   })
