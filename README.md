@@ -140,7 +140,7 @@ A *channel* is one piece of water on a tile, and an *opening* is where it meets 
 | Rule | Where |
 |-|-|
 | Once a character is split into capitals and accents, no capital that the page can draw is dropped, whatever the accents are. | letters/glyph.stet |
-| Text that fits in the 16 characters isn't cut, and what's kept of longer text does fit. | design.stet |
+| Text that fits in the 16 characters isn't cut, and what's kept of longer text does fit. | word.stet |
 | The tiles cover the sheet exactly once. | rules/tiling.stet |
 | Tiles that share a stretch of border differ by at most one size step. Those that meet only at a corner aren't neighbors. | rules/tiling.stet |
 | A square is split only if a letter's edge crosses it, or if it would be two steps larger than a neighbor. Only the smallest tiles lie on an edge. | rules/tiling.stet |

@@ -3,9 +3,10 @@ import widgets/tooltips
 import ./views/bench { Bench }
 import ./views/clicks { hear_press }
 import ./views/commands { hear_key }
-import ./views/controls { InkChoices, SheetChoices, WordField }
+import ./views/controls { InkChoices, SheetChoices }
 import ./views/paper { PaperChoices }
 import ./views/tile_choices { TileChoices }
+import ./views/word_field { WordField }
 
 view Page() {
   <main class="studio" on.keydown={hear_key(event)} on.pointerdown={hear_press(event)}>

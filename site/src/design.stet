@@ -1,6 +1,5 @@
 // Everything that the designer has chosen. The print follows from it.
 import json { Json }
-import unicode
 import ./drawing/palettes { Clarity, Palette }
 import ./letters/glyph { spell }
 import ./letters/lettering { Grain, Shape, is_hard_to_read, set_word }
@@ -13,45 +12,7 @@ import ./rules/mix { Mix }
 import ./rules/pattern { Kept, Pattern, turns_stay_local }
 import ./rules/tile { Layout }
 import ./rules/turning { refusal_to_turn }
-
-pub const longest_word = 16
-
-// Unicode splits no character into more than four.
-pub const most_pieces = 4 * longest_word
-
-pub type Word = Text where it.char_count() <= longest_word + emoji_hearts_in(it)
-
-// An emoji keyboard puts an invisible selector after a heart, and that takes no room.
-fn emoji_hearts_in(text: Str) -> Size {
-  var hearts: Size = 0, is_after_heart = false
-  for piece in text.chars {
-    if is_after_heart and piece == '\u{fe0f}' { hearts += 1 }
-    is_after_heart = piece is '❤' | '♥'
-  }
-
-  hearts
-}
-
-// Text that's too long has its accents joined to their letters, which may be enough.
-fn whole_word(typed: Str) -> Word? { Word.of(typed) else Word.of(unicode.nfc(typed)) }
-
-// As much of `head` as there's room for before `tail`.
-pub fn cut_to_fit(head: Str, tail: Str) -> Str {
-  claim if whole_word(head + tail) is not none { result == head }
-  claim result.is_empty() or whole_word(result + tail) is not none
-
-  if whole_word(head + tail) is not none { return head }
-  for count in reverse 1..=most_pieces {
-    kept = head.first_chars(count)
-    if whole_word(kept + tail) is not none { return kept }
-  }
-
-  ""
-}
-
-pub fn word_of(typed: Str) -> Word {
-  whole_word(cut_to_fit(typed, "")) else panic("it was cut to fit")
-}
+import ./word { Word }
 
 // The choices that decide where the tiles lie.
 pub data Setting { word: Word = "River", shape: Shape = :landscape, grain: Grain = :medium }

@@ -1,6 +1,7 @@
 import json
 import ./drawing/print { Print }
 import ./rules/samples { blotted }
+import ./word { longest_word }
 
 test "what's kept outlasts a new setting just when the tiles stay the same" {
   first = Setting { word: "a b", shape: :square, grain: :coarse }
@@ -131,17 +132,4 @@ test "a saved turn is dropped if it's now off the sheet, or would cross a letter
   reopened = Design { setting, handwork }.reopened()
   expect reopened == Design { setting, handwork: sound }
   expect reopened.pattern(layout).faces != dealt.faces
-}
-
-test "a paste of any length is cut to the room that there is" {
-  // This letter is in four pieces.
-  for character in ["a", "❤\u{fe0f}", "α\u{313}\u{301}\u{345}"] {
-    pasted = character.repeat(100_000)
-    expect cut_to_fit(pasted, "") == character.repeat(16)
-    expect cut_to_fit(pasted, " ♥\u{fe0f} Mia") == character.repeat(10)
-  }
-}
-
-test "only one selector after a heart takes no room" {
-  expect word_of("❤" + "\u{fe0f}".repeat(100)) == "❤" + "\u{fe0f}".repeat(16)
 }

@@ -3,7 +3,7 @@ import storage
 import unicode
 import extra/undo
 import widgets/toasts
-import ./design { Design, Setting, word_of }
+import ./design { Design, Setting }
 import ./drawing/palettes { Clarity, Palette }
 import ./drawing/placement { Placement }
 import ./drawing/print { Print }
@@ -14,6 +14,7 @@ import ./rules/face { Motif }
 import ./rules/mix { Weight, most_weight }
 import ./rules/pattern { Pattern }
 import ./rules/turning { Refusal }
+import ./word { word_of }
 
 live stored = storage.slot("design", Design {}, on.outside_change: follow_other_tab())
 

@@ -22,7 +22,16 @@ pub fn hear_key(event: KeyEvent) {
   }
 }
 
-pub fn is_undo_or_redo(event: KeyEvent) -> Bool {
+// In a text field, the page's Undo and Redo take the place of the field's own, which would bring
+// back a word without its locks. What's typed is entered first, and the key goes no further if
+// `enter` says that it was refused.
+pub fn pass_on_undo(event: KeyEvent, enter: fn() -> Bool) {
+  if not is_undo_or_redo(event) { return }
+  event.prevent_default()
+  if enter() { hear_key(KeyEvent { ..event, in_text_field: false }) }
+}
+
+fn is_undo_or_redo(event: KeyEvent) -> Bool {
   commands.any(it => it.id is :undo | :redo and it.keys == shortcuts.keys_of(event))
 }
 

@@ -2,7 +2,7 @@
 import ../letters/glyph { spell }
 import ../paper/paper { Format, Measure }
 import ../studio
-import ./commands { hear_key, is_undo_or_redo }
+import ./commands { pass_on_undo }
 
 pub view PaperChoices() {
   // The field whose last entry was turned down.
@@ -56,13 +56,6 @@ view LengthField(measure: Measure, on.enter: Bool) {
     is_taken
   }
 
-  // The page's Undo takes the place of the field's own. It goes no further than a refused entry.
-  fn pass_on_undo(event: KeyEvent) {
-    if not is_undo_or_redo(event) { return }
-    event.prevent_default()
-    if finish() { hear_key(KeyEvent { ..event, in_text_field: false }) }
-  }
-
   <label>
     {measure.label}
     <input
@@ -72,7 +65,7 @@ view LengthField(measure: Measure, on.enter: Bool) {
       disabled={studio.paper.format == :as_sheet}
       value={@draft else "{studio.paper.length(measure)}"}
       on.input={@draft = value}
-      on.keydown={pass_on_undo(event)}
+      on.keydown={pass_on_undo(event, () => finish())}
       on.keydown.enter={_ = finish()}
       on.blur={_ = finish()}
     />
