@@ -1,7 +1,7 @@
 // The shape of a channel, on a tile whose side is 1.
 import vectors { Vec2, vec2 }
-import ../rules/face { Channel }
-import ../rules/tile { Port, Side }
+import ../rules/face { Channel, Quarters }
+import ../rules/tile { Port }
 
 pub type Point = Vec2<F64>
 
@@ -72,9 +72,10 @@ fn straight_in(start: Point, depth: F64) -> List<Point> {
   List.filled_by(4, i => start + vec2(0.0, depth * F64(i) / 3.0))
 }
 
-fn turned(point: Point, quarter_turns: Side) -> Point {
+// A side's number is how many quarters it is from the top, so that can be given here.
+fn turned(point: Point, quarters: Quarters) -> Point {
   var result = point
-  for _ in 0..quarter_turns { result = vec2(1.0 - result.y, result.x) }
+  for _ in 0..quarters { result = vec2(1.0 - result.y, result.x) }
   result
 }
 

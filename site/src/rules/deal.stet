@@ -108,14 +108,14 @@ fn Dealer.lay(edit self, reaches: [Reach]) {
 fn Dealer.choose(edit self, layout: Layout, tile: Size, deck: [Motif]) -> Face? {
   claim if result is some(face) { deck.has(face.motif) and not spills(layout, tile, face) }
   claim if result is none {
-    every motif in deck { layout.is_on_edge(tile) and not motif.can_turn() }
+    every motif in deck { layout.is_on_edge(tile) and not motif.can_follow_edges() }
   }
 
   var rest: List<Motif> = deck
   while not rest.is_empty() {
     invariant every motif in rest { deck.has(motif) }
     invariant every motif in deck {
-      rest.has(motif) or (layout.is_on_edge(tile) and not motif.can_turn())
+      rest.has(motif) or (layout.is_on_edge(tile) and not motif.can_follow_edges())
     }
 
     drawn = rest[@rng.below(rest.size)]
@@ -132,7 +132,7 @@ type Choice { face: Face, cost: Int }
 fn Dealer.best_turn(edit self, layout: Layout, tile: Size, motif: Motif) -> Choice {
   claim result.face.motif == motif
   claim (result.cost >= cost_of_spilling) == spills(layout, tile, result.face)
-  claim result.cost < cost_of_spilling or (layout.is_on_edge(tile) and not motif.can_turn())
+  claim result.cost < cost_of_spilling or (layout.is_on_edge(tile) and not motif.can_follow_edges())
 
   start = @rng.below(4)
   var choices = List<Choice>()

@@ -13,19 +13,24 @@ pub table Motif | label: Str {
 
 Motif is Json
 
-// These never join opposite sides, so they can be turned to follow a letter's edge.
-pub spec fn Motif.can_turn(self) -> Bool { self is :arcs | :backwater | :springs }
+// These never join opposite sides, so there's always a way for one to face along a letter's edge.
+pub spec fn Motif.can_follow_edges(self) -> Bool { self is :arcs | :backwater | :springs }
 
 // A connector leads the water to both of the smaller tiles, or tapers it to one and caps the other.
 pub type Connector = both | first | second
 Connector is Json
 
+// A number of quarter turns, clockwise.
+pub type Quarters = Int where 0 <= it < 4
+
 // A side that needs no connector ignores its own, so any face fits any tile.
-pub data Face { motif: Motif, turns: Side, connectors: [Connector; 4] }
+pub data Face { motif: Motif, turns: Quarters, connectors: [Connector; 4] }
 Face is Json
 
 // The motif goes clockwise. The connectors belong to the sides, so they stay.
-pub fn Face.turned(self, quarters: Side) -> Face { Face { ..self, turns: (@turns + quarters) % 4 } }
+pub fn Face.turned(self, quarters: Quarters) -> Face {
+  Face { ..self, turns: (@turns + quarters) % 4 }
+}
 
 // A bend goes to the next side and a run to the opposite one. A pool is a dead end. Only connectors
 // have the other two: a hairpin comes back to the same side, and a cap is a very short dead end.
@@ -50,7 +55,7 @@ pub spec fn ends_at(channels: [Channel], port: Port) -> Bool {
 pub fn Face.channels(self, tile: Tile) -> List<Channel> {
   // Whatever the face, there's water at every port of the tile, and nowhere else on its border.
   claim every port: Port { ends_at(result, port) == tile.has_port(port) }
-  claim if @motif.can_turn() {
+  claim if @motif.can_follow_edges() {
     every channel in result { @only_bends(channel) }
   }
 
@@ -62,7 +67,7 @@ pub fn Face.channels(self, tile: Tile) -> List<Channel> {
   courses = courses_of(@motif)
   for done, (course, start) in courses {
     invariant channels.size <= 4 * done
-    invariant if @motif.can_turn() {
+    invariant if @motif.can_follow_edges() {
       every channel in channels { @only_bends(channel) }
     }
 

@@ -1,13 +1,14 @@
 // What's been done by hand since the deal.
 import json { Json }
+import ./face { Quarters }
 import ./inking { Ink, Stream, prevailing_ink }
 import ./pattern { Pattern }
 import ./streams { Reach, opens_at, streams_of }
-import ./tile { Layout, Side }
+import ./tile { Layout }
 
 // `inks` remembers each stream that a turn has made or unmade, so that one which comes back has the
 // ink that it had.
-pub data Handwork { turns: Map<Size, Side> = Map(), inks: Map<Mark, Ink> = Map() }
+pub data Handwork { turns: Map<Size, Quarters> = Map(), inks: Map<Mark, Ink> = Map() }
 Handwork is Json
 
 // A turn may reroute a stream and leave its id, so this adds up the numbers of its mouths too. Two
@@ -31,7 +32,7 @@ pub fn mark_of(stream: Stream) -> Mark { Mark(stream.id, stream.reaches) }
 
 pub fn Handwork.is_empty(self) -> Bool { @turns.is_empty() and @inks.is_empty() }
 
-pub fn Handwork.quarters_of(self, tile: Size) -> Side { @turns.get(tile) else 0 }
+pub fn Handwork.quarters_of(self, tile: Size) -> Quarters { @turns.get(tile) else 0 }
 
 // `shown` is the pattern before the turn.
 pub fn Handwork.with_turn(self, layout: Layout, shown: Pattern, tile: Size) -> Handwork {

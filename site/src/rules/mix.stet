@@ -30,17 +30,18 @@ pub fn Mix.is_empty(self) -> Bool {
 
 // The other motifs join opposite sides, so somewhere they'd carry water across a letter's edge.
 pub fn Mix.can_follow_edges(self) -> Bool {
-  claim result == any motif: Motif { @weight(motif) > 0 and motif.can_turn() }
+  claim result == any motif: Motif { @weight(motif) > 0 and motif.can_follow_edges() }
 
   @weight(:arcs) > 0 or @weight(:backwater) > 0 or @weight(:springs) > 0
 }
 
-// Twin arcs stand in along a letter's edge if no chosen motif can turn there. They stand in
+// Twin arcs stand in along a letter's edge if no chosen motif can follow it. They stand in
 // elsewhere only if nothing is chosen.
 pub spec fn Mix.allows(self, motif: Motif, is_on_edge: Bool) -> Bool {
   @weight(motif) > 0
-    or (motif == :arcs
-      and every other: Motif { @weight(other) == 0 or (is_on_edge and not other.can_turn()) })
+    or (motif == :arcs and every other: Motif {
+      @weight(other) == 0 or (is_on_edge and not other.can_follow_edges())
+    })
 }
 
 // Each motif, as many times as its weight.

@@ -1,9 +1,8 @@
-import ./face { Motif }
+import ./face { Motif, Quarters }
 import ./stencil { Sheet, Stencil }
-import ./tile { Side }
 
 // The number of reaches in each stream on a sheet of two tiles by two.
-fn sizes(motif: Motif, turns: [Side]) -> List<Int> {
+fn sizes(motif: Motif, turns: [Quarters]) -> List<Int> {
   layout = Layout(Stencil(Sheet { columns: 2, rows: 2 }))
   faces = turns.map(it => Face { motif, turns: it, connectors: [:both; 4] })
   streams_of(layout, faces).values().map(stream => stream.size).sorted()

@@ -145,7 +145,7 @@ pub proof fn numbers_tell_mouths_apart(layout: Layout, one: Tile, a: Port, other
 }
 
 // A cell's mouth lies between two corners, and follows the one whose coordinates have an even sum.
-// The mouths then agree in pairs, so that twin arcs can always turn along a letter's edge.
+// The mouths then agree in pairs, so that twin arcs can always follow a letter's edge.
 pub fn Mouth.is_in_word(self, stencil: Stencil) -> Bool {
   (x, y) = (@x / 2, @y / 2)
   if (x + y) % 2 == 0 { stencil.is_in_letter(x, y) } else { stencil.is_in_letter(@x - x, @y - y) }

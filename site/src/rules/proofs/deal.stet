@@ -7,7 +7,7 @@ part of deal
 spec fn may_spill(layout: Layout, index: Size, motif: Motif, turns: Int) -> Bool {
   tile = layout.tiles.get(index) else return false
   layout.is_on_edge(index)
-    and (not motif.can_turn() or (tile.square.left() + tile.square.top() + turns) % 2 == 0)
+    and (not motif.can_follow_edges() or (tile.square.left() + tile.square.top() + turns) % 2 == 0)
 }
 
 proof fn spills_only_if_it_may(layout: Layout, index: Size, face: Face) {
