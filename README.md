@@ -228,12 +228,13 @@ It's all in site/src, and a print passes through it in this order.
 | letters/ | From the word to a stencil |
 | rules/ | From the stencil to tiles, their faces, streams and inks, and the turns made by hand |
 | paper/ | The papers, and how the sheet fits on one |
-| drawing/ | From streams to SVG paths and colors, their place on the paper, and the files |
+| drawing/ | From streams to SVG paths and colors, and their place on the paper |
+| files/ | The SVG, the PDF and the PNG |
 | views/, app.stet | What's on the screen |
 
 The page uses Stet's look, icons, tabs, menus, toasts, tooltips, shortcuts, zoomable, gestures and
 undo. It leaves out the dialog, since Undo makes it needless to ask before releasing locks. It sets
 aside zoomable's double click, which goes by when a busy page hears a press, for the rule in
 views/clicks.stet. The switch is the browser's own, and so are the sliders, which each have one thumb.
-Stet's PDF and PNG packages aren't in the copy that this was built with, so drawing/ writes the PDF
+Stet's PDF and PNG packages aren't in the copy that this was built with, so files/ writes the PDF
 and the PNG's resolution itself.

@@ -1,26 +1,24 @@
 // How many pixels the PNG has, and how it records their size.
 import crc
-import ../paper/fit { Fit }
 import ../paper/paper { Extent, tenths_per_inch, tenths_per_mm }
 
 const finest_dpi = 300
 const most_pixels = 8000
-const bare_sheet_pixels = 3600
 
 // This many pixels span this many tenths of a millimeter.
 pub type Resolution { pixels: Int, length: Int }
 
-pub fn Resolution.new(fit: Fit) -> Resolution {
-  longest = max(fit.file().width, fit.file().height)
-  if fit.is_as_sheet {
-    return Resolution { pixels: bare_sheet_pixels, length: longest }
-  }
-
-  if longest * finest_dpi > most_pixels * tenths_per_inch {
-    return Resolution { pixels: most_pixels, length: longest }
+pub fn Resolution.new(file: Extent) -> Resolution {
+  if max(file.width, file.height) * finest_dpi > most_pixels * tenths_per_inch {
+    return Resolution.spanning(file, most_pixels)
   }
 
   Resolution { pixels: finest_dpi, length: tenths_per_inch }
+}
+
+// The one at which the file's long side has this many pixels.
+pub fn Resolution.spanning(file: Extent, pixels: Int) -> Resolution {
+  Resolution { pixels, length: max(file.width, file.height) }
 }
 
 // To the nearest pixel.

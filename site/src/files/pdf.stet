@@ -1,11 +1,11 @@
 // The print as a PDF, with one page, and one filled shape for each stream.
 import colors { Color }
+import ../drawing/placement { Area, Placement }
+import ../drawing/print { Print }
+import ../drawing/ribbon { Point }
+import ../drawing/segments { segments_of }
 import ../paper/fit { Fit }
 import ../paper/paper { tenths_per_inch }
-import ./placement { Area, Placement }
-import ./print { Print }
-import ./ribbon { Point }
-import ./segments { segments_of }
 
 const points_per_inch = 72
 

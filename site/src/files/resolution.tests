@@ -1,9 +1,10 @@
 import codec
+import ../paper/fit { Fit }
 import ../paper/paper { Bleed, OwnSide, Paper }
 import ../rules/samples { blotted }
 
-fn fit_of(own_width: OwnSide, own_height: OwnSide, bleed: Bleed) -> Fit {
-  Fit(blotted([]), Paper { format: :own, own_width, own_height, bleed }, false)
+fn file_of(own_width: OwnSide, own_height: OwnSide, bleed: Bleed) -> Extent {
+  Fit(blotted([]), Paper { format: :own, own_width, own_height, bleed }, false).file()
 }
 
 test "the PNG is 300 dpi until its long side would pass 8,000 pixels" {
@@ -15,8 +16,8 @@ test "the PNG is 300 dpi until its long side would pass 8,000 pixels" {
     (1200, 1200, (8000, 8000), 169),
   )
 
-  fit = fit_of(width, height, 0)
-  expect Resolution(fit).size_of(fit.file()) == size and Resolution(fit).dpi() == dpi
+  file = file_of(width, height, 0)
+  expect Resolution(file).size_of(file) == size and Resolution(file).dpi() == dpi
 }
 
 test "on any paper, each side is the nearest pixel" (
@@ -24,10 +25,10 @@ test "on any paper, each side is the nearest pixel" (
   height: OwnSide,
   bleed: Bleed,
 ) {
-  fit = fit_of(width, height, bleed)
+  file = file_of(width, height, bleed)
   (across, down) = (F64(width + 2 * bleed) / 25.4, F64(height + 2 * bleed) / 25.4)
   dpi = min(300.0, 8000.0 / max(across, down))
-  size = Resolution(fit).size_of(fit.file())
+  size = Resolution(file).size_of(file)
   expect (F64(size.0) - across * dpi).abs() < 0.5 + 1e-9
   expect (F64(size.1) - down * dpi).abs() < 0.5 + 1e-9
 }
@@ -38,5 +39,5 @@ test "a PNG records one resolution, after its header, and loses nothing else" {
   at_72_dpi = "000000097048597300000b1300000b1301009a9c18"
   at_300_dpi = "000000097048597300002e2300002e230178a53f76"
   png = codec.from_hex(header + each("", at_72_dpi) + rest) else panic("not hex")
-  expect codec.hex(Resolution(fit_of(100, 100, 0)).recorded_in(png)) == header + at_300_dpi + rest
+  expect codec.hex(Resolution(file_of(100, 100, 0)).recorded_in(png)) == header + at_300_dpi + rest
 }
