@@ -3,12 +3,15 @@
 import ../rules/square { Square }
 import ../rules/stencil { Sheet }
 import ../rules/tile { Layout }
-import ./paper { Extent, Paper, tenths_per_mm }
+import ./paper { Extent, Paper, as_sheet_mm, tenths_per_mm }
 
 part proofs/fit
 
 const letter_clearance = 5 * tenths_per_mm
-const bare_sheet_length = 600 * tenths_per_mm
+const as_sheet_length = as_sheet_mm * tenths_per_mm
+
+// The size of the sheet, or of a part of it.
+data Cells { width: Int, height: Int }
 
 // This many cells are this long on the paper.
 pub data Scale { cells: Int, length: Int } where cells > 0 and length > 0
@@ -62,7 +65,7 @@ pub fn Fit.new(layout: Layout, chosen: Paper, is_upright: Bool) -> Fit {
     chosen.margin * tenths_per_mm,
     chosen.bleed * tenths_per_mm,
   )
-  letters = letters_extent(layout) else return fit
+  letters = box_around_letters(layout) else return fit
   shrunk = fit.making_room_for(letters)
   proof letters_have_room(shrunk, layout, letters)
   shrunk
@@ -91,11 +94,11 @@ fn covering(sheet: Sheet, paper: Extent, margin: Int, bleed: Int) -> Fit {
   claim result.least_overhang() == 0
 
   place = place_for_water(paper, margin, bleed)
-  (across, down) = scales(Extent { width: sheet.width(), height: sheet.height() }, place)
+  (across, down) = scales(Cells { width: sheet.width(), height: sheet.height() }, place)
   Fit { sheet, paper, margin, bleed, scale: if across.is_under(down) { down } else { across } }
 }
 
-fn Fit.making_room_for(self, letters: Extent) -> Fit {
+fn Fit.making_room_for(self, letters: Cells) -> Fit {
   proved require @least_overhang() == 0 and not @stops_short
   claim identical(result, Fit { ..self, scale: result.scale, stops_short: result.stops_short })
   claim result.room_beside(letters) >= result.finely(50)
@@ -120,23 +123,23 @@ fn as_sheet(layout: Layout) -> Fit {
   sheet = layout.stencil.sheet
   cells = max(sheet.width(), sheet.height())
   paper = Extent {
-    width: (sheet.width() * bare_sheet_length).ceil_div(cells),
-    height: (sheet.height() * bare_sheet_length).ceil_div(cells),
+    width: (sheet.width() * as_sheet_length).ceil_div(cells),
+    height: (sheet.height() * as_sheet_length).ceil_div(cells),
   }
 
-  Fit { sheet, paper, scale: Scale { cells, length: bare_sheet_length }, is_as_sheet: true }
+  Fit { sheet, paper, scale: Scale { cells, length: as_sheet_length }, is_as_sheet: true }
 }
 
 // The scales at which some cells fill a part of the paper across, and down.
-fn scales(cells: Extent, part: Extent) -> (Scale, Scale) {
+fn scales(cells: Cells, part: Extent) -> (Scale, Scale) {
   (
     Scale { cells: cells.width, length: part.width },
     Scale { cells: cells.height, length: part.height },
   )
 }
 
-// In cells, the least box about the sheet's center that has every tile with part of a letter.
-fn letters_extent(layout: Layout) -> Extent? {
+// The least box about the sheet's center that has every tile with part of a letter.
+fn box_around_letters(layout: Layout) -> Cells? {
   claim if result is some(letters) {
     is_least_box(layout, letters)
   } else {
@@ -146,7 +149,7 @@ fn letters_extent(layout: Layout) -> Extent? {
   boxes = layout.tiles
     .filter(tile => has_letter(layout, tile.square))
     .map(tile => box_around(layout.stencil.sheet, tile.square))
-  Extent {
+  Cells {
     width: try boxes.map(box => box.width).max(),
     height: try boxes.map(box => box.height).max(),
   }
@@ -159,8 +162,8 @@ fn has_letter(layout: Layout, square: Square) -> Bool {
   layout.stencil.is_in_letter(square.left(), square.top()) or layout.stencil.has_edge(square)
 }
 
-fn box_around(sheet: Sheet, square: Square) -> Extent {
-  Extent {
+fn box_around(sheet: Sheet, square: Square) -> Cells {
+  Cells {
     width: max(sheet.width() - 2 * square.left(), 2 * square.right() - sheet.width()),
     height: max(sheet.height() - 2 * square.top(), 2 * square.bottom() - sheet.height()),
   }

@@ -14,6 +14,9 @@ pub table Format | label: Str {
 
 Format is Json
 
+// "As the sheet" has the sheet's own shape, and its longer side is this long.
+pub const as_sheet_mm = 600
+
 // Inches come to whole tenths of a millimeter, so a paper's sides are measured in those.
 pub const tenths_per_mm = 10
 pub const tenths_per_inch = 254
@@ -54,6 +57,7 @@ fn widest_margin(format: Format, own_width: OwnSide, own_height: OwnSide) -> Int
   shorter / tenths_per_mm / 4
 }
 
+// The size of a paper, or of a part of one, in tenths of a millimeter.
 pub data Extent { width: Int, height: Int }
 
 // With this much more on every side.
@@ -61,7 +65,7 @@ pub fn Extent.grown(self, border: Int) -> Extent {
   Extent { width: @width + 2 * border, height: @height + 2 * border }
 }
 
-// In tenths of a millimeter. It's none for "As the sheet", which has no size of its own.
+// It's none for "As the sheet", which has no size of its own.
 pub fn Paper.extent(self, is_upright: Bool) -> Extent? {
   claim (result is none) == (@format == :as_sheet)
   claim if result is some(it) { 4 * @margin * tenths_per_mm <= min(it.width, it.height) }

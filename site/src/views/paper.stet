@@ -1,6 +1,6 @@
 // The paper to print on.
 import ../letters/glyph { spell }
-import ../paper/paper { Format, Measure }
+import ../paper/paper { Format, Measure, as_sheet_mm }
 import ../studio
 import ./commands { pass_on_undo }
 
@@ -29,7 +29,7 @@ pub view PaperChoices() {
         (least, most) = studio.paper.range(measure)
         "{measure.label} takes whole millimeters, from {least} to {most}."
       } else if studio.paper.format == :as_sheet {
-        "600 mm long, with no margin or bleed."
+        "{as_sheet_mm} mm long, with no margin or bleed."
       } else {
         "In millimeters. The bleed is cut off after printing."
       }

@@ -3,7 +3,7 @@ part of fit
 // The proof of fit's claims. None of this runs. The sheet is centered, so a tile has as much room
 // as the least box about the center that holds it.
 
-spec fn is_least_box(layout: Layout, letters: Extent) -> Bool {
+spec fn is_least_box(layout: Layout, letters: Cells) -> Bool {
   sheet = layout.stencil.sheet
   (every tile in layout.tiles {
     if holds_letter(layout, tile.square) {
@@ -19,13 +19,13 @@ spec fn is_least_box(layout: Layout, letters: Extent) -> Bool {
     }
 }
 
-spec fn Fit.room_beside(self, box: Extent) -> Int {
+spec fn Fit.room_beside(self, box: Cells) -> Int {
   across = @scale.cells * @paper.width - @scale.length * box.width
   down = @scale.cells * @paper.height - @scale.length * box.height
   min(across, down) - @finely(@margin)
 }
 
-proof fn room_is_that_of_box(fit: Fit, square: Square, letters: Extent) {
+proof fn room_is_that_of_box(fit: Fit, square: Square, letters: Cells) {
   spec box = box_around(fit.sheet, square)
   claim fit.room_around(square) == fit.room_beside(box)
   claim if box.width <= letters.width and box.height <= letters.height {
@@ -33,7 +33,7 @@ proof fn room_is_that_of_box(fit: Fit, square: Square, letters: Extent) {
   }
 }
 
-proof fn letters_have_room(fit: Fit, layout: Layout, letters: Extent) {
+proof fn letters_have_room(fit: Fit, layout: Layout, letters: Cells) {
   require fit.sheet == layout.stencil.sheet and is_least_box(layout, letters)
   claim every tile in layout.tiles {
     if holds_letter(layout, tile.square) {
