@@ -2,8 +2,7 @@
 import vectors { vec2 }
 import ../rules/inking { Stream }
 import ../rules/tile { Layout }
-import ./placement { Area }
-import ./print { place }
+import ./area { Area, place }
 import ./ribbon { Point, Ribbon }
 import ./segments { segments_of }
 
@@ -12,7 +11,10 @@ const chords_per_curve = 16
 // A point of the stream that's in the window, or none if it's wholly trimmed away. That's in
 // midstream if it can be, but as little as one bank may show.
 pub fn marker_of(layout: Layout, stream: Stream, path: Str, window: Area) -> Point? {
-  middles = stream.reaches.map(it => place(layout, it, Ribbon(it.channel, 0.0).middle(0.5)))
+  middles = stream.reaches.map(it => {
+    place(layout.tiles[it.tile].square, Ribbon(it.channel, 0.0).middle(0.5))
+  })
+
   var points = middles.filter(point => window.nearest_to(point) == point)
   if points.is_empty() { points = banks_within(window, path) }
   points.get(points.size / 2)

@@ -7,10 +7,10 @@ import ./print { Print }
 fn water_of(layout: Layout, stream: Stream) -> List<Point> {
   var points = List<Point>()
   for reach in stream.reaches {
-    ribbon = Ribbon(reach.channel, 0.32)
+    (square, ribbon) = (layout.tiles[reach.tile].square, Ribbon(reach.channel, 0.32))
     for step in 0..=20 {
       for across in [-0.95, 0.0, 0.95] {
-        points.push(place(layout, reach, ribbon.point(F64(step) / 20.0, across)))
+        points.push(place(square, ribbon.point(F64(step) / 20.0, across)))
       }
     }
   }

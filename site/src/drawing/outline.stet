@@ -1,11 +1,8 @@
 // Writes the outline of some water as the data of an SVG path.
 import ../rules/face { Channel }
 import ../rules/square { Square }
+import ./area { area_of, units_per_cell }
 import ./ribbon { Point, Ribbon }
-
-// Coordinates are whole numbers, which keeps the paths short and lets relative moves add up
-// exactly.
-pub const units_per_cell = 200
 
 // From this many cells up, a channel has a glint: a sliver of bare paper along its current.
 const least_width_to_glint = 0.45
@@ -39,9 +36,8 @@ pub fn Outline.new(channel: Channel, cells: Int, swell: F64) -> Outline {
 }
 
 pub fn Outline.on(self, square: Square) -> Text {
-  x = square.left() * units_per_cell + @start.0
-  y = square.top() * units_per_cell + @start.1
-  "M{x} {y}{@moves}"
+  area = area_of(square)
+  "M{area.x + F64(@start.0)} {area.y + F64(@start.1)}{@moves}"
 }
 
 // It winds the other way from the banks, which makes it a hole.

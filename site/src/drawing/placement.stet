@@ -1,18 +1,8 @@
 // Where the paper lies around the sheet, in the units of the streams' paths. The screen and the
 // files all go by this, so they show the same picture.
-import vectors { vec2 }
 import ../paper/fit { Fit }
 import ../paper/paper { Extent }
-import ./outline { units_per_cell }
-import ./ribbon { Point }
-
-pub data Area { x: F64, y: F64, width: F64, height: F64 }
-
-pub fn Area.view_box(self) -> Text { "{@x} {@y} {@width} {@height}" }
-
-pub fn Area.nearest_to(self, point: Point) -> Point {
-  point.max(vec2(@x, @y)).min(vec2(@x + @width, @y + @height))
-}
+import ./area { Area, units_per_cell }
 
 pub data Placement {
   // The paper as it will be cut.

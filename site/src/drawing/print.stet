@@ -1,19 +1,17 @@
 // The finished print: a sheet of paper, and one filled path for each stream.
 import colors { Color }
-import vectors { vec2 }
 import ../rules/face { Channel }
 import ../rules/inking { Stream }
 import ../rules/pattern { Pattern, are_joined }
 import ../rules/streams { Reach }
 import ../rules/tile { Layout }
-import ./outline { Outline, units_per_cell }
+import ./area { Area, area_of, units_per_cell }
+import ./outline { Outline }
 import ./palettes { Clarity, Palette, between }
-import ./ribbon { Point, widest_swell }
+import ./ribbon { widest_swell }
 
 // `bounds` is the box around its tiles.
-pub data Rivulet { key id: Size, path: Text, color: Color, bounds: Bounds }
-
-pub data Bounds { low: Point, high: Point }
+pub data Rivulet { key id: Size, path: Text, color: Color, bounds: Area }
 
 pub data Print { width: Int, height: Int, paper: Color, rivulets: List<Rivulet> }
 
@@ -119,21 +117,13 @@ fn path_of(edit outlines: Outlines, layout: Layout, stream: Stream, clarity: Cla
   path
 }
 
-fn bounds_of(layout: Layout, stream: Stream) -> Bounds {
-  var low = place(layout, stream.reaches[0], vec2(0.0, 0.0))
-  var high = low
+fn bounds_of(layout: Layout, stream: Stream) -> Area {
+  var bounds = area_of(layout.tiles[stream.reaches[0].tile].square)
   for reach in stream.reaches {
-    low = low.min(place(layout, reach, vec2(0.0, 0.0)))
-    high = high.max(place(layout, reach, vec2(1.0, 1.0)))
+    bounds = bounds.joined(area_of(layout.tiles[reach.tile].square))
   }
 
-  Bounds { low, high }
-}
-
-// Where a point of a reach's tile is on the print.
-pub fn place(layout: Layout, reach: Reach, point: Point) -> Point {
-  square = layout.tiles[reach.tile].square
-  (vec2(F64(square.column), F64(square.row)) + point) * F64(square.width() * units_per_cell)
+  bounds
 }
 
 const even_swell = 0.32

@@ -1,12 +1,11 @@
 // Path data that shows how the sheet is divided.
 import ../rules/tile { Port, Tile }
-import ./outline { units_per_cell }
+import ./area { Area, area_of, units_per_cell }
 
 pub fn seams_of(tiles: [Tile]) -> Text {
   var path = ""
   for tile in tiles {
-    (x, y) = (tile.square.left() * units_per_cell, tile.square.top() * units_per_cell)
-    side = tile.square.width() * units_per_cell
+    Area { x, y, width: side, .. } = area_of(tile.square)
     path.add("M{x} {y}h{side}v{side}h-{side}z")
   }
 

@@ -1,6 +1,7 @@
 // The print as a PDF, with one page, and one filled shape for each stream.
 import colors { Color }
-import ../drawing/placement { Area, Placement }
+import ../drawing/area { Area }
+import ../drawing/placement { Placement }
 import ../drawing/print { Print }
 import ../drawing/ribbon { Point }
 import ../drawing/segments { segments_of }

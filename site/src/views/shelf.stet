@@ -59,7 +59,6 @@ pub view Shelf() {
 
 view Card(rivulet: Rivulet, rank: Int) {
   live is_locked = studio.locked.has(rivulet.id)
-  live extent = rivulet.bounds.high - rivulet.bounds.low
 
   <li>
     <button
@@ -73,7 +72,7 @@ view Card(rivulet: Rivulet, rank: Int) {
       on.blur={studio.point_at(none)}
     >
       <svg
-        viewBox="{rivulet.bounds.low.x} {rivulet.bounds.low.y} {@extent.x} {@extent.y}"
+        viewBox={rivulet.bounds.view_box()}
         aria-hidden="true"
         style.background-color="{studio.picture.paper}"
       >

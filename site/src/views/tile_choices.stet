@@ -1,5 +1,6 @@
 // The tiles to choose among. Each has a switch, and a slider for how often it's dealt.
-import ../drawing/outline { Outline, units_per_cell }
+import ../drawing/area { units_per_cell }
+import ../drawing/outline { Outline }
 import ../rules/face { Face, Motif }
 import ../rules/mix { most_weight }
 import ../rules/square { Square }

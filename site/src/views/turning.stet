@@ -1,9 +1,9 @@
 // Turning one tile by hand.
 import browser
 import vectors { Vec2, vec2 }
-import ../drawing/outline { units_per_cell }
+import ../drawing/area { area_of, tile_under }
 import ../drawing/ribbon { Point }
-import ../rules/turning { Refusal, tile_at }
+import ../rules/turning { Refusal }
 import ../studio
 import ./clicks
 
@@ -56,7 +56,7 @@ pub view Turner(pixel: F64) {
 
   live window = studio.placement.window
   live place = @pointer.on_print
-  live tile = tile_under(try @place)
+  live tile = tile_under(studio.layout, try @place)
 
   fn follow(event: PointerEvent) {
     @pointer.on_screen = vec2(event.client_x, event.client_y)
@@ -98,21 +98,16 @@ pub view Turner(pixel: F64) {
       on.pointermove={follow(event)}
     />
     if @pointer.is_over and @tile is some(tile) {
-      square = studio.layout.tiles[tile].square
+      area = area_of(studio.layout.tiles[tile].square)
       <rect
         class="outlined"
-        x={square.left() * units_per_cell}
-        y={square.top() * units_per_cell}
-        width={square.width() * units_per_cell}
-        height={square.width() * units_per_cell}
+        x={area.x}
+        y={area.y}
+        width={area.width}
+        height={area.height}
         stroke-width={2.5 * pixel}
         on.pointermove={@pointer.on_screen = vec2(event.client_x, event.client_y)}
       />
     }
   </g>
-}
-
-fn tile_under(place: Point) -> Size? {
-  cell = place / F64(units_per_cell)
-  tile_at(studio.layout, try cell.x.floor().to_int(), try cell.y.floor().to_int())
 }
